@@ -1,0 +1,7 @@
+// One repair job.
+import ./names { Description }
+
+pub data Job {
+  number: Int,  // Jobs are numbered as they arrive, and the oldest is served first.
+  description: Description,
+}
