@@ -1,7 +1,87 @@
-// One repair job.
-import ./names { Description }
+// One repair job, and the steps that it may take. Other modules can't write its fields.
+import server/store
+import ./names { Description, Technician }
+import ./rejection { Rejection }
 
-pub data Job {
-  number: Int,  // Jobs are numbered as they arrive, and the oldest is served first.
-  description: Description,
+// Nobody else may take the job until this time. After it, the job is still its technician's until
+// someone else does.
+pub data Hold { technician: Technician, until: Moment }
+
+pub type Status =
+  | ready        // Anyone may take it.
+  | taken(Hold)  // It's on a technician's bench.
+  | done
+
+pub fn Status.name(self) -> Str {
+  match self {
+    :ready => "ready"
+    :taken(_) => "taken"
+    :done => "done"
+  }
+}
+
+// The time of a change, and when a hold that begins then would end.
+pub data Times { now: Moment, lease_ends: Moment }
+
+pub type Job {
+  pub readonly number: Int,  // Jobs are numbered as they arrive, and the oldest is served first.
+  pub readonly description: Description,
+  pub readonly status: Status = :ready,
+  pub readonly since: Moment,  // When its status or its technician last changed.
+}
+
+pub Job is store.Row
+
+pub fn Job.new(number: Int, description: Description, now: Moment) -> Job {
+  Job { number, description, since: now }
+}
+
+pub fn Job.is_open(self) -> Bool { @status is not :done }
+
+pub fn Job.hold(self) -> Hold? {
+  match @status {
+    :taken(hold) => hold
+    :ready | :done => none
+  }
+}
+
+pub fn Job.technician(self) -> Technician? { @hold()?.technician }
+
+pub fn Job.is_taken_by(self, technician: Technician) -> Bool {
+  @status is :taken(hold) and hold.technician == technician
+}
+
+fn Job.check_open(self) {
+  if not @is_open() { fail Rejection.closed }
+}
+
+fn Job.check_taken_by(self, technician: Technician) {
+  @check_open()
+  if not @is_taken_by(technician) { fail Rejection.not_yours }
+}
+
+fn Job.move_to(edit self, take status: Status, now: Moment) {
+  @status = status
+  @since = now
+}
+
+// Giving a technician the job that they already have renews their lease.
+pub fn Job.give_to(edit self, technician: Technician, times: Times) {
+  @check_open()
+  if @hold() is some(hold) and hold.technician != technician and times.now < hold.until {
+    fail Rejection.held
+  }
+
+  since = if @is_taken_by(technician) { @since } else { times.now }
+  @move_to(:taken(Hold { technician, until: times.lease_ends }), since)
+}
+
+pub fn Job.release(edit self, technician: Technician, now: Moment) {
+  @check_taken_by(technician)
+  @move_to(:ready, now)
+}
+
+pub fn Job.complete(edit self, technician: Technician, now: Moment) {
+  @check_taken_by(technician)
+  @move_to(:done, now)
 }

@@ -1,4 +1,4 @@
-// parts-queue --listen HOST:PORT [--data DIR]
+// parts-queue --listen HOST:PORT [--data DIR] [--lease TIME]
 //
 // A repair shop's queue of jobs, with a line-based protocol. README.md lists the commands.
 import cli
@@ -11,9 +11,10 @@ import ./shop { database }
 import ./talk
 
 data Options is cli.Cli {
-  listen: net.Address,  // where terminals connect
-  data: cli.File?,      // the folder that holds the shop's data (data by default)
-}
+  listen: net.Address,   // where terminals connect
+  data: cli.File?,       // the folder that holds the shop's data (data by default)
+  lease: Duration = 4h,  // how long a job that was taken is held for its technician
+} where 1s <= lease <= 8760h, "--lease has to be from a second to a year"
 
 // The exit code is 2 for a bad option, 3 if the data is in use, 4 if it's damaged, and 1 for any
 // other failure.
@@ -22,17 +23,17 @@ fn main() {
   options = cli.read<Options>("parts-queue")
   folder: Path = options.data?.path() else "data"
   with saved_state.Store = database.open_in(folder) {
-    database.upkeep().run(() => listen(options.listen))
+    database.upkeep().run(() => listen(options.listen, talk.Periods { lease: options.lease }))
   }
 }
 
-fn listen(address: net.Address) {
+fn listen(address: net.Address, periods: talk.Periods) {
   has_listened = listener.serve(
     address.host,
     address.port,
     talk.options,
     port => Console.line("listening on {address.line_with_port(port)}"),
-    connection => talk.handle_connection(edit connection),
+    connection => talk.handle_connection(edit connection, periods),
     talk.send_goodbye,
   )
   if not has_listened { tasks.quit(1) }

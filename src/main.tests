@@ -1,6 +1,9 @@
 // These tests run the real main on a simulated network, disk and clock.
 import tasks
-import server/scenarios { checkpoint, power_loss, send_sigterm, set_disk_fault, start, write_bytes }
+import server/scenarios {
+  checkpoint, kill, power_loss, send_sigterm, set_disk_fault, start, write_bytes,
+}
+import ./helpers { without_times }
 
 with scenarios
 
@@ -11,7 +14,13 @@ fn with_server(scenario: fn()) {
 // Sends a request on the named connection, which stays open. Returns the reply, which is empty if
 // there wasn't one.
 fn send(connection: Str, request: Str) -> Text {
-  write_bytes(connection, "{request}\n", 10s).bytes().utf8_lossy().trim_end()
+  without_times(write_bytes(connection, "{request}\n", 10s).bytes().utf8_lossy().trim_end())
+}
+
+// Says who the connection is for, and sends each request, which has to be accepted.
+fn send_as(technician: Str, requests: [Str]) {
+  expect send(technician, "HELLO {technician}") == "OK"
+  for request in requests { expect send(technician, request).starts_with("OK") }
 }
 
 test "a confirmed job survives a power cut, and its ticket can't be used again" {
@@ -27,6 +36,29 @@ test "when two desks use the same ticket at once, only one succeeds" {
   with_server(() => {
     replies = simulate(only: [], () => tasks.map_index(2, i => send("desk-{i}", "ADD t1 phone")))
     expect replies.sorted() == ["ERR duplicate that has already been recorded", "OK"]
+  })
+}
+
+test "when three technicians ask at once, each job goes to one of them" {
+  with_server(() => {
+    technicians = ["ann", "bob", "cy"]
+    for name in technicians { send_as(name, []) }
+    send_as("desk", ["ADD t1 phone", "ADD t2 laptop"])
+    replies = simulate(only: [], () => tasks.map(technicians, name => send(name, "TAKE")))
+    expect replies.map(reply => copy reply.first_bytes(7)).sorted()
+      == ["OK 0", "OK 1\nt1", "OK 1\nt2"]
+  })
+}
+
+test "a technician still has their job after a restart" {
+  with_server(() => {
+    send_as("ann", ["ADD t1 phone", "TAKE"])
+    kill()
+    start([])
+    send_as("bob", [])
+    expect send("bob", "TAKE") == "OK 0"
+    expect send("ann-again", "DONE t1").starts_with("ERR no_hello ")
+    expect send("ann-again", "HELLO Ann\nDONE t1") == "OK\nOK"
   })
 }
 

@@ -6,6 +6,7 @@ import ./rejection { Rejection }
 pub type Name = Text where is_name(it)
 
 pub type Ticket = Name  // The label on a device, which names its job.
+pub type Technician = Name
 
 pub type Description = Text where is_description(it)
 

@@ -1,22 +1,33 @@
 // Parses a line into a request. README.md lists the commands.
-import ./names { Description, Ticket, parse_description, parse_name }
+import ./names { Description, Name, Technician, Ticket, parse_description, parse_name }
 import ./rejection { Rejection }
 
-pub type Request = command(Command)
+pub type Request = hello(Technician) | command(Command)
 
 // A request that changes the shop.
-pub type Command = add(ticket: Ticket, description: Description)
+pub type Command =
+  | add(ticket: Ticket, description: Description)
+  | take_job(technician: Technician, chosen: Ticket?)
+  | release(technician: Technician, ticket: Ticket)
+  | complete(technician: Technician, ticket: Ticket)
 
-pub fn parse(line: [u8]) -> Request {
+// `caller` is the name that the connection has given, if any.
+pub fn parse(line: [u8], caller: Technician?) -> Request {
   (verb, rest) = cut_word(line.utf8() else fail Rejection.unknown_command)
   match verb.upper_ascii()[..] {
+    "HELLO" => :hello(one_name(rest))
     "ADD" => {
       (ticket, description) = name_and_text(rest)
       :command(:add(ticket, parse_description(description)))
     }
+    "TAKE" => :command(:take_job(known(caller), optional_name(rest)))
+    "RELEASE" => :command(:release(known(caller), one_name(rest)))
+    "DONE" => :command(:complete(known(caller), one_name(rest)))
     else => fail Rejection.unknown_command
   }
 }
+
+fn known(caller: Technician?) -> Technician { caller else fail Rejection.no_hello }
 
 // Returns the first word and what follows it, without the spaces around either.
 fn cut_word(text: Str) -> (Str, Str) {
@@ -24,8 +35,18 @@ fn cut_word(text: Str) -> (Str, Str) {
   (word, (rest else "").trim())
 }
 
-fn name_and_text(arguments: Str) -> (names.Name, Str) {
+fn name_and_text(arguments: Str) -> (Name, Str) {
   (name, text) = cut_word(arguments)
   if text.is_empty() { fail Rejection.bad_arguments }
   (parse_name(name), text)
+}
+
+fn one_name(arguments: Str) -> Name { optional_name(arguments) else fail Rejection.bad_arguments }
+
+fn optional_name(arguments: Str) -> Name? {
+  match arguments.words().list() {
+    [] => none
+    [word] => parse_name(word)
+    else => fail Rejection.bad_arguments
+  }
 }

@@ -5,6 +5,12 @@ pub table Rejection | message: Str {
   bad_name          | "a name has 1 to 64 letters, digits or any of -_./#"
   bad_description   | "a description has 1 to 500 bytes, and no control characters"
   duplicate         | "that has already been recorded"
+  no_hello          | "say who you are first, with HELLO"
+  no_such_job       | "no job has that ticket"
+  closed            | "the job is closed"
+  held              | "the job is held for another technician"
+  hands_full        | "you already have another job"
+  not_yours         | "you haven't taken that job"
 }
 
 pub fn Rejection.reply(self) -> Text { "ERR {@name} {@message}" }

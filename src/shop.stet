@@ -2,13 +2,27 @@
 // method doesn't have to undo its earlier edits.
 import server/saved_state
 import server/store
-import ./job { Job }
-import ./names { Description, Ticket }
+import ./job { Job, Times }
+import ./names { Description, Technician, Ticket }
 import ./rejection { Rejection }
+
+pub data JobIndexes {
+  status: store.Index<(Text, Int)>,  // the status's name, and the job's number
+  bench: store.Index<Technician>,    // who has taken it
+  hold_end: store.Index<(Moment, Int)>,
+}
+
+pub JobIndexes is store.Indexes<Ticket, Job> {
+  fn add_keys(edit self, _ticket: Ticket, job: Job) {
+    @status.add((job.status.name(), job.number))
+    if job.status is :taken(hold) { @bench.add_unique(hold.technician) }
+    if job.hold() is some(hold) { @hold_end.add((hold.until, job.number)) }
+  }
+}
 
 pub type Shop {
   // A job stays here after it's closed, so that its ticket can't be used again.
-  pub readonly jobs: store.Table<Ticket, Job> = store.Table(),
+  pub readonly jobs: store.Table<Ticket, Job, store.InMemory, JobIndexes> = store.Table(),
 }
 
 pub Shop is store.Tables
@@ -23,7 +37,44 @@ pub Shop is saved_state.Stored {
   }
 }
 
-pub fn Shop.add(edit self, ticket: Ticket, description: Description) {
+pub fn Shop.new() -> Shop { Shop {} }
+
+pub fn Shop.job(self, ticket: Ticket) -> Job { @jobs.get(ticket) else fail Rejection.no_such_job }
+
+pub fn Shop.add(edit self, ticket: Ticket, description: Description, now: Moment) {
   if @jobs.has(ticket) { fail Rejection.duplicate }
-  @jobs.insert(ticket, Job { number: @jobs.size() + 1, description })
+  @jobs.insert(ticket, Job(@jobs.size() + 1, description, now))
+}
+
+// ## Handing out jobs
+
+fn Shop.bench_of(self, technician: Technician) -> Ticket? {
+  @jobs.all_with_key(it => it.bench, technician).keys().first()
+}
+
+// The job that a technician should work on. Their own comes first, then work that someone else
+// began and has left too long, and then the oldest that nobody has.
+pub fn Shop.next_for(self, technician: Technician, now: Moment) -> Ticket? {
+  @bench_of(technician)
+    else @jobs.all_by(it => it.hold_end).through(now).limit(1).keys().first()
+    else @jobs.all_by(it => it.status).under("ready").limit(1).keys().first()
+}
+
+pub fn Shop.give(edit self, ticket: Ticket, technician: Technician, times: Times) {
+  var job = @job(ticket)
+  job.give_to(technician, times)
+  if @bench_of(technician) is some(current) and current != ticket { fail Rejection.hands_full }
+  @jobs.put(ticket, job)
+}
+
+pub fn Shop.release(edit self, ticket: Ticket, technician: Technician, now: Moment) {
+  var job = @job(ticket)
+  job.release(technician, now)
+  @jobs.put(ticket, job)
+}
+
+pub fn Shop.complete(edit self, ticket: Ticket, technician: Technician, now: Moment) {
+  var job = @job(ticket)
+  job.complete(technician, now)
+  @jobs.put(ticket, job)
 }

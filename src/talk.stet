@@ -5,7 +5,9 @@ import net
 import server/listener
 import server/rules
 import ./commands
-import ./protocol
+import ./job { Times }
+import ./names { Technician }
+import ./protocol { Command }
 import ./rejection { Rejection }
 import ./shop { database }
 
@@ -21,13 +23,17 @@ pub const options: listener.Options = listener.Options {
   files_per_connection: 0,
 }
 
-pub fn handle_connection(edit connection: listener.Connection) {
+// How long a job is held for a technician who has taken it.
+pub data Periods { lease: Duration }
+
+pub fn handle_connection(edit connection: listener.Connection, periods: Periods) {
+  var caller: Technician? = none
   loop {
     connection.mark_idle()  // A shutdown doesn't wait for a connection that is between requests.
     line = connection.read_line(max_line_size)
     if line.trim().is_empty() { continue }
 
-    reply = respond(line) catch e {
+    reply = respond(line, edit caller, periods) catch e {
       match e {
         Rejection(reason) => {
           // The client may be speaking another protocol, so its later lines mustn't be run.
@@ -49,11 +55,20 @@ pub fn handle_connection(edit connection: listener.Connection) {
   }
 }
 
-fn respond(line: [u8]) -> Text {
-  match protocol.parse(line) {
-    :command(command) =>
-      database.change(rules.no_caller(), (shop, _) => commands.run(edit shop, command))
+fn respond(line: [u8], edit caller: Technician?, periods: Periods) -> Text {
+  match protocol.parse(line, caller) {
+    :hello(technician) => {
+      caller = technician
+      "OK"
+    }
+    :command(command) => change(command, periods)
   }
+}
+
+fn change(command: Command, periods: Periods) -> Text {
+  database.change(rules.no_caller(), (shop, tx) => {
+    commands.run(edit shop, command, Times { now: tx.now, lease_ends: tx.now + periods.lease })
+  })
 }
 
 // The listener calls this whenever a connection ends, unless handle_connection returned normally.

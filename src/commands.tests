@@ -1,0 +1,56 @@
+import ./helpers { TestShop, lease }
+
+// ## Taking jobs
+
+test "jobs are handed out oldest first, and each to one technician" {
+  var shop = TestShop {}
+  shop.send_all("desk", ["ADD z phone", "ADD a old laptop"])
+  expect shop.send("ann", "TAKE") == "OK 1\nz taken technician=ann -- phone"
+  expect shop.send("bob", "TAKE z") == "ERR held"
+  expect shop.send("bob", "TAKE") == "OK 1\na taken technician=bob -- old laptop"
+  expect shop.send("cy", "TAKE") == "OK 0"
+}
+
+test "a technician has one job at a time, and gets the same one by asking again" {
+  var shop = TestShop {}
+  shop.send_all("ann", ["ADD t1 phone", "ADD t2 laptop", "TAKE t2"])
+  expect shop.send("ann", "TAKE") == "OK 1\nt2 taken technician=ann -- laptop"
+  expect shop.send("ann", "TAKE t1") == "ERR hands_full"
+  expect shop.send("ann", "DONE t2") == "OK"
+  expect shop.send("ann", "TAKE") == "OK 1\nt1 taken technician=ann -- phone"
+}
+
+test "only its technician can finish or release a job, and a finished one stays finished" {
+  var shop = TestShop {}
+  shop.send_all("ann", ["ADD t1 phone", "TAKE"])
+  verb = each("DONE", "RELEASE")
+  expect shop.send("bob", "{verb} t1") == "ERR not_yours"
+  expect shop.send("ann", "{verb} t9") == "ERR no_such_job"
+
+  shop.send_all("ann", ["RELEASE t1"])
+  expect shop.send("ann", "{verb} t1") == "ERR not_yours"
+
+  shop.send_all("bob", ["TAKE t1", "DONE t1"])
+  expect shop.send("bob", "{verb} t1") == "ERR closed"
+  expect shop.send("bob", "TAKE t1") == "ERR closed"
+}
+
+test "a job goes to someone else once its lease has run out, and asking again renews that" {
+  var shop = TestShop {}
+  shop.send_all("ann", ["ADD t1 phone", "TAKE"])
+  shop.now += 1h
+  shop.send_all("ann", ["TAKE"])
+
+  shop.now += lease - 1ms
+  expect shop.send("bob", "TAKE") == "OK 0"
+  shop.now += 1ms
+  expect shop.send("bob", "TAKE") == "OK 1\nt1 taken technician=bob -- phone"
+  expect shop.send("ann", "DONE t1") == "ERR not_yours"
+}
+
+test "a late technician can finish a job that nobody else has taken" {
+  var shop = TestShop {}
+  shop.send_all("ann", ["ADD t1 phone", "TAKE"])
+  shop.now += lease * 2
+  expect shop.send("ann", "DONE t1") == "OK"
+}

@@ -1,0 +1,40 @@
+// Runs requests on a Shop as talk.stet does, but with no network or disk.
+import server/saved_state
+import ./commands
+import ./job { Times }
+import ./protocol
+import ./shop { Shop }
+
+pub const lease = 4h
+
+pub data TestShop { shop: Shop = Shop(), now: Moment = Moment.epoch() }
+
+// Returns the reply, or for a rejection just "ERR" and its name. The time is left out of a job's
+// line.
+pub fn TestShop.send(edit self, technician: Str, line: Str) -> Text {
+  reply = @respond(technician, line) catch reason { return "ERR {reason.name}" }
+  without_times(reply)
+}
+
+// Sends each line, and expects it to be accepted.
+pub fn TestShop.send_all(edit self, technician: Str, lines: [Str]) {
+  for line in lines { expect @send(technician, line).starts_with("OK") }
+}
+
+pub fn without_times(reply: Str) -> Text {
+  reply.split(' ').filter(word => not word.starts_with("since=")).join(" ")
+}
+
+fn TestShop.respond(edit self, technician: Str, line: Str) -> Text {
+  match protocol.parse(line, some(technician)) {
+    :hello(_) => panic("that belongs to a connection")
+    :command(command) => {
+      var draft = copy @shop, tx = saved_state.fake_tx("", @now)
+      reply = commands.run(edit draft, command, Times { now: @now, lease_ends: @now + lease })
+      saved_state.run_rules(@shop, draft, edit tx)
+      expect tx.broken_rule is none
+      @shop = draft
+      reply
+    }
+  }
+}
