@@ -23,5 +23,9 @@ pub fn run(edit shop: Shop, command: Command, times: Times) -> Text {
       shop.complete(ticket, technician, times.now)
       "OK"
     }
+    :cancel(ticket) => {
+      shop.cancel(ticket, times.now)
+      "OK"
+    }
   }
 }

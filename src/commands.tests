@@ -54,3 +54,12 @@ test "a late technician can finish a job that nobody else has taken" {
   shop.now += lease * 2
   expect shop.send("ann", "DONE t1") == "OK"
 }
+
+test "anyone can cancel an open job, which frees its technician" {
+  var shop = TestShop {}
+  shop.send_all("ann", ["ADD t1 phone", "ADD t2 laptop", "TAKE"])
+  expect shop.send("desk", "CANCEL t1") == "OK"
+  expect shop.send("desk", "CANCEL t1") == "ERR closed"
+  expect shop.send("ann", "DONE t1") == "ERR closed"
+  expect shop.send("ann", "TAKE") == "OK 1\nt2 taken technician=ann -- laptop"
+}

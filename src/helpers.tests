@@ -3,6 +3,7 @@ import server/saved_state
 import ./commands
 import ./job { Times }
 import ./protocol
+import ./queries
 import ./shop { Shop }
 
 pub const lease = 4h
@@ -28,6 +29,7 @@ pub fn without_times(reply: Str) -> Text {
 fn TestShop.respond(edit self, technician: Str, line: Str) -> Text {
   match protocol.parse(line, some(technician)) {
     :hello(_) => panic("that belongs to a connection")
+    :query(query) => queries.run(@shop, query)
     :command(command) => {
       var draft = copy @shop, tx = saved_state.fake_tx("", @now)
       reply = commands.run(edit draft, command, Times { now: @now, lease_ends: @now + lease })

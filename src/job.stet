@@ -11,14 +11,10 @@ pub type Status =
   | ready        // Anyone may take it.
   | taken(Hold)  // It's on a technician's bench.
   | done
+  | canceled
 
-pub fn Status.name(self) -> Str {
-  match self {
-    :ready => "ready"
-    :taken(_) => "taken"
-    :done => "done"
-  }
-}
+// A status without its details, as clients name it.
+pub type Stage = ready | taken | done | canceled
 
 // The time of a change, and when a hold that begins then would end.
 pub data Times { now: Moment, lease_ends: Moment }
@@ -36,12 +32,21 @@ pub fn Job.new(number: Int, description: Description, now: Moment) -> Job {
   Job { number, description, since: now }
 }
 
-pub fn Job.is_open(self) -> Bool { @status is not :done }
+pub fn Job.stage(self) -> Stage {
+  match @status {
+    :ready => :ready
+    :taken(_) => :taken
+    :done => :done
+    :canceled => :canceled
+  }
+}
+
+pub fn Job.is_open(self) -> Bool { not (@status is :done | :canceled) }
 
 pub fn Job.hold(self) -> Hold? {
   match @status {
     :taken(hold) => hold
-    :ready | :done => none
+    :ready | :done | :canceled => none
   }
 }
 
@@ -84,4 +89,9 @@ pub fn Job.release(edit self, technician: Technician, now: Moment) {
 pub fn Job.complete(edit self, technician: Technician, now: Moment) {
   @check_taken_by(technician)
   @move_to(:done, now)
+}
+
+pub fn Job.cancel(edit self, now: Moment) {
+  @check_open()
+  @move_to(:canceled, now)
 }

@@ -1,8 +1,12 @@
 // Parses a line into a request. README.md lists the commands.
+import ./job { Stage }
 import ./names { Description, Name, Technician, Ticket, parse_description, parse_name }
 import ./rejection { Rejection }
 
-pub type Request = hello(Technician) | command(Command)
+pub type Request = hello(Technician) | query(Query) | command(Command)
+
+// A request that only reads. With no stage, `jobs` lists all that are open.
+pub type Query = show(ticket: Ticket) | jobs(stage: Stage?, after: Ticket?)
 
 // A request that changes the shop.
 pub type Command =
@@ -10,6 +14,7 @@ pub type Command =
   | take_job(technician: Technician, chosen: Ticket?)
   | release(technician: Technician, ticket: Ticket)
   | complete(technician: Technician, ticket: Ticket)
+  | cancel(ticket: Ticket)
 
 // `caller` is the name that the connection has given, if any.
 pub fn parse(line: [u8], caller: Technician?) -> Request {
@@ -23,6 +28,12 @@ pub fn parse(line: [u8], caller: Technician?) -> Request {
     "TAKE" => :command(:take_job(known(caller), optional_name(rest)))
     "RELEASE" => :command(:release(known(caller), one_name(rest)))
     "DONE" => :command(:complete(known(caller), one_name(rest)))
+    "CANCEL" => :command(:cancel(one_name(rest)))
+    "SHOW" => :query(:show(one_name(rest)))
+    "JOBS" => {
+      (stage, after) = cut_word(rest)
+      :query(:jobs(parse_stage(stage), optional_name(after)))
+    }
     else => fail Rejection.unknown_command
   }
 }
@@ -49,4 +60,10 @@ fn optional_name(arguments: Str) -> Name? {
     [word] => parse_name(word)
     else => fail Rejection.bad_arguments
   }
+}
+
+fn parse_stage(word: Str) -> Stage? {
+  name = word.lower_ascii()
+  if name is "" | "open" { return none }
+  some(Stage.from_name(name) else fail Rejection.bad_status)
 }

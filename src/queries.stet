@@ -1,6 +1,17 @@
-// Words what clients are told about the shop.
+// Answers the requests that only read.
+import ./job { Stage }
 import ./names { Ticket }
+import ./protocol { Query }
 import ./shop { Shop }
+
+const lines_per_page = 100
+
+pub fn run(shop: Shop, query: Query) -> Text {
+  listing(match query {
+    :show(ticket) => [describe(shop, ticket)]
+    :jobs(stage, after) => page_of_jobs(shop, stage, after).map(ticket => describe(shop, ticket))
+  })
+}
 
 pub fn listing(lines: [Text]) -> Text {
   var reply = "OK {lines.size}"
@@ -8,10 +19,17 @@ pub fn listing(lines: [Text]) -> Text {
   reply
 }
 
+fn page_of_jobs(shop: Shop, stage: Stage?, after: Ticket?) -> List<Ticket> {
+  last = if after is some(ticket) { shop.job(ticket).number } else { 0 }
+  name =
+    stage?.name else return shop.jobs.all_by(it => it.open).after(last).limit(lines_per_page).keys()
+  shop.jobs.all_by(it => it.stage).under(name).after((name, last)).limit(lines_per_page).keys()
+}
+
 // A job's line leaves out the fields that are empty. Only its description can have spaces.
 pub fn describe(shop: Shop, ticket: Ticket) -> Text {
   job = shop.job(ticket)
-  var line = "{ticket} {job.status.name()} since={Moment.from_seconds(job.since.seconds())}"
+  var line = "{ticket} {job.stage().name} since={job.since}"
   if job.technician() is some(technician) { line.add(" technician={technician}") }
   "{line} -- {job.description}"
 }

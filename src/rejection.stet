@@ -11,6 +11,8 @@ pub table Rejection | message: Str {
   held              | "the job is held for another technician"
   hands_full        | "you already have another job"
   not_yours         | "you haven't taken that job"
+  bad_status        | "there's no such status"
+  too_many_jobs     | "the shop has as many open jobs as it can hold"
 }
 
 pub fn Rejection.reply(self) -> Text { "ERR {@name} {@message}" }

@@ -2,19 +2,23 @@
 // method doesn't have to undo its earlier edits.
 import server/saved_state
 import server/store
-import ./job { Job, Times }
+import ./job { Job, Stage, Times }
 import ./names { Description, Technician, Ticket }
 import ./rejection { Rejection }
 
+const max_open_jobs = 10_000
+
 pub data JobIndexes {
-  status: store.Index<(Text, Int)>,  // the status's name, and the job's number
-  bench: store.Index<Technician>,    // who has taken it
+  open: store.Index<Int>,           // the job's number
+  stage: store.Index<(Text, Int)>,  // the stage's name, and the job's number
+  bench: store.Index<Technician>,   // who has taken it
   hold_end: store.Index<(Moment, Int)>,
 }
 
 pub JobIndexes is store.Indexes<Ticket, Job> {
   fn add_keys(edit self, _ticket: Ticket, job: Job) {
-    @status.add((job.status.name(), job.number))
+    if job.is_open() { @open.add(job.number) }
+    @stage.add((job.stage().name, job.number))
     if job.status is :taken(hold) { @bench.add_unique(hold.technician) }
     if job.hold() is some(hold) { @hold_end.add((hold.until, job.number)) }
   }
@@ -34,6 +38,9 @@ pub Shop is saved_state.Stored {
   fn rules(before: Shop, after: Shop, edit tx: saved_state.Tx) {
     keeps_jobs = after.jobs.all_changes(before.jobs, (_, _, job) => job is not none)
     tx.guard_rule("a job is never removed", keeps_jobs)
+
+    closed_is_final = after.jobs.all_old_rows(before.jobs, job => job.is_open())
+    tx.guard_rule("a closed job never changes", closed_is_final)
   }
 }
 
@@ -43,6 +50,7 @@ pub fn Shop.job(self, ticket: Ticket) -> Job { @jobs.get(ticket) else fail Rejec
 
 pub fn Shop.add(edit self, ticket: Ticket, description: Description, now: Moment) {
   if @jobs.has(ticket) { fail Rejection.duplicate }
+  if @jobs.all_by(it => it.open).count() >= max_open_jobs { fail Rejection.too_many_jobs }
   @jobs.insert(ticket, Job(@jobs.size() + 1, description, now))
 }
 
@@ -57,7 +65,7 @@ fn Shop.bench_of(self, technician: Technician) -> Ticket? {
 pub fn Shop.next_for(self, technician: Technician, now: Moment) -> Ticket? {
   @bench_of(technician)
     else @jobs.all_by(it => it.hold_end).through(now).limit(1).keys().first()
-    else @jobs.all_by(it => it.status).under("ready").limit(1).keys().first()
+    else @jobs.all_by(it => it.stage).under(Stage.ready.name).limit(1).keys().first()
 }
 
 pub fn Shop.give(edit self, ticket: Ticket, technician: Technician, times: Times) {
@@ -73,8 +81,16 @@ pub fn Shop.release(edit self, ticket: Ticket, technician: Technician, now: Mome
   @jobs.put(ticket, job)
 }
 
+// ## Closing jobs
+
 pub fn Shop.complete(edit self, ticket: Ticket, technician: Technician, now: Moment) {
   var job = @job(ticket)
   job.complete(technician, now)
+  @jobs.put(ticket, job)
+}
+
+pub fn Shop.cancel(edit self, ticket: Ticket, now: Moment) {
+  var job = @job(ticket)
+  job.cancel(now)
   @jobs.put(ticket, job)
 }

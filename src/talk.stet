@@ -8,6 +8,7 @@ import ./commands
 import ./job { Times }
 import ./names { Technician }
 import ./protocol { Command }
+import ./queries
 import ./rejection { Rejection }
 import ./shop { database }
 
@@ -61,6 +62,7 @@ fn respond(line: [u8], edit caller: Technician?, periods: Periods) -> Text {
       caller = technician
       "OK"
     }
+    :query(query) => queries.run(database.state(), query)
     :command(command) => change(command, periods)
   }
 }

@@ -1,0 +1,32 @@
+import ./helpers { TestShop }
+
+test "a job's line says when it last changed" {
+  var shop = TestShop {}
+  shop.send_all("ann", ["ADD t1 phone,  no sound"])
+  shop.now += 90.5s
+  shop.send_all("ann", ["TAKE"])
+  shop.now += 1h
+  shop.send_all("ann", ["TAKE"])
+  expect run(shop.shop, :show("t1"))
+    == "OK 1\nt1 taken since=1970-01-01T00:01:30.500Z technician=ann -- phone,  no sound"
+}
+
+test "jobs are listed by status, oldest first" {
+  var shop = TestShop {}
+  shop.send_all("ann", ["ADD z a", "ADD y b", "ADD x c", "TAKE y", "CANCEL x"])
+  expect shop.send("desk", "JOBS") == "OK 2\nz ready -- a\ny taken technician=ann -- b"
+  expect shop.send("desk", "JOBS ready") == "OK 1\nz ready -- a"
+  expect shop.send("desk", "JOBS Canceled") == "OK 1\nx canceled -- c"
+  expect shop.send("desk", "JOBS done") == "OK 0"
+  expect shop.send("desk", "JOBS lost") == "ERR bad_status"
+  expect shop.send("desk", "SHOW w") == "ERR no_such_job"
+}
+
+test "a long list of jobs comes in pages" {
+  var shop = TestShop {}
+  for i in 1..=101 { shop.send_all("desk", ["ADD t{i} phone"]) }
+  status = each("open", "ready")
+  first = shop.send("desk", "JOBS {status}")
+  expect first.starts_with("OK 100\nt1 ") and first.ends_with("\nt100 ready -- phone")
+  expect shop.send("desk", "JOBS {status} t100") == "OK 1\nt101 ready -- phone"
+}
