@@ -27,5 +27,13 @@ pub fn run(edit shop: Shop, command: Command, times: Times) -> Text {
       shop.cancel(ticket, times.now)
       "OK"
     }
+    :deliver(note, parts) => {
+      shop.deliver(note, parts, times.now)
+      "OK"
+    }
+    :withdraw(note, parts) => {
+      shop.withdraw(note, parts, times.now)
+      "OK"
+    }
   }
 }

@@ -63,3 +63,22 @@ test "anyone can cancel an open job, which frees its technician" {
   expect shop.send("ann", "DONE t1") == "ERR closed"
   expect shop.send("ann", "TAKE") == "OK 1\nt2 taken technician=ann -- laptop"
 }
+
+// ## Stock
+
+test "a delivery that's sent again isn't counted twice" {
+  var shop = TestShop {}
+  shop.send_all("desk", ["DELIVER n1 2*screen battery", "DELIVER n2 screen"])
+  expect shop.send("desk", "DELIVER n1 2*screen battery") == "ERR duplicate"
+  expect shop.send("desk", "STOCK") == "OK 2\nbattery free=1\nscreen free=3"
+  expect shop.send("desk", "STOCK battery") == "OK 1\nscreen free=3"
+}
+
+test "a withdrawal takes all that it names or nothing" {
+  var shop = TestShop {}
+  shop.send_all("desk", ["DELIVER n1 2*screen battery"])
+  expect shop.send("desk", "WITHDRAW w1 screen 2*battery") == "ERR short"
+  expect shop.send("desk", "WITHDRAW w1 screen battery") == "OK"
+  expect shop.send("desk", "WITHDRAW w1 screen") == "ERR duplicate"
+  expect shop.send("desk", "STOCK") == "OK 2\nbattery free=0\nscreen free=1"
+}

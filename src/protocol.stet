@@ -1,12 +1,13 @@
 // Parses a line into a request. README.md lists the commands.
 import ./job { Stage }
-import ./names { Description, Name, Technician, Ticket, parse_description, parse_name }
+import ./names { Description, Name, Note, Part, Technician, Ticket, parse_description, parse_name }
+import ./parts { Parts, parse_parts }
 import ./rejection { Rejection }
 
 pub type Request = hello(Technician) | query(Query) | command(Command)
 
 // A request that only reads. With no stage, `jobs` lists all that are open.
-pub type Query = show(ticket: Ticket) | jobs(stage: Stage?, after: Ticket?)
+pub type Query = show(ticket: Ticket) | jobs(stage: Stage?, after: Ticket?) | stock(after: Part?)
 
 // A request that changes the shop.
 pub type Command =
@@ -15,6 +16,8 @@ pub type Command =
   | release(technician: Technician, ticket: Ticket)
   | complete(technician: Technician, ticket: Ticket)
   | cancel(ticket: Ticket)
+  | deliver(note: Note, parts: Parts)
+  | withdraw(note: Note, parts: Parts)
 
 // `caller` is the name that the connection has given, if any.
 pub fn parse(line: [u8], caller: Technician?) -> Request {
@@ -29,6 +32,15 @@ pub fn parse(line: [u8], caller: Technician?) -> Request {
     "RELEASE" => :command(:release(known(caller), one_name(rest)))
     "DONE" => :command(:complete(known(caller), one_name(rest)))
     "CANCEL" => :command(:cancel(one_name(rest)))
+    "DELIVER" => {
+      (note, parts) = name_and_text(rest)
+      :command(:deliver(note, parse_parts(parts)))
+    }
+    "WITHDRAW" => {
+      (note, parts) = name_and_text(rest)
+      :command(:withdraw(note, parse_parts(parts)))
+    }
+    "STOCK" => :query(:stock(optional_name(rest)))
     "SHOW" => :query(:show(one_name(rest)))
     "JOBS" => {
       (stage, after) = cut_word(rest)

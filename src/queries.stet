@@ -1,6 +1,6 @@
 // Answers the requests that only read.
 import ./job { Stage }
-import ./names { Ticket }
+import ./names { Part, Ticket }
 import ./protocol { Query }
 import ./shop { Shop }
 
@@ -10,6 +10,7 @@ pub fn run(shop: Shop, query: Query) -> Text {
   listing(match query {
     :show(ticket) => [describe(shop, ticket)]
     :jobs(stage, after) => page_of_jobs(shop, stage, after).map(ticket => describe(shop, ticket))
+    :stock(after) => page_of_stock(shop, after)
   })
 }
 
@@ -24,6 +25,11 @@ fn page_of_jobs(shop: Shop, stage: Stage?, after: Ticket?) -> List<Ticket> {
   name =
     stage?.name else return shop.jobs.all_by(it => it.open).after(last).limit(lines_per_page).keys()
   shop.jobs.all_by(it => it.stage).under(name).after((name, last)).limit(lines_per_page).keys()
+}
+
+fn page_of_stock(shop: Shop, after: Part?) -> List<Text> {
+  page = shop.shelf.stock.all().after(after else "").limit(lines_per_page).keys()
+  page.map(part => "{part} free={shop.shelf.free(part)}")
 }
 
 // A job's line leaves out the fields that are empty. Only its description can have spaces.

@@ -13,6 +13,9 @@ pub table Rejection | message: Str {
   not_yours         | "you haven't taken that job"
   bad_status        | "there's no such status"
   too_many_jobs     | "the shop has as many open jobs as it can hold"
+  bad_count         | "a part's count is from 1 to 10000"
+  too_many_parts    | "that's more parts than can be kept"
+  short             | "there aren't that many"
 }
 
 pub fn Rejection.reply(self) -> Text { "ERR {@name} {@message}" }

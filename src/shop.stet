@@ -3,8 +3,10 @@
 import server/saved_state
 import server/store
 import ./job { Job, Stage, Times }
-import ./names { Description, Technician, Ticket }
+import ./names { Description, Note, Technician, Ticket }
+import ./parts { Parts }
 import ./rejection { Rejection }
+import ./shelf { Shelf }
 
 const max_open_jobs = 10_000
 
@@ -27,6 +29,7 @@ pub JobIndexes is store.Indexes<Ticket, Job> {
 pub type Shop {
   // A job stays here after it's closed, so that its ticket can't be used again.
   pub readonly jobs: store.Table<Ticket, Job, store.InMemory, JobIndexes> = store.Table(),
+  pub readonly shelf: Shelf = Shelf(),
 }
 
 pub Shop is store.Tables
@@ -79,6 +82,16 @@ pub fn Shop.release(edit self, ticket: Ticket, technician: Technician, now: Mome
   var job = @job(ticket)
   job.release(technician, now)
   @jobs.put(ticket, job)
+}
+
+// ## Parts
+
+pub fn Shop.deliver(edit self, note: Note, parts: Parts, now: Moment) {
+  @shelf.deliver(note, parts, now)
+}
+
+pub fn Shop.withdraw(edit self, note: Note, parts: Parts, now: Moment) {
+  @shelf.withdraw(note, parts, now)
 }
 
 // ## Closing jobs
