@@ -16,6 +16,9 @@ pub table Rejection | message: Str {
   bad_count         | "a part's count is from 1 to 10000"
   too_many_parts    | "that's more parts than can be kept"
   short             | "there aren't that many"
+  bad_condition     | "a condition looks like: screen & (a | 2*b) & @approved"
+  ambiguous         | "use parentheses to mix & with |"
+  too_complex       | "a condition has at most 16 terms, and 64 ways to be met"
 }
 
 pub fn Rejection.reply(self) -> Text { "ERR {@name} {@message}" }
