@@ -1,5 +1,6 @@
 // Carries out the requests that change the shop, and words their replies.
 import ./job { Times }
+import ./names { Ticket }
 import ./protocol { Command }
 import ./queries
 import ./shop { Shop }
@@ -19,21 +20,33 @@ pub fn run(edit shop: Shop, command: Command, times: Times) -> Text {
       shop.release(ticket, technician, times.now)
       "OK"
     }
+    :park(technician, ticket, condition) => {
+      shop.park(ticket, technician, condition, times)
+      queries.listing([queries.describe(shop, ticket)])
+    }
     :complete(technician, ticket) => {
       shop.complete(ticket, technician, times.now)
       "OK"
     }
     :cancel(ticket) => {
-      shop.cancel(ticket, times.now)
-      "OK"
+      woken = shop.cancel(ticket, times)
+      list_woken(shop, woken)
     }
     :deliver(note, parts) => {
-      shop.deliver(note, parts, times.now)
-      "OK"
+      woken = shop.deliver(note, parts, times)
+      list_woken(shop, woken)
     }
     :withdraw(note, parts) => {
       shop.withdraw(note, parts, times.now)
       "OK"
     }
   }
+}
+
+// These lines are short, since one delivery may wake every job in the shop.
+fn list_woken(shop: Shop, tickets: [Ticket]) -> Text {
+  queries.listing(tickets.map(ticket => {
+    technician = shop.job(ticket).technician() else panic("a job wakes for a technician")
+    "{ticket} woken technician={technician}"
+  }))
 }

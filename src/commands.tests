@@ -1,4 +1,4 @@
-import ./helpers { TestShop, lease }
+import ./helpers { TestShop, keep, lease }
 
 // ## Taking jobs
 
@@ -58,7 +58,7 @@ test "a late technician can finish a job that nobody else has taken" {
 test "anyone can cancel an open job, which frees its technician" {
   var shop = TestShop {}
   shop.send_all("ann", ["ADD t1 phone", "ADD t2 laptop", "TAKE"])
-  expect shop.send("desk", "CANCEL t1") == "OK"
+  expect shop.send("desk", "CANCEL t1") == "OK 0"
   expect shop.send("desk", "CANCEL t1") == "ERR closed"
   expect shop.send("ann", "DONE t1") == "ERR closed"
   expect shop.send("ann", "TAKE") == "OK 1\nt2 taken technician=ann -- laptop"
@@ -70,8 +70,8 @@ test "a delivery that's sent again isn't counted twice" {
   var shop = TestShop {}
   shop.send_all("desk", ["DELIVER n1 2*screen battery", "DELIVER n2 screen"])
   expect shop.send("desk", "DELIVER n1 2*screen battery") == "ERR duplicate"
-  expect shop.send("desk", "STOCK") == "OK 2\nbattery free=1\nscreen free=3"
-  expect shop.send("desk", "STOCK battery") == "OK 1\nscreen free=3"
+  expect shop.send("desk", "STOCK") == "OK 2\nbattery free=1 reserved=0\nscreen free=3 reserved=0"
+  expect shop.send("desk", "STOCK battery") == "OK 1\nscreen free=3 reserved=0"
 }
 
 test "a withdrawal takes all that it names or nothing" {
@@ -80,5 +80,77 @@ test "a withdrawal takes all that it names or nothing" {
   expect shop.send("desk", "WITHDRAW w1 screen 2*battery") == "ERR short"
   expect shop.send("desk", "WITHDRAW w1 screen battery") == "OK"
   expect shop.send("desk", "WITHDRAW w1 screen") == "ERR duplicate"
-  expect shop.send("desk", "STOCK") == "OK 2\nbattery free=0\nscreen free=1"
+  expect shop.send("desk", "STOCK") == "OK 2\nbattery free=0 reserved=0\nscreen free=1 reserved=0"
+}
+
+// ## Parking and waking
+
+test "a job takes none of its parts until all are there" {
+  var shop = TestShop {}
+  shop.park_new("ann", "t1", "screen & (battery-a | battery-b)")
+  expect shop.send("desk", "DELIVER n1 screen") == "OK 0"
+  expect shop.send("desk", "STOCK") == "OK 1\nscreen free=1 reserved=0"
+  expect shop.send("ann", "TAKE") == "OK 0"
+  expect shop.send("ann", "TAKE t1") == "ERR parked"
+
+  expect shop.send("desk", "DELIVER n2 battery-b battery-a") == "OK 1\nt1 woken technician=ann"
+  expect shop.send("ann", "TAKE") == "OK 1\nt1 taken technician=ann parts=battery-a,screen -- phone"
+  expect shop.send("desk", "WITHDRAW w1 screen") == "ERR short"
+
+  shop.send_all("ann", ["DONE t1"])
+  expect shop.send("desk", "STOCK")
+    == "OK 3\nbattery-a free=0 reserved=0\nbattery-b free=1 reserved=0\nscreen free=0 reserved=0"
+}
+
+test "a part goes to the oldest job that it completes" {
+  var shop = TestShop {}
+  shop.send_all("ann", ["ADD z phone", "ADD y phone", "ADD x phone"])
+  shop.send_all("ann", ["TAKE x", "PARK x screen", "TAKE y", "PARK y screen"])
+  shop.send_all("ann", ["TAKE z", "PARK z screen & frame"])
+  expect shop.send("desk", "DELIVER n1 screen") == "OK 1\ny woken technician=ann"
+  expect shop.send("desk", "CANCEL y") == "OK 1\nx woken technician=ann"
+}
+
+test "a job whose parts are in stock wakes as it's parked, and parking it again asks for more" {
+  var shop = TestShop {}
+  shop.send_all("ann", ["DELIVER n1 screen", "ADD t1 phone", "TAKE"])
+  expect shop.send("ann", "PARK t1 screen") == "OK 1\nt1 woken technician=ann parts=screen -- phone"
+  expect shop.send("ann", "PARK t1 screen") == "ERR not_yours"
+
+  shop.send_all("ann", ["TAKE", "PARK t1 screen"])
+  expect shop.send("desk", "DELIVER n2 screen") == "OK 1\nt1 woken technician=ann"
+  expect shop.send("ann", "TAKE") == "OK 1\nt1 taken technician=ann parts=2*screen -- phone"
+}
+
+test "only its technician can change a parked job's condition" {
+  var shop = TestShop {}
+  shop.park_new("ann", "t1", "rare")
+  expect shop.send("bob", "PARK t1 common") == "ERR not_yours"
+  shop.send_all("ann", ["PARK t1 common"])
+  expect shop.send("desk", "DELIVER n1 rare") == "OK 0"
+  expect shop.send("desk", "DELIVER n2 common") == "OK 1\nt1 woken technician=ann"
+}
+
+test "a woken job is kept for its technician for a while, and comes before new jobs" {
+  var shop = TestShop {}
+  shop.send_all("desk", ["ADD old radio"])
+  shop.park_new("ann", "t1", "screen")
+  shop.send_all("desk", ["DELIVER n1 screen"])
+
+  shop.now += keep - 1ms
+  expect shop.shop.next_for("ann", shop.now) == "t1"
+  expect shop.shop.next_for("bob", shop.now) == "old"
+  expect shop.send("bob", "TAKE t1") == "ERR held"
+  shop.now += 1ms
+  expect shop.send("bob", "TAKE") == "OK 1\nt1 taken technician=bob parts=screen -- phone"
+}
+
+test "a job can't go on gathering kinds of part forever" {
+  var shop = TestShop {}
+  shop.send_all("ann", ["ADD t1 phone", "TAKE"])
+  for i in 0..100 {
+    shop.send_all("ann", ["DELIVER n{i} p{i}", "PARK t1 p{i}", "TAKE"])
+  }
+
+  expect shop.send("ann", "PARK t1 another") == "ERR too_many_parts"
 }

@@ -29,6 +29,8 @@ pub fn Condition.first_met(self, replies: Set<Reply>, free: pure fn(Part) -> Int
   @ways.first_where(way => way.is_met(replies, free))
 }
 
+pub fn Condition.parts(self) -> Set<Part> { Set.of(@ways.flat_map(way => way.parts.keys())) }
+
 // ## Parsing
 
 pub fn parse_condition(text: Str) -> Condition {

@@ -1,12 +1,13 @@
 // Runs requests on a Shop as talk.stet does, but with no network or disk.
 import server/saved_state
 import ./commands
-import ./job { Times }
 import ./protocol
 import ./queries
 import ./shop { Shop }
+import ./talk { Periods }
 
 pub const lease = 4h
+pub const keep = 15m
 
 pub data TestShop { shop: Shop = Shop(), now: Moment = Moment.epoch() }
 
@@ -22,6 +23,11 @@ pub fn TestShop.send_all(edit self, technician: Str, lines: [Str]) {
   for line in lines { expect @send(technician, line).starts_with("OK") }
 }
 
+// Adds a job, and has the technician take it and park it.
+pub fn TestShop.park_new(edit self, technician: Str, ticket: Str, condition: Str) {
+  @send_all(technician, ["ADD {ticket} phone", "TAKE {ticket}", "PARK {ticket} {condition}"])
+}
+
 pub fn without_times(reply: Str) -> Text {
   reply.split(' ').filter(word => not word.starts_with("since=")).join(" ")
 }
@@ -32,7 +38,7 @@ fn TestShop.respond(edit self, technician: Str, line: Str) -> Text {
     :query(query) => queries.run(@shop, query)
     :command(command) => {
       var draft = copy @shop, tx = saved_state.fake_tx("", @now)
-      reply = commands.run(edit draft, command, Times { now: @now, lease_ends: @now + lease })
+      reply = commands.run(edit draft, command, Periods { lease, keep }.from(@now))
       saved_state.run_rules(@shop, draft, edit tx)
       expect tx.broken_rule is none
       @shop = draft

@@ -1,6 +1,8 @@
 // One repair job, and the steps that it may take. Other modules can't write its fields.
 import server/store
-import ./names { Description, Technician }
+import ./condition { Condition }
+import ./names { Description, Part, Technician }
+import ./parts { Parts }
 import ./rejection { Rejection }
 
 // Nobody else may take the job until this time. After it, the job is still its technician's until
@@ -10,14 +12,16 @@ pub data Hold { technician: Technician, until: Moment }
 pub type Status =
   | ready        // Anyone may take it.
   | taken(Hold)  // It's on a technician's bench.
+  | parked(technician: Technician, condition: Condition)
+  | woken(Hold)  // Its condition has been met, and its parts are reserved.
   | done
   | canceled
 
 // A status without its details, as clients name it.
-pub type Stage = ready | taken | done | canceled
+pub type Stage = ready | taken | parked | woken | done | canceled
 
 // The time of a change, and when a hold that begins then would end.
-pub data Times { now: Moment, lease_ends: Moment }
+pub data Times { now: Moment, lease_ends: Moment, keep_ends: Moment }
 
 pub type Job {
   pub readonly number: Int,  // Jobs are numbered as they arrive, and the oldest is served first.
@@ -36,6 +40,8 @@ pub fn Job.stage(self) -> Stage {
   match @status {
     :ready => :ready
     :taken(_) => :taken
+    :parked(_, _) => :parked
+    :woken(_) => :woken
     :done => :done
     :canceled => :canceled
   }
@@ -45,12 +51,14 @@ pub fn Job.is_open(self) -> Bool { not (@status is :done | :canceled) }
 
 pub fn Job.hold(self) -> Hold? {
   match @status {
-    :taken(hold) => hold
-    :ready | :done | :canceled => none
+    :taken(hold) | :woken(hold) => hold
+    :ready | :parked(_, _) | :done | :canceled => none
   }
 }
 
-pub fn Job.technician(self) -> Technician? { @hold()?.technician }
+pub fn Job.technician(self) -> Technician? {
+  if @status is :parked(technician, _) { technician } else { @hold()?.technician }
+}
 
 pub fn Job.is_taken_by(self, technician: Technician) -> Bool {
   @status is :taken(hold) and hold.technician == technician
@@ -73,6 +81,7 @@ fn Job.move_to(edit self, take status: Status, now: Moment) {
 // Giving a technician the job that they already have renews their lease.
 pub fn Job.give_to(edit self, technician: Technician, times: Times) {
   @check_open()
+  if @status is :parked(_, _) { fail Rejection.parked }
   if @hold() is some(hold) and hold.technician != technician and times.now < hold.until {
     fail Rejection.held
   }
@@ -84,6 +93,22 @@ pub fn Job.give_to(edit self, technician: Technician, times: Times) {
 pub fn Job.release(edit self, technician: Technician, now: Moment) {
   @check_taken_by(technician)
   @move_to(:ready, now)
+}
+
+// A technician may also change the condition of a job that they've parked, as when a part turns out
+// to be unobtainable.
+pub fn Job.park(edit self, technician: Technician, take condition: Condition, now: Moment) {
+  has_parked_it = @status is :parked(owner, _) and owner == technician
+  if not has_parked_it { @check_taken_by(technician) }
+  @move_to(:parked(technician, condition), now)
+}
+
+// Wakes the job if it's parked and its condition is met, and returns the parts that it takes.
+pub fn Job.wake(edit self, free: pure fn(Part) -> Int, times: Times) -> Parts? {
+  :parked(technician, condition) = @status else return none
+  way = copy try condition.first_met(Set(), free)
+  @move_to(:woken(Hold { technician, until: times.keep_ends }), times.now)
+  way.parts
 }
 
 pub fn Job.complete(edit self, technician: Technician, now: Moment) {

@@ -1,4 +1,4 @@
-// parts-queue --listen HOST:PORT [--data DIR] [--lease TIME]
+// parts-queue --listen HOST:PORT [--data DIR] [--lease TIME] [--keep TIME]
 //
 // A repair shop's queue of jobs, with a line-based protocol. README.md lists the commands.
 import cli
@@ -14,7 +14,10 @@ data Options is cli.Cli {
   listen: net.Address,   // where terminals connect
   data: cli.File?,       // the folder that holds the shop's data (data by default)
   lease: Duration = 4h,  // how long a job that was taken is held for its technician
-} where 1s <= lease <= 8760h, "--lease has to be from a second to a year"
+  keep: Duration = 15m,  // how long a job that has woken is kept for its technician
+}
+  where 1s <= lease <= 8760h, "--lease has to be from a second to a year",
+    0s <= keep <= 8760h, "--keep can't be over a year"
 
 // The exit code is 2 for a bad option, 3 if the data is in use, 4 if it's damaged, and 1 for any
 // other failure.
@@ -23,7 +26,8 @@ fn main() {
   options = cli.read<Options>("parts-queue")
   folder: Path = options.data?.path() else "data"
   with saved_state.Store = database.open_in(folder) {
-    database.upkeep().run(() => listen(options.listen, talk.Periods { lease: options.lease }))
+    database.upkeep()
+      .run(() => listen(options.listen, talk.Periods { lease: options.lease, keep: options.keep }))
   }
 }
 

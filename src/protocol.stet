@@ -1,4 +1,5 @@
 // Parses a line into a request. README.md lists the commands.
+import ./condition { Condition, parse_condition }
 import ./job { Stage }
 import ./names { Description, Name, Note, Part, Technician, Ticket, parse_description, parse_name }
 import ./parts { Parts, parse_parts }
@@ -14,6 +15,7 @@ pub type Command =
   | add(ticket: Ticket, description: Description)
   | take_job(technician: Technician, chosen: Ticket?)
   | release(technician: Technician, ticket: Ticket)
+  | park(technician: Technician, ticket: Ticket, condition: Condition)
   | complete(technician: Technician, ticket: Ticket)
   | cancel(ticket: Ticket)
   | deliver(note: Note, parts: Parts)
@@ -30,6 +32,10 @@ pub fn parse(line: [u8], caller: Technician?) -> Request {
     }
     "TAKE" => :command(:take_job(known(caller), optional_name(rest)))
     "RELEASE" => :command(:release(known(caller), one_name(rest)))
+    "PARK" => {
+      (ticket, condition) = name_and_text(rest)
+      :command(:park(known(caller), ticket, parse_condition(condition)))
+    }
     "DONE" => :command(:complete(known(caller), one_name(rest)))
     "CANCEL" => :command(:cancel(one_name(rest)))
     "DELIVER" => {

@@ -1,6 +1,7 @@
 // Answers the requests that only read.
 import ./job { Stage }
 import ./names { Part, Ticket }
+import ./parts { item_text }
 import ./protocol { Query }
 import ./shop { Shop }
 
@@ -28,8 +29,8 @@ fn page_of_jobs(shop: Shop, stage: Stage?, after: Ticket?) -> List<Ticket> {
 }
 
 fn page_of_stock(shop: Shop, after: Part?) -> List<Text> {
-  page = shop.shelf.stock.all().after(after else "").limit(lines_per_page).keys()
-  page.map(part => "{part} free={shop.shelf.free(part)}")
+  page = shop.shelf.stock.all().after(after else "").limit(lines_per_page).to_list()
+  page.map(((part, stock)) => "{part} free={shop.shelf.free(part)} reserved={stock.reserved}")
 }
 
 // A job's line leaves out the fields that are empty. Only its description can have spaces.
@@ -37,5 +38,15 @@ pub fn describe(shop: Shop, ticket: Ticket) -> Text {
   job = shop.job(ticket)
   var line = "{ticket} {job.stage().name} since={job.since}"
   if job.technician() is some(technician) { line.add(" technician={technician}") }
+  add_list(
+    edit line,
+    "parts",
+    shop.shelf.reserved_for(ticket).map(it => item_text(it.part, it.count)),
+  )
+  if job.status is :parked(_, condition) { line.add(" needs={condition.text}") }
   "{line} -- {job.description}"
+}
+
+fn add_list(edit line: Text, label: Str, items: [Text]) {
+  if not items.is_empty() { line.add(" {label}={items.join(",")}") }
 }

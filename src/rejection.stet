@@ -19,6 +19,7 @@ pub table Rejection | message: Str {
   bad_condition     | "a condition looks like: screen & (a | 2*b) & @approved"
   ambiguous         | "use parentheses to mix & with |"
   too_complex       | "a condition has at most 16 terms, and 64 ways to be met"
+  parked            | "the job is still waiting"
 }
 
 pub fn Rejection.reply(self) -> Text { "ERR {@name} {@message}" }

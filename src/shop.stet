@@ -2,27 +2,36 @@
 // method doesn't have to undo its earlier edits.
 import server/saved_state
 import server/store
+import ./condition { Condition }
 import ./job { Job, Stage, Times }
-import ./names { Description, Note, Technician, Ticket }
+import ./names { Description, Note, Part, Technician, Ticket }
 import ./parts { Parts }
 import ./rejection { Rejection }
 import ./shelf { Shelf }
 
 const max_open_jobs = 10_000
+const max_kinds_of_part = 100  // A job that holds this many can't be parked again.
 
 pub data JobIndexes {
-  open: store.Index<Int>,           // the job's number
-  stage: store.Index<(Text, Int)>,  // the stage's name, and the job's number
-  bench: store.Index<Technician>,   // who has taken it
+  open: store.Index<Int>,                    // the job's number
+  stage: store.Index<(Text, Int)>,           // the stage's name, and the job's number
+  bench: store.Index<Technician>,            // who has taken it
+  kept_for: store.Index<(Technician, Int)>,  // who it has woken for, and its number
   hold_end: store.Index<(Moment, Int)>,
+  wanted: store.Index<Part>,  // each part that its condition names
 }
 
 pub JobIndexes is store.Indexes<Ticket, Job> {
   fn add_keys(edit self, _ticket: Ticket, job: Job) {
     if job.is_open() { @open.add(job.number) }
     @stage.add((job.stage().name, job.number))
-    if job.status is :taken(hold) { @bench.add_unique(hold.technician) }
     if job.hold() is some(hold) { @hold_end.add((hold.until, job.number)) }
+    match job.status {
+      :taken(hold) => @bench.add_unique(hold.technician)
+      :woken(hold) => @kept_for.add((hold.technician, job.number))
+      :parked(_, condition) => for part in condition.parts() { @wanted.add(part) }
+      :ready | :done | :canceled => {}
+    }
   }
 }
 
@@ -44,6 +53,16 @@ pub Shop is saved_state.Stored {
 
     closed_is_final = after.jobs.all_old_rows(before.jobs, job => job.is_open())
     tx.guard_rule("a closed job never changes", closed_is_final)
+
+    reservations_add_up = after.shelf.reservations.totals_match(
+      before.shelf.reservations,
+      key: reservation => reservation.part,
+      amount: reservation => reservation.count,
+      totals: after.shelf.stock,
+      totals_before: before.shelf.stock,
+      total: stock => stock.reserved,
+    )
+    tx.guard_rule("a part's reserved count is the sum of its reservations", reservations_add_up)
   }
 }
 
@@ -63,10 +82,11 @@ fn Shop.bench_of(self, technician: Technician) -> Ticket? {
   @jobs.all_with_key(it => it.bench, technician).keys().first()
 }
 
-// The job that a technician should work on. Their own comes first, then work that someone else
+// The job that a technician should work on. Their own come first, then work that someone else
 // began and has left too long, and then the oldest that nobody has.
 pub fn Shop.next_for(self, technician: Technician, now: Moment) -> Ticket? {
   @bench_of(technician)
+    else @jobs.all_by(it => it.kept_for).under(technician).limit(1).keys().first()
     else @jobs.all_by(it => it.hold_end).through(now).limit(1).keys().first()
     else @jobs.all_by(it => it.stage).under(Stage.ready.name).limit(1).keys().first()
 }
@@ -84,10 +104,52 @@ pub fn Shop.release(edit self, ticket: Ticket, technician: Technician, now: Mome
   @jobs.put(ticket, job)
 }
 
-// ## Parts
+// ## Parking and waking
+// Each change that could meet a condition wakes the jobs itself, and returns their tickets.
 
-pub fn Shop.deliver(edit self, note: Note, parts: Parts, now: Moment) {
-  @shelf.deliver(note, parts, now)
+pub fn Shop.park(
+  edit self,
+  ticket: Ticket,
+  technician: Technician,
+  condition: Condition,
+  times: Times,
+) {
+  var job = @job(ticket)
+  job.park(technician, condition, times.now)
+  if @shelf.reserved_for(ticket).size >= max_kinds_of_part { fail Rejection.too_many_parts }
+  @jobs.put(ticket, job)
+
+  // What it's waiting for may be here already.
+  _ = @wake(ticket, times)
+}
+
+// Wakes the job if it's parked and its condition is met, and returns whether it did.
+fn Shop.wake(edit self, ticket: Ticket, times: Times) -> Bool {
+  var job = @job(ticket)
+  parts = job.wake(part => @shelf.free(part), times) else return false
+  @shelf.reserve(ticket, parts)
+  @jobs.put(ticket, job)
+  true
+}
+
+// Offers parts that have become free to the jobs that name them, oldest first. One pass is enough,
+// since a job that wakes never frees anything.
+fn Shop.offer(edit self, parts: [Part], times: Times) -> List<Ticket> {
+  var waiting = Set<Ticket>(), woken = List<Ticket>()
+  for part in parts {
+    waiting.extend(@jobs.all_with_key(it => it.wanted, part).keys())
+  }
+
+  for (_, ticket) in waiting.map(ticket => (@job(ticket).number, copy ticket)).sorted() {
+    if @wake(ticket, times) { woken.push(ticket) }
+  }
+
+  woken
+}
+
+pub fn Shop.deliver(edit self, note: Note, parts: Parts, times: Times) -> List<Ticket> {
+  @shelf.deliver(note, parts, times.now)
+  @offer(parts.keys(), times)
 }
 
 pub fn Shop.withdraw(edit self, note: Note, parts: Parts, now: Moment) {
@@ -100,10 +162,16 @@ pub fn Shop.complete(edit self, ticket: Ticket, technician: Technician, now: Mom
   var job = @job(ticket)
   job.complete(technician, now)
   @jobs.put(ticket, job)
+  @shelf.use_up(ticket)
 }
 
-pub fn Shop.cancel(edit self, ticket: Ticket, now: Moment) {
+// Returns the jobs that its parts have woken.
+pub fn Shop.cancel(edit self, ticket: Ticket, times: Times) -> List<Ticket> {
   var job = @job(ticket)
-  job.cancel(now)
+  job.cancel(times.now)
   @jobs.put(ticket, job)
+
+  reserved = @shelf.reserved_for(ticket)
+  for reservation in reserved { @shelf.put_back(ticket, reservation.part, reservation.count) }
+  @offer(reserved.map(reservation => reservation.part), times)
 }

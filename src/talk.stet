@@ -24,8 +24,12 @@ pub const options: listener.Options = listener.Options {
   files_per_connection: 0,
 }
 
-// How long a job is held for a technician who has taken it.
-pub data Periods { lease: Duration }
+// How long a job is held for its technician, once they've taken it and once it has woken.
+pub data Periods { lease: Duration, keep: Duration }
+
+pub fn Periods.from(self, now: Moment) -> Times {
+  Times { now, lease_ends: now + @lease, keep_ends: now + @keep }
+}
 
 pub fn handle_connection(edit connection: listener.Connection, periods: Periods) {
   var caller: Technician? = none
@@ -69,7 +73,7 @@ fn respond(line: [u8], edit caller: Technician?, periods: Periods) -> Text {
 
 fn change(command: Command, periods: Periods) -> Text {
   database.change(rules.no_caller(), (shop, tx) => {
-    commands.run(edit shop, command, Times { now: tx.now, lease_ends: tx.now + periods.lease })
+    commands.run(edit shop, command, periods.from(tx.now))
   })
 }
 
