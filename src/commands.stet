@@ -32,6 +32,10 @@ pub fn run(edit shop: Shop, command: Command, times: Times) -> Text {
       woken = shop.cancel(ticket, times)
       list_woken(shop, woken)
     }
+    :reply(ticket, reply) => {
+      woken = shop.record_reply(ticket, reply, times)
+      list_woken(shop, woken)
+    }
     :deliver(note, parts) => {
       woken = shop.deliver(note, parts, times)
       list_woken(shop, woken)

@@ -154,3 +154,55 @@ test "a job can't go on gathering kinds of part forever" {
 
   expect shop.send("ann", "PARK t1 another") == "ERR too_many_parts"
 }
+
+// ## Replies
+
+test "a job waits for its own customer's approval, and holds no parts meanwhile" {
+  var shop = TestShop {}
+  shop.park_new("ann", "t1", "screen & @approved")
+  shop.send_all("desk", ["ADD t2 laptop"])
+  for line in ["DELIVER n1 screen approved", "REPLY t2 approved", "REPLY t1 thinking"] {
+    expect shop.send("desk", line) == "OK 0"
+  }
+
+  expect shop.send("desk", "STOCK approved") == "OK 1\nscreen free=1 reserved=0"
+  expect shop.send("desk", "REPLY t1 @Approved") == "OK 1\nt1 woken technician=ann"
+  expect shop.send("desk", "SHOW t1")
+    == "OK 1\nt1 woken technician=ann parts=screen replies=thinking used_replies=approved -- phone"
+}
+
+test "an approval counts wherever it comes among the other steps" {
+  var shop = TestShop {}
+  var lines: List<Str> = [
+    "ADD t1 phone",
+    "TAKE",
+    "RELEASE t1",
+    "TAKE",
+    "PARK t1 screen & @approved",
+    "DELIVER n1 screen",
+  ]
+  lines.insert(each(1..=6), "REPLY t1 approved")
+  shop.send_all("ann", lines)
+  expect shop.shop.job("t1").stage() == :woken
+}
+
+test "an approval of one quote doesn't count for the next, even if it's sent again" {
+  var shop = TestShop {}
+  shop.park_new("ann", "t1", "@approved")
+  shop.send_all("ann", ["REPLY t1 approved", "TAKE"])
+  expect shop.send("desk", "REPLY t1 approved") == "ERR duplicate"
+  expect shop.send("ann", "PARK t1 @approved") == "ERR reply_used"
+
+  shop.send_all("ann", ["PARK t1 @approved-2"])
+  expect shop.send("desk", "REPLY t1 approved-2") == "OK 1\nt1 woken technician=ann"
+}
+
+test "a reply needs an open job that has room for it" {
+  var shop = TestShop {}
+  expect shop.send("desk", "REPLY t1 approved") == "ERR no_such_job"
+  shop.send_all("desk", ["ADD t1 phone"])
+  for i in 0..100 { shop.send_all("desk", ["REPLY t1 r{i}"]) }
+  expect shop.send("desk", "REPLY t1 approved") == "ERR too_many_replies"
+  shop.send_all("desk", ["CANCEL t1"])
+  expect shop.send("desk", "REPLY t1 approved") == "ERR closed"
+}

@@ -1,9 +1,11 @@
 // One repair job, and the steps that it may take. Other modules can't write its fields.
 import server/store
 import ./condition { Condition }
-import ./names { Description, Part, Technician }
+import ./names { Description, Part, Reply, Technician }
 import ./parts { Parts }
 import ./rejection { Rejection }
+
+const max_replies = 100
 
 // Nobody else may take the job until this time. After it, the job is still its technician's until
 // someone else does.
@@ -28,6 +30,11 @@ pub type Job {
   pub readonly description: Description,
   pub readonly status: Status = :ready,
   pub readonly since: Moment,  // When its status or its technician last changed.
+
+  // A reply counts from when it arrives, whatever the job's status, until it has woken the job.
+  // It's then used up, so that an approval of one quote isn't taken for an approval of the next.
+  pub readonly replies: Set<Reply> = Set(),
+  pub readonly used_replies: Set<Reply> = Set(),
 }
 
 pub Job is store.Row
@@ -100,13 +107,23 @@ pub fn Job.release(edit self, technician: Technician, now: Moment) {
 pub fn Job.park(edit self, technician: Technician, take condition: Condition, now: Moment) {
   has_parked_it = @status is :parked(owner, _) and owner == technician
   if not has_parked_it { @check_taken_by(technician) }
+  if condition.ways.any(way => way.replies.has_any(@used_replies)) { fail Rejection.reply_used }
   @move_to(:parked(technician, condition), now)
+}
+
+pub fn Job.record_reply(edit self, reply: Reply) {
+  @check_open()
+  if @replies.has(reply) or @used_replies.has(reply) { fail Rejection.duplicate }
+  if @replies.size + @used_replies.size >= max_replies { fail Rejection.too_many_replies }
+  @replies.add(reply)
 }
 
 // Wakes the job if it's parked and its condition is met, and returns the parts that it takes.
 pub fn Job.wake(edit self, free: pure fn(Part) -> Int, times: Times) -> Parts? {
   :parked(technician, condition) = @status else return none
-  way = copy try condition.first_met(Set(), free)
+  way = copy try condition.first_met(@replies, free)
+  @replies = @replies.difference(way.replies)
+  @used_replies.add_all(way.replies)
   @move_to(:woken(Hold { technician, until: times.keep_ends }), times.now)
   way.parts
 }

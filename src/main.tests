@@ -50,6 +50,59 @@ test "when three technicians ask at once, each job goes to one of them" {
   })
 }
 
+test "an approval and a delivery that race with parking both count" {
+  with_server(() => {
+    send_as("ann", ["ADD t1 phone", "TAKE"])
+    _ = simulate(
+      only: [],
+      () => tasks.all(
+        () => send("ann", "PARK t1 screen & @approved"),
+        () => send("desk", "REPLY t1 approved"),
+        () => send("stores", "DELIVER n1 screen"),
+      ),
+    )
+    expect send("desk", "SHOW t1")
+      == "OK 1\nt1 woken technician=ann parts=screen used_replies=approved -- phone"
+  })
+}
+
+test "when two jobs and a withdrawal want the last part at once, one of them gets it" {
+  with_server(() => {
+    send_as("ann", ["ADD t1 phone", "TAKE", "DELIVER n1 screen"])
+    send_as("bob", ["ADD t2 phone", "TAKE"])
+    (first, second, withdrawal) = simulate(
+      only: [],
+      () => tasks.all(
+        () => send("ann", "PARK t1 screen"),
+        () => send("bob", "PARK t2 screen"),
+        () => send("desk", "WITHDRAW w1 screen"),
+      ),
+    )
+    got_it = [first.contains("parts=screen"), second.contains("parts=screen"), withdrawal == "OK"]
+    expect got_it.count(it => it) == 1
+  })
+}
+
+// This runs many times, with a crash, a power cut or a bad disk at each write in turn.
+test "whatever fails, a delivery wakes its job with all its parts or leaves no trace" {
+  with_server(() => {
+    send_as("ann", ["ADD t1 phone", "TAKE", "PARK t1 screen & battery"])
+    reply = simulate(() => send("stores", "DELIVER n1 screen battery"))
+
+    seen = send("reader", "JOBS woken\nSTOCK")
+    saved = "OK 1\nt1 woken technician=ann parts=battery,screen -- phone\n"
+      + "OK 2\nbattery free=0 reserved=1\nscreen free=0 reserved=1"
+    expect seen == saved or (seen == "OK 0\nOK 0" and not reply.starts_with("OK"))
+    expect seen != saved or not reply.starts_with("ERR not_saved")
+
+    // Sending it again is always safe.
+    _ = send("retry", "DELIVER n1 screen battery")
+    power_loss()
+    start([])
+    expect send("later", "JOBS woken\nSTOCK") == saved
+  })
+}
+
 test "a technician still has their job after a restart" {
   with_server(() => {
     send_as("ann", ["ADD t1 phone", "TAKE"])

@@ -1,7 +1,9 @@
 // Parses a line into a request. README.md lists the commands.
 import ./condition { Condition, parse_condition }
 import ./job { Stage }
-import ./names { Description, Name, Note, Part, Technician, Ticket, parse_description, parse_name }
+import ./names {
+  Description, Name, Note, Part, Reply, Technician, Ticket, parse_description, parse_name,
+}
 import ./parts { Parts, parse_parts }
 import ./rejection { Rejection }
 
@@ -18,6 +20,7 @@ pub type Command =
   | park(technician: Technician, ticket: Ticket, condition: Condition)
   | complete(technician: Technician, ticket: Ticket)
   | cancel(ticket: Ticket)
+  | reply(ticket: Ticket, reply: Reply)
   | deliver(note: Note, parts: Parts)
   | withdraw(note: Note, parts: Parts)
 
@@ -38,6 +41,10 @@ pub fn parse(line: [u8], caller: Technician?) -> Request {
     }
     "DONE" => :command(:complete(known(caller), one_name(rest)))
     "CANCEL" => :command(:cancel(one_name(rest)))
+    "REPLY" => {
+      (ticket, reply) = name_and_text(rest)
+      :command(:reply(ticket, one_name(reply.trim_prefix("@"))))
+    }
     "DELIVER" => {
       (note, parts) = name_and_text(rest)
       :command(:deliver(note, parse_parts(parts)))

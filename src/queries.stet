@@ -43,6 +43,8 @@ pub fn describe(shop: Shop, ticket: Ticket) -> Text {
     "parts",
     shop.shelf.reserved_for(ticket).map(it => item_text(it.part, it.count)),
   )
+  add_list(edit line, "replies", job.replies.keys())
+  add_list(edit line, "used_replies", job.used_replies.keys())
   if job.status is :parked(_, condition) { line.add(" needs={condition.text}") }
   "{line} -- {job.description}"
 }

@@ -20,6 +20,8 @@ pub table Rejection | message: Str {
   ambiguous         | "use parentheses to mix & with |"
   too_complex       | "a condition has at most 16 terms, and 64 ways to be met"
   parked            | "the job is still waiting"
+  reply_used        | "that reply has already woken this job, so ask for one with a new name"
+  too_many_replies  | "the job has as many replies as it can hold"
 }
 
 pub fn Rejection.reply(self) -> Text { "ERR {@name} {@message}" }

@@ -4,7 +4,7 @@ import server/saved_state
 import server/store
 import ./condition { Condition }
 import ./job { Job, Stage, Times }
-import ./names { Description, Note, Part, Technician, Ticket }
+import ./names { Description, Note, Part, Reply, Technician, Ticket }
 import ./parts { Parts }
 import ./rejection { Rejection }
 import ./shelf { Shelf }
@@ -145,6 +145,13 @@ fn Shop.offer(edit self, parts: [Part], times: Times) -> List<Ticket> {
   }
 
   woken
+}
+
+pub fn Shop.record_reply(edit self, ticket: Ticket, reply: Reply, times: Times) -> List<Ticket> {
+  var job = @job(ticket)
+  job.record_reply(reply)
+  @jobs.put(ticket, job)
+  if @wake(ticket, times) { [ticket] } else { [] }
 }
 
 pub fn Shop.deliver(edit self, note: Note, parts: Parts, times: Times) -> List<Ticket> {
