@@ -24,6 +24,10 @@ pub fn run(edit shop: Shop, command: Command, times: Times) -> Text {
       shop.park(ticket, technician, condition, times)
       queries.listing([queries.describe(shop, ticket)])
     }
+    :put_back(technician, ticket, parts) => {
+      woken = shop.put_back(ticket, technician, parts, times)
+      list_woken(shop, woken)
+    }
     :complete(technician, ticket) => {
       shop.complete(ticket, technician, times.now)
       "OK"

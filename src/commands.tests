@@ -145,6 +145,19 @@ test "a woken job is kept for its technician for a while, and comes before new j
   expect shop.send("bob", "TAKE") == "OK 1\nt1 taken technician=bob parts=screen -- phone"
 }
 
+test "a part that wasn't needed goes back, and wakes the next job" {
+  var shop = TestShop {}
+  shop.park_new("ann", "t1", "screen & 4*screw")
+  shop.park_new("bob", "t2", "screw")
+  shop.send_all("ann", ["DELIVER n1 screen 4*screw", "TAKE"])
+  expect shop.send("bob", "RETURN t1 screw") == "ERR not_yours"
+  expect shop.send("ann", "RETURN t1 screen 5*screw") == "ERR short"
+  expect shop.send("ann", "RETURN t1 3*screw") == "OK 1\nt2 woken technician=bob"
+
+  shop.send_all("ann", ["DONE t1"])
+  expect shop.send("desk", "STOCK") == "OK 2\nscreen free=0 reserved=0\nscrew free=2 reserved=1"
+}
+
 test "a job can't go on gathering kinds of part forever" {
   var shop = TestShop {}
   shop.send_all("ann", ["ADD t1 phone", "TAKE"])

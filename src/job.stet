@@ -75,7 +75,7 @@ fn Job.check_open(self) {
   if not @is_open() { fail Rejection.closed }
 }
 
-fn Job.check_taken_by(self, technician: Technician) {
+pub fn Job.check_taken_by(self, technician: Technician) {
   @check_open()
   if not @is_taken_by(technician) { fail Rejection.not_yours }
 }

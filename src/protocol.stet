@@ -18,6 +18,7 @@ pub type Command =
   | take_job(technician: Technician, chosen: Ticket?)
   | release(technician: Technician, ticket: Ticket)
   | park(technician: Technician, ticket: Ticket, condition: Condition)
+  | put_back(technician: Technician, ticket: Ticket, parts: Parts)
   | complete(technician: Technician, ticket: Ticket)
   | cancel(ticket: Ticket)
   | reply(ticket: Ticket, reply: Reply)
@@ -38,6 +39,10 @@ pub fn parse(line: [u8], caller: Technician?) -> Request {
     "PARK" => {
       (ticket, condition) = name_and_text(rest)
       :command(:park(known(caller), ticket, parse_condition(condition)))
+    }
+    "RETURN" => {
+      (ticket, parts) = name_and_text(rest)
+      :command(:put_back(known(caller), ticket, parse_parts(parts)))
     }
     "DONE" => :command(:complete(known(caller), one_name(rest)))
     "CANCEL" => :command(:cancel(one_name(rest)))

@@ -159,6 +159,18 @@ pub fn Shop.deliver(edit self, note: Note, parts: Parts, times: Times) -> List<T
   @offer(parts.keys(), times)
 }
 
+pub fn Shop.put_back(
+  edit self,
+  ticket: Ticket,
+  technician: Technician,
+  parts: Parts,
+  times: Times,
+) -> List<Ticket> {
+  @job(ticket).check_taken_by(technician)
+  for part, count in parts { @shelf.put_back(ticket, part, count) }
+  @offer(parts.keys(), times)
+}
+
 pub fn Shop.withdraw(edit self, note: Note, parts: Parts, now: Moment) {
   @shelf.withdraw(note, parts, now)
 }
