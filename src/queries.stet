@@ -1,8 +1,10 @@
 // Answers the requests that only read.
-import ./job { Stage }
+import ./condition { Way }
+import ./job { Job, Stage }
 import ./names { Part, Ticket }
 import ./parts { item_text }
 import ./protocol { Query }
+import ./shelf { Shelf }
 import ./shop { Shop }
 
 const lines_per_page = 100
@@ -45,8 +47,24 @@ pub fn describe(shop: Shop, ticket: Ticket) -> Text {
   )
   add_list(edit line, "replies", job.replies.keys())
   add_list(edit line, "used_replies", job.used_replies.keys())
-  if job.status is :parked(_, condition) { line.add(" needs={condition.text}") }
+  if job.status is :parked(_, condition) {
+    line.add(" needs={condition.text}")
+    nearest = condition.ways.map(way => missing(way, job, shop.shelf)).min_by(items => items.size)
+    add_list(edit line, "missing", nearest else panic("a condition can be met in some way"))
+  }
+
   "{line} -- {job.description}"
+}
+
+// What would have to arrive for the job to wake in this way.
+fn missing(way: Way, job: Job, shelf: Shelf) -> List<Text> {
+  var items = List<Text>()
+  for part, count in way.parts {
+    shortfall = count - shelf.free(part)
+    if shortfall > 0 { items.push(item_text(part, shortfall)) }
+  }
+
+  items + way.replies.difference(job.replies).map(reply => "@{reply}")
 }
 
 fn add_list(edit line: Text, label: Str, items: [Text]) {

@@ -30,3 +30,12 @@ test "a long list of jobs comes in pages" {
   expect first.starts_with("OK 100\nt1 ") and first.ends_with("\nt100 ready -- phone")
   expect shop.send("desk", "JOBS {status} t100") == "OK 1\nt101 ready -- phone"
 }
+
+test "a parked job shows the fewest things that would wake it" {
+  var shop = TestShop {}
+  shop.park_new("ann", "t1", "4*screw & (a | b) & @ok")
+  prefix = "OK 1\nt1 parked technician=ann needs=4*screw&(a|b)&@ok"
+  expect shop.send("desk", "JOBS parked") == "{prefix} missing=4*screw,a,@ok -- phone"
+  shop.send_all("desk", ["DELIVER n1 screw b"])
+  expect shop.send("desk", "JOBS parked") == "{prefix} missing=3*screw,@ok -- phone"
+}
