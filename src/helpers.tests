@@ -34,7 +34,7 @@ pub fn without_times(reply: Str) -> Text {
 
 fn TestShop.respond(edit self, technician: Str, line: Str) -> Text {
   match protocol.parse(line, some(technician)) {
-    :hello(_) => panic("that belongs to a connection")
+    :hello(_) | :wait(_) => panic("that belongs to a connection")
     :query(query) => queries.run(@shop, query)
     :command(command) => {
       var draft = copy @shop, tx = saved_state.fake_tx("", @now)

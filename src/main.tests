@@ -1,7 +1,8 @@
 // These tests run the real main on a simulated network, disk and clock.
 import tasks
 import server/scenarios {
-  checkpoint, kill, power_loss, send_sigterm, set_disk_fault, start, write_bytes,
+  checkpoint, close, move_clock, wait, kill, power_loss, send_sigterm, set_disk_fault, start,
+  write_bytes,
 }
 import ./helpers { without_times }
 
@@ -15,6 +16,15 @@ fn with_server(scenario: fn()) {
 // there wasn't one.
 fn send(connection: Str, request: Str) -> Text {
   without_times(write_bytes(connection, "{request}\n", 10s).bytes().utf8_lossy().trim_end())
+}
+
+// Returns what arrives on the connection within a second.
+fn receive(connection: Str) -> Text {
+  without_times(write_bytes(connection, "", 1s).bytes().utf8_lossy().trim_end())
+}
+
+fn start_waiting(technician: Str) {
+  expect write_bytes(technician, "HELLO {technician}\nWAIT\n", 1s).bytes() == "OK\n"
 }
 
 // Says who the connection is for, and sends each request, which has to be accepted.
@@ -148,12 +158,71 @@ test "a change that can't be saved says so, and can be sent again" {
   })
 }
 
-test "a shutdown doesn't wait for an idle client" {
+test "a shutdown doesn't wait for an idle client, or one that's waiting for a job" {
   with_server(() => {
     expect send("desk", "ADD t1 phone") == "OK"
+    send_as("ann", ["TAKE"])
+    start_waiting("bob")
     since = checkpoint()
     send_sigterm()
     expect since.exit_codes() == [0]
     expect checkpoint().at - since.at < 1000
+  })
+}
+
+// ## Waiting for a job
+
+test "a woken job is delivered to the technician who parked it" {
+  with_server(() => {
+    send_as("ann", ["ADD t1 phone", "TAKE", "PARK t1 screen"])
+    for name in ["bob", "ann", "cy"] { start_waiting(name) }
+    simulate(only: [], () => send_as("stores", ["DELIVER n1 screen"]))
+    expect receive("ann") == "OK 1\nt1 taken technician=ann parts=screen -- phone"
+    expect receive("bob") == "" and receive("cy") == ""
+  })
+}
+
+test "if its technician has gone, a woken job is delivered to another when its time is up" {
+  with_server(() => {
+    send_as("ann", ["ADD t1 phone", "TAKE", "PARK t1 screen"])
+    for name in ["ann", "bob"] { start_waiting(name) }
+    close("ann")
+    wait(30s)
+    send_as("stores", ["DELIVER n1 screen"])
+
+    wait(15m - 5s)
+    expect receive("bob") == ""
+    wait(5s)
+    expect receive("bob") == "OK 1\nt1 taken technician=bob parts=screen -- phone"
+  })
+}
+
+test "a waiting technician gets an abandoned job, even if the clock jumps" {
+  with_server(() => {
+    send_as("ann", ["ADD t1 phone", "TAKE"])
+    start_waiting("bob")
+    move_clock(4h)
+    wait(1m)
+    expect receive("bob") == "OK 1\nt1 taken technician=bob -- phone"
+  })
+}
+
+test "each new job goes to one of those who are waiting, and the others go on waiting" {
+  with_server(() => {
+    technicians = ["ann", "bob"]
+    for name in technicians { start_waiting(name) }
+    for ticket in ["t1", "t2"] {
+      simulate(only: [], () => send_as("desk", ["ADD {ticket} phone"]))
+      replies = technicians.map(name => receive(name)).sorted()
+      expect replies[0] == "" and replies[1].starts_with("OK 1\n{ticket} taken ")
+    }
+  })
+}
+
+test "the next line ends a wait, and then no job is taken" {
+  with_server(() => {
+    start_waiting("ann")
+    expect send("ann", "ADD t1 phone") == "OK 0\nOK"
+    expect send("desk", "JOBS") == "OK 1\nt1 ready -- phone"
   })
 }

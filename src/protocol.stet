@@ -7,7 +7,7 @@ import ./names {
 import ./parts { Parts, parse_parts }
 import ./rejection { Rejection }
 
-pub type Request = hello(Technician) | query(Query) | command(Command)
+pub type Request = hello(Technician) | wait(Technician) | query(Query) | command(Command)
 
 // A request that only reads. With no stage, `jobs` lists all that are open.
 pub type Query = show(ticket: Ticket) | jobs(stage: Stage?, after: Ticket?) | stock(after: Part?)
@@ -35,6 +35,7 @@ pub fn parse(line: [u8], caller: Technician?) -> Request {
       :command(:add(ticket, parse_description(description)))
     }
     "TAKE" => :command(:take_job(known(caller), optional_name(rest)))
+    "WAIT" => if rest.is_empty() { :wait(known(caller)) } else { fail Rejection.bad_arguments }
     "RELEASE" => :command(:release(known(caller), one_name(rest)))
     "PARK" => {
       (ticket, condition) = name_and_text(rest)

@@ -91,6 +91,12 @@ pub fn Shop.next_for(self, technician: Technician, now: Moment) -> Ticket? {
     else @jobs.all_by(it => it.stage).under(Stage.ready.name).limit(1).keys().first()
 }
 
+// The earliest time at which a job can become available without any change to the shop.
+pub fn Shop.first_hold_end(self) -> Moment? {
+  job = try @jobs.all_by(it => it.hold_end).limit(1).values().first()
+  job.hold()?.until
+}
+
 pub fn Shop.give(edit self, ticket: Ticket, technician: Technician, times: Times) {
   var job = @job(ticket)
   job.give_to(technician, times)

@@ -14,6 +14,9 @@ import ./shop { database }
 
 const max_line_size = 4_096
 
+// Holds end by the date, which can be changed during a wait, so a long wait is made in pieces.
+const longest_wait = 1m
+
 // A terminal is silent while its technician works. Nothing belongs to a connection, so an idle one
 // can be dropped to make room for another.
 pub const options: listener.Options = listener.Options {
@@ -38,8 +41,9 @@ pub fn handle_connection(edit connection: listener.Connection, periods: Periods)
     line = connection.read_line(max_line_size)
     if line.trim().is_empty() { continue }
 
-    reply = respond(line, edit caller, periods) catch e {
+    reply = respond(edit connection, line, edit caller, periods) catch e {
       match e {
+        listener.EndReason(reason) => fail reason
         Rejection(reason) => {
           // The client may be speaking another protocol, so its later lines mustn't be run.
           if reason is :unknown_command { return connection.send("{reason.reply()}\n") }
@@ -60,12 +64,18 @@ pub fn handle_connection(edit connection: listener.Connection, periods: Periods)
   }
 }
 
-fn respond(line: [u8], edit caller: Technician?, periods: Periods) -> Text {
+fn respond(
+  edit connection: listener.Connection,
+  line: [u8],
+  edit caller: Technician?,
+  periods: Periods,
+) -> Text {
   match protocol.parse(line, caller) {
     :hello(technician) => {
       caller = technician
       "OK"
     }
+    :wait(technician) => wait_for_job(edit connection, technician, periods)
     :query(query) => queries.run(database.state(), query)
     :command(command) => change(command, periods)
   }
@@ -75,6 +85,37 @@ fn change(command: Command, periods: Periods) -> Text {
   database.change(rules.no_caller(), (shop, tx) => {
     commands.run(edit shop, command, periods.from(tx.now))
   })
+}
+
+// Takes a job as soon as there is one. Any input from the client ends the wait, with no job.
+fn wait_for_job(
+  edit connection: listener.Connection,
+  technician: Technician,
+  periods: Periods,
+) -> Text {
+  no_job = queries.listing([])
+  loop {
+    // Another technician may have been woken for the same job, and got it first.
+    reply = change(:take_job(technician, none), periods)
+    if reply != no_job { return reply }
+    if wait_for_news(edit connection, technician) is :input { return no_job }
+  }
+}
+
+// Waits until there may be a job for the technician.
+fn wait_for_news(
+  edit connection: listener.Connection,
+  technician: Technician,
+) -> listener.InputWaitResult {
+  now = Clock.now()
+  hold_end = database.state().first_hold_end()
+  news = database.watch(shop => {
+    shop.next_for(technician, now) is not none or shop.first_hold_end() != hold_end
+  })
+
+  timeout = if hold_end is some(end) { min(end - now, longest_wait) } else { longest_wait }
+  connection.mark_idle()
+  connection.wait_for_input_or(news.key, timeout, () => news.is_due())
 }
 
 // The listener calls this whenever a connection ends, unless handle_connection returned normally.
