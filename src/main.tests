@@ -170,6 +170,14 @@ test "a shutdown doesn't wait for an idle client, or one that's waiting for a jo
   })
 }
 
+test "buying what's advised wakes the jobs" {
+  with_server(() => {
+    send_as("ann", ["ADD t1 phone", "TAKE", "PARK t1 2*screw"])
+    expect send("desk", "ADVISE") == "OK 1\nscrew quantity=2 wakes=1"
+    expect send("desk", "DELIVER n1 2*screw\nADVISE") == "OK 1\nt1 woken technician=ann\nOK 0"
+  })
+}
+
 // ## Waiting for a job
 
 test "a woken job is delivered to the technician who parked it" {

@@ -4,13 +4,17 @@ import ./job { Stage }
 import ./names {
   Description, Name, Note, Part, Reply, Technician, Ticket, parse_description, parse_name,
 }
-import ./parts { Parts, parse_parts }
+import ./parts { Count, Parts, max_count, parse_count, parse_parts }
 import ./rejection { Rejection }
 
 pub type Request = hello(Technician) | wait(Technician) | query(Query) | command(Command)
 
 // A request that only reads. With no stage, `jobs` lists all that are open.
-pub type Query = show(ticket: Ticket) | jobs(stage: Stage?, after: Ticket?) | stock(after: Part?)
+pub type Query =
+  | show(ticket: Ticket)
+  | jobs(stage: Stage?, after: Ticket?)
+  | stock(after: Part?)
+  | advise(limit: Count)
 
 // A request that changes the shop.
 pub type Command =
@@ -60,6 +64,7 @@ pub fn parse(line: [u8], caller: Technician?) -> Request {
       :command(:withdraw(note, parse_parts(parts)))
     }
     "STOCK" => :query(:stock(optional_name(rest)))
+    "ADVISE" => :query(:advise(if rest.is_empty() { max_count } else { parse_count(rest) }))
     "SHOW" => :query(:show(one_name(rest)))
     "JOBS" => {
       (stage, after) = cut_word(rest)

@@ -1,4 +1,5 @@
 // Answers the requests that only read.
+import ./advice { best_purchases }
 import ./condition { Way }
 import ./job { Job, Stage }
 import ./names { Part, Ticket }
@@ -8,12 +9,16 @@ import ./shelf { Shelf }
 import ./shop { Shop }
 
 const lines_per_page = 100
+const purchases_listed = 10
 
 pub fn run(shop: Shop, query: Query) -> Text {
   listing(match query {
     :show(ticket) => [describe(shop, ticket)]
     :jobs(stage, after) => page_of_jobs(shop, stage, after).map(ticket => describe(shop, ticket))
     :stock(after) => page_of_stock(shop, after)
+    :advise(limit) => best_purchases(shop, limit).first_items(purchases_listed).map(purchase => {
+      "{purchase.part} quantity={purchase.quantity} wakes={purchase.wakes}"
+    })
   })
 }
 
@@ -49,8 +54,9 @@ pub fn describe(shop: Shop, ticket: Ticket) -> Text {
   add_list(edit line, "used_replies", job.used_replies.keys())
   if job.status is :parked(_, condition) {
     line.add(" needs={condition.text}")
-    nearest = condition.ways.map(way => missing(way, job, shop.shelf)).min_by(items => items.size)
-    add_list(edit line, "missing", nearest else panic("a condition can be met in some way"))
+    shortfalls = condition.ways.map(way => missing(way, job, shop.shelf))
+    nearest = shortfalls.min_by(items => items.size) else panic("a condition has a way to be met")
+    add_list(edit line, "missing", nearest)
   }
 
   "{line} -- {job.description}"

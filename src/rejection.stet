@@ -22,6 +22,7 @@ pub table Rejection | message: Str {
   parked            | "the job is still waiting"
   reply_used        | "that reply has already woken this job, so ask for one with a new name"
   too_many_replies  | "the job has as many replies as it can hold"
+  busy              | "the server couldn't answer in time"
 }
 
 pub fn Rejection.reply(self) -> Text { "ERR {@name} {@message}" }

@@ -1,18 +1,21 @@
 // Handles one connection. A change gets its reply only once it's on disk, and a query sees only
 // what's on disk.
+import cores
 import error
 import net
+import tasks
 import server/listener
 import server/rules
 import ./commands
 import ./job { Times }
 import ./names { Technician }
-import ./protocol { Command }
+import ./protocol { Command, Query }
 import ./queries
 import ./rejection { Rejection }
 import ./shop { database }
 
 const max_line_size = 4_096
+const longest_query = 30s
 
 // Holds end by the date, which can be changed during a wait, so a long wait is made in pieces.
 const longest_wait = 1m
@@ -76,9 +79,16 @@ fn respond(
       "OK"
     }
     :wait(technician) => wait_for_job(edit connection, technician, periods)
-    :query(query) => queries.run(database.state(), query)
+    :query(query) => answer(query)
     :command(command) => change(command, periods)
   }
+}
+
+// Other clients are served while this runs, since advice for a full shop can take seconds.
+fn answer(query: Query) -> Text {
+  shop = database.state()
+  tasks.limit_waits(longest_query, () => cores.compute(() => queries.run(shop, query)))
+    else fail Rejection.busy
 }
 
 fn change(command: Command, periods: Periods) -> Text {
