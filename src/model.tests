@@ -1,0 +1,256 @@
+// Compares the shop with a slow, plain model, over long runs of random requests. The model calls
+// none of the shop's code. It keeps a condition as a tree, and looks at every job after every step.
+import random
+import ./helpers { TestShop, keep, lease }
+
+const part_names: List<Text> = ["a", "b", "c"]
+const reply_names: List<Text> = ["x", "y", "z"]
+const technicians: List<Text> = ["ann", "bob", "cy"]
+
+// ## Conditions
+
+type Tree = part(Text, Int) | reply(Text) | all(List<Tree>) | any(List<Tree>)
+
+fn Tree.written(self) -> Text {
+  match self {
+    :part(name, count) => "{count}*{name}"
+    :reply(name) => "@{name}"
+    :all(trees) => "({trees.map(tree => tree.written()).join(" & ")})"
+    :any(trees) => "({trees.map(tree => tree.written()).join(" | ")})"
+  }
+}
+
+// Takes single units from `have` until all the goals are met, backtracking over the choices.
+// Returns what's left.
+fn meet(goals: [Tree], have: [Text], said: [Text]) -> List<Text>? {
+  goal = goals.first() else return some(copy have)
+  rest = goals[1..]
+  match goal {
+    :part(name, count) => {
+      var left = copy have
+      for _ in 0..count { _ = left.remove(try left.find(name)) }
+      meet(rest, left, said)
+    }
+    :reply(name) => {
+      if not said.has(name) { return none }
+      meet(rest, have.filter(unit => unit != "@{name}"), said)
+    }
+    :all(trees) => meet(trees + rest, have, said)
+    :any(trees) => trees.filter_map(tree => meet([tree] + rest, have, said)).first()
+  }
+}
+
+// ## The model
+
+data ModelJob {
+  status: Text = "ready",
+  technician: Text = "",
+  until: Moment = Moment.epoch(),
+  condition: Tree = :all([]),
+  parts: List<Text> = [],
+  said: List<Text> = [],
+  used: List<Text> = [],
+}
+
+// A job's ticket is "t" and its position. `shelf` has an item for each free unit.
+data Model { jobs: List<ModelJob> = [], shelf: List<Text> = [], now: Moment = Moment.epoch() }
+
+fn copies(units: [Text], name: Str) -> Int { units.count(unit => unit == name) }
+
+// Returns the tickets that woke.
+fn Model.settle(edit self) -> List<Text> {
+  var woken = List<Text>()
+  for i in 0..@jobs.size {
+    edit job = @jobs[i]
+    if job.status != "parked" { continue }
+    left = meet([job.condition], @shelf + job.said.map(name => "@{name}"), job.said) else continue
+
+    for name in part_names {
+      job.parts.grow_by(copies(@shelf, name) - copies(left, name), name)
+    }
+
+    job.used += job.said.filter(name => not left.has("@{name}"))
+    job.said.retain(name => left.has("@{name}"))
+    job.status = "woken"
+    job.until = @now + keep
+    @shelf = left.filter(unit => not unit.starts_with("@"))
+    woken.push("t{i}")
+  }
+
+  woken
+}
+
+fn Model.next_for(self, name: Str) -> Int? {
+  lapsed = List.filled_by(@jobs.size, i => i).filter(i => {
+    @jobs[i].status is "taken" | "woken" and @jobs[i].until <= @now
+  })
+
+  @jobs.find_where(job => job.status == "taken" and job.technician == name)
+    else @jobs.find_where(job => job.status == "woken" and job.technician == name)
+    else lapsed.min_by(i => @jobs[i].until)
+    else @jobs.find_where(job => job.status == "ready")
+}
+
+// Tries every quantity of every part.
+fn Model.advice(self, limit: Int) -> List<Text> {
+  var best = List<(Int, Int, Text)>()
+  for name in part_names {
+    outcomes = List.filled_by(limit + 1, quantity => {
+      var trial = copy self
+      trial.shelf.grow_by(quantity, name)
+      (-trial.settle().size, quantity, copy name)
+    })
+
+    if outcomes.sorted()[0].0 < 0 { best.push(outcomes.sorted()[0]) }
+  }
+
+  best.sorted().map(((wakes, quantity, name)) => "{name} quantity={quantity} wakes={-wakes}")
+}
+
+type Step =
+  | add
+  | take_next(Text)
+  | release(Text, Int)
+  | park(Text, Int, Tree)
+  | put_back(Text, Int, Text)
+  | complete(Text, Int)
+  | cancel(Int)
+  | reply(Int, Text)
+  | deliver(List<Text>)
+  | withdraw(Text)
+
+fn Model.has_taken(self, name: Str, i: Int) -> Bool {
+  @jobs[i].status == "taken" and @jobs[i].technician == name
+}
+
+// Returns whether the step is allowed.
+fn Model.apply(edit self, step: Step) -> Bool {
+  match step {
+    :add => @jobs.push(ModelJob {})
+    :take_next(name) => if @next_for(name) is some(i) {
+      @jobs[i] = ModelJob { ..@jobs[i], status: "taken", technician: name, until: @now + lease }
+    }
+    :release(name, i) => {
+      if not @has_taken(name, i) { return false }
+      @jobs[i].status = "ready"
+    }
+    :park(name, i, condition) => {
+      if not (@jobs[i].status is "taken" | "parked") or @jobs[i].technician != name { return false }
+      if @jobs[i].used.any(reply => condition.written().contains("@{reply}")) { return false }
+      @jobs[i] = ModelJob { ..@jobs[i], status: "parked", condition }
+    }
+    :put_back(name, i, part) => {
+      if not @has_taken(name, i) { return false }
+      at = @jobs[i].parts.find(part) else return false
+      @shelf.push(@jobs[i].parts.remove(at))
+    }
+    :complete(name, i) => {
+      if not @has_taken(name, i) { return false }
+      @jobs[i] = ModelJob { ..@jobs[i], status: "done", parts: [] }
+    }
+    :cancel(i) => {
+      if @jobs[i].status is "done" | "canceled" { return false }
+      @shelf += @jobs[i].parts
+      @jobs[i] = ModelJob { ..@jobs[i], status: "canceled", parts: [] }
+    }
+    :reply(i, name) => {
+      if @jobs[i].status is "done" | "canceled" { return false }
+      if (@jobs[i].said + @jobs[i].used).has(name) { return false }
+      @jobs[i].said.push(name)
+    }
+    :deliver(units) => @shelf += units
+    :withdraw(part) => _ = @shelf.remove(@shelf.find(part) else return false)
+  }
+
+  true
+}
+
+// ## The comparison
+
+fn pick(edit rng: random.Rng, names: [Text]) -> Text { names[rng.below(names.size)] }
+
+fn random_tree(edit rng: random.Rng, depth: Int) -> Tree {
+  match rng.below(if depth == 0 { 5 } else { 14 }) {
+    0 => :reply(pick(edit rng, reply_names))
+    1..=4 => :part(pick(edit rng, part_names), 1 + rng.below(3))
+    5..=10 => :all([random_tree(edit rng, depth - 1), random_tree(edit rng, depth - 1)])
+    else => :any([random_tree(edit rng, depth - 1), random_tree(edit rng, depth - 1)])
+  }
+}
+
+// Most steps are about the job that the technician has, so that most are allowed.
+fn random_step(edit rng: random.Rng, model: Model) -> Step {
+  if model.jobs.is_empty() { return :add }
+  name = pick(edit rng, technicians)
+  any_job = rng.below(model.jobs.size)
+  own = model.jobs.find_where(job => job.status == "taken" and job.technician == name)
+  i = if rng.below(8) == 0 { any_job } else { own else any_job }
+  match rng.below(32) {
+    0..=3 => :add
+    4..=11 => :take_next(name)
+    12 => :release(name, i)
+    13..=20 => :park(name, i, random_tree(edit rng, 3))
+    21 | 22 => :put_back(name, i, pick(edit rng, part_names))
+    23 => :complete(name, i)
+    24 => :cancel(any_job)
+    25..=27 => :reply(any_job, pick(edit rng, reply_names))
+    28..=30 => :deliver(List.filled_by(1 + rng.below(4), _ => pick(edit rng, part_names)))
+    else => :withdraw(pick(edit rng, part_names))
+  }
+}
+
+fn send_step(edit shop: TestShop, step: Step, number: Int) -> Text {
+  match step {
+    :add => shop.send("desk", "ADD t{shop.shop.jobs.size()} phone")
+    :take_next(name) => shop.send(name, "TAKE")
+    :release(name, i) => shop.send(name, "RELEASE t{i}")
+    :park(name, i, condition) => shop.send(name, "PARK t{i} {condition.written()}")
+    :put_back(name, i, part) => shop.send(name, "RETURN t{i} {part}")
+    :complete(name, i) => shop.send(name, "DONE t{i}")
+    :cancel(i) => shop.send("desk", "CANCEL t{i}")
+    :reply(i, name) => shop.send("desk", "REPLY t{i} {name}")
+    :deliver(units) => shop.send("desk", "DELIVER n{number} {units.join(" ")}")
+    :withdraw(part) => shop.send("desk", "WITHDRAW n{number} {part}")
+  }
+}
+
+fn expect_same(shop: TestShop, model: Model) {
+  shelf = shop.shop.shelf
+  for name in part_names { expect shelf.free(name) == copies(model.shelf, name) }
+  for i, expected in model.jobs {
+    job = shop.shop.job("t{i}")
+    expect job.stage().name == expected.status
+    if expected.status is "taken" | "parked" | "woken" {
+      expect job.technician() == expected.technician
+    }
+
+    expect job.replies.keys().sorted() == expected.said.sorted()
+    expect shelf.reserved_for("t{i}").flat_map(it => List.filled(it.count, it.part))
+      == expected.parts.sorted()
+  }
+}
+
+test "the shop agrees with a plain model" (seed: u64) {
+  set_time_limit(120s)
+  var rng = random.new(seed), shop = TestShop {}, model = Model {}
+  for number in 0..120 {
+    shop.now += [0s, 0s, 0s, 5m, keep, 1h][rng.below(6)]
+    model.now = shop.now
+
+    step = random_step(edit rng, model)
+    reply = send_step(edit shop, step, number)
+    expect reply.starts_with("OK") == model.apply(step)
+    woken = model.settle()
+    if step is not :take_next(_) {
+      lines = reply.lines().filter(line => line.contains(" woken "))
+      expect lines.map(line => copy line.cut(' ').0) == woken
+    }
+
+    expect_same(shop, model)
+    if number % 15 == 14 {
+      limit = 1 + rng.below(20)
+      expect shop.send("desk", "ADVISE {limit}").lines()[1..].join("\n")
+        == model.advice(limit).join("\n")
+    }
+  }
+}
