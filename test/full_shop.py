@@ -1,0 +1,126 @@
+#!/usr/bin/env python3
+"""Fills the built server to its limit of open jobs from many terminals at once, kills it, and wakes
+every job with one delivery.
+
+PROGRAM is the server's path, and PORT is a free port. With the argument "largest", every name and
+condition is as large as is allowed.
+"""
+import os
+import socket
+import subprocess
+import sys
+import time
+from concurrent.futures import ThreadPoolExecutor
+from contextlib import contextmanager
+
+JOBS = 10_000
+TERMINALS = 50
+PORT = int(os.environ["PORT"])
+LARGEST = sys.argv[1:] == ["largest"]
+
+
+def name(text):
+    return text.ljust(64, "_") if LARGEST else text
+
+
+SCREEN, GLUE = name("screen"), name("glue")
+CHOICES = [(name(f"a{i}"), name(f"b{i}")) for i in range(6 if LARGEST else 1)]
+EXTRAS = [name(f"extra{i}") for i in range(2 if LARGEST else 0)]
+DESCRIPTION = "x" * 500 if LARGEST else "phone"
+
+
+class Terminal:
+    def __init__(self, technician):
+        self.socket = socket.create_connection(("127.0.0.1", PORT), timeout=120)
+        self.lines = self.socket.makefile("r")
+        self.ask(f"HELLO {technician}")
+
+    def send(self, request):
+        self.socket.sendall(f"{request}\n".encode())
+        return self.lines.readline().strip()
+
+    def ask(self, request):
+        """Returns the lines after the reply's OK."""
+        reply = self.send(request)
+        assert reply.startswith("OK"), (request[:40], reply)
+        return [self.lines.readline().strip() for _ in range(int(reply[3:] or 0))]
+
+
+@contextmanager
+def server():
+    command = [os.environ["PROGRAM"], "--listen", f"127.0.0.1:{PORT}", "--data", "data"]
+    with subprocess.Popen(command, stdout=subprocess.PIPE, text=True) as process:
+        try:
+            with timed("start"):
+                assert process.stdout.readline().startswith("listening on ")
+            yield process
+        finally:
+            process.kill()
+
+
+@contextmanager
+def timed(label):
+    start = time.monotonic()
+    yield
+    print(f"{label}: {time.monotonic() - start:.2f} s", flush=True)
+
+
+def at_every_terminal(work):
+    def run(number):
+        return work(Terminal(name(f"tech{number}")), range(number, JOBS, TERMINALS))
+
+    with ThreadPoolExecutor(TERMINALS) as pool:
+        return list(pool.map(run, range(TERMINALS)))
+
+
+def park(terminal, numbers):
+    for number in numbers:
+        ticket = name(f"t{number}")
+        terms = [SCREEN, GLUE, *EXTRAS, *(f"({a} | {b})" for a, b in CHOICES)]
+        terminal.ask(f"ADD {ticket} {DESCRIPTION}")
+        terminal.ask(f"TAKE {ticket}")
+        [line] = terminal.ask(f"PARK {ticket} {' & '.join(terms)}")
+        assert line.startswith(f"{ticket} parked "), line
+
+
+def finish(terminal, numbers):
+    tickets = set()
+    for _ in numbers:
+        [line] = terminal.ask("WAIT")
+        tickets.add(line.split()[0])
+        terminal.ask(f"DONE {line.split()[0]}")
+    assert tickets == {name(f"t{number}") for number in numbers}, "jobs went to other technicians"
+
+
+with server():
+    desk = Terminal("desk")
+    in_stock = [GLUE, *EXTRAS, *(part for pair in CHOICES for part in pair)]
+    desk.ask("DELIVER n1 " + " ".join(f"{JOBS}*{part}" for part in in_stock))
+    with timed("park every job"):
+        at_every_terminal(park)
+    assert desk.send("ADD one-more phone").startswith("ERR too_many_jobs ")
+
+with server() as process:
+    desk = Terminal("desk")
+    with timed("list every job"):
+        listed = desk.ask("JOBS parked")
+        while page := desk.ask(f"JOBS parked {listed[-1].split()[0]}"):
+            listed += page
+    assert len(listed) == JOBS
+
+    with timed("advise"):
+        assert desk.ask("ADVISE") == [f"{SCREEN} quantity={JOBS} wakes={JOBS}"]
+    with timed("a delivery that every job names, and that wakes none"):
+        assert desk.ask(f"DELIVER n2 {GLUE}") == []
+    with timed("a delivery that wakes every job"):
+        assert len(desk.ask(f"DELIVER n3 {JOBS}*{SCREEN}")) == JOBS
+    assert f"{GLUE} free=1 reserved={JOBS}" in desk.ask("STOCK")
+
+    with timed("finish every job"):
+        at_every_terminal(finish)
+    assert desk.ask("JOBS") == []
+    assert f"{SCREEN} free=0 reserved=0" in desk.ask("STOCK")
+    desk.ask("ADD one-more phone")
+
+    process.terminate()
+    assert process.wait(20) == 0
