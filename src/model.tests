@@ -52,7 +52,10 @@ data ModelJob {
   used: List<Text> = [],
 }
 
-// A job's ticket is "t" and its position. `shelf` has an item for each free unit.
+// Tickets count down, so that sorting by ticket can't pass for sorting by age.
+fn ticket(position: Int) -> Text { "t{999 - position}" }
+
+// `shelf` has an item for each free unit.
 data Model { jobs: List<ModelJob> = [], shelf: List<Text> = [], now: Moment = Moment.epoch() }
 
 fn copies(units: [Text], name: Str) -> Int { units.count(unit => unit == name) }
@@ -74,7 +77,7 @@ fn Model.settle(edit self) -> List<Text> {
     job.status = "woken"
     job.until = @now + keep
     @shelf = left.filter(unit => not unit.starts_with("@"))
-    woken.push("t{i}")
+    woken.push(ticket(i))
   }
 
   woken
@@ -201,14 +204,14 @@ fn random_step(edit rng: random.Rng, model: Model) -> Step {
 
 fn send_step(edit shop: TestShop, step: Step, number: Int) -> Text {
   match step {
-    :add => shop.send("desk", "ADD t{shop.shop.jobs.size()} phone")
+    :add => shop.send("desk", "ADD {ticket(shop.shop.jobs.size())} phone")
     :take_next(name) => shop.send(name, "TAKE")
-    :release(name, i) => shop.send(name, "RELEASE t{i}")
-    :park(name, i, condition) => shop.send(name, "PARK t{i} {condition.written()}")
-    :put_back(name, i, part) => shop.send(name, "RETURN t{i} {part}")
-    :complete(name, i) => shop.send(name, "DONE t{i}")
-    :cancel(i) => shop.send("desk", "CANCEL t{i}")
-    :reply(i, name) => shop.send("desk", "REPLY t{i} {name}")
+    :release(name, i) => shop.send(name, "RELEASE {ticket(i)}")
+    :park(name, i, condition) => shop.send(name, "PARK {ticket(i)} {condition.written()}")
+    :put_back(name, i, part) => shop.send(name, "RETURN {ticket(i)} {part}")
+    :complete(name, i) => shop.send(name, "DONE {ticket(i)}")
+    :cancel(i) => shop.send("desk", "CANCEL {ticket(i)}")
+    :reply(i, name) => shop.send("desk", "REPLY {ticket(i)} {name}")
     :deliver(units) => shop.send("desk", "DELIVER n{number} {units.join(" ")}")
     :withdraw(part) => shop.send("desk", "WITHDRAW n{number} {part}")
   }
@@ -218,14 +221,14 @@ fn expect_same(shop: TestShop, model: Model) {
   shelf = shop.shop.shelf
   for name in part_names { expect shelf.free(name) == copies(model.shelf, name) }
   for i, expected in model.jobs {
-    job = shop.shop.job("t{i}")
+    job = shop.shop.job(ticket(i))
     expect job.stage().name == expected.status
     if expected.status is "taken" | "parked" | "woken" {
       expect job.technician() == expected.technician
     }
 
     expect job.replies.keys().sorted() == expected.said.sorted()
-    expect shelf.reserved_for("t{i}").flat_map(it => List.filled(it.count, it.part))
+    expect shelf.reserved_for(ticket(i)).flat_map(it => List.filled(it.count, it.part))
       == expected.parts.sorted()
   }
 }
