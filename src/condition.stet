@@ -20,8 +20,16 @@ pub data Condition {
   ways: List<Way>,  // in order of preference, which is the order in which choices were written
 }
 
+// Whether the customer has sent each of its replies, and enough is free of each of its parts.
+pub spec fn Way.is_covered(self, replies: Set<Reply>, free: pure fn(Part) -> Int) -> Bool {
+  (every reply in @replies { replies.has(reply) })
+    and (every part, count in @parts { count <= free(part) })
+}
+
 // `free` says how many of a part may be taken.
 pub fn Way.is_met(self, replies: Set<Reply>, free: pure fn(Part) -> Int) -> Bool {
+  claim result == @is_covered(replies, free)
+
   @replies.all(reply => replies.has(reply)) and @parts.all((part, count) => count <= free(part))
 }
 

@@ -36,6 +36,16 @@ pub type Job {
   pub readonly replies: Set<Reply> = Set(),
   pub readonly used_replies: Set<Reply> = Set(),
 }
+  // Whatever else happens to a job, it keeps its replies until it wakes.
+  claim every method except [wake] {
+    every reply in old @replies { @replies.has(reply) }
+  }
+
+  // A parked job can only leave that status by waking, or by being canceled. `move_to` is private,
+  // and the methods that call it are covered.
+  claim every method except [wake, move_to] {
+    if old @status is :parked(_, _) { @status is :parked(_, _) | :canceled }
+  }
 
 pub Job is store.Row
 
@@ -87,6 +97,17 @@ fn Job.move_to(edit self, take status: Status, now: Moment) {
 
 // Giving a technician the job that they already have renews their lease.
 pub fn Job.give_to(edit self, technician: Technician, times: Times) {
+  // A job is refused only if it's closed, parked or still held for someone else.
+  claim succeeds == match old @status {
+    :ready => true
+    :taken(hold) | :woken(hold) => hold.technician == technician or hold.until <= times.now
+    :parked(_, _) | :done | :canceled => false
+  }
+
+  claim if succeeds {
+    @status == :taken(Hold { technician, until: times.lease_ends })
+  }
+
   @check_open()
   if @status is :parked(_, _) { fail Rejection.parked }
   if @hold() is some(hold) and hold.technician != technician and times.now < hold.until {
@@ -112,6 +133,8 @@ pub fn Job.park(edit self, technician: Technician, take condition: Condition, no
 }
 
 pub fn Job.record_reply(edit self, reply: Reply) {
+  claim if succeeds { @replies.has(reply) }
+
   @check_open()
   if @replies.has(reply) or @used_replies.has(reply) { fail Rejection.duplicate }
   if @replies.size + @used_replies.size >= max_replies { fail Rejection.too_many_replies }
@@ -120,6 +143,18 @@ pub fn Job.record_reply(edit self, reply: Reply) {
 
 // Wakes the job if it's parked and its condition is met, and returns the parts that it takes.
 pub fn Job.wake(edit self, free: pure fn(Part) -> Int, times: Times) -> Parts? {
+  claim (result is not none)
+    == (old @status is :parked(_, condition)
+      and any way in condition.ways { way.is_covered(old @replies, free) })
+  claim if result is none { identical(self, old self) }
+
+  // It takes just the parts of one way that's met, and is kept for the technician who parked it.
+  claim if result is some(parts) and old @status is :parked(technician, condition) {
+    @status == :woken(Hold { technician, until: times.keep_ends }) and any way in condition.ways {
+      way.is_covered(old @replies, free) and identical(way.parts, parts)
+    }
+  }
+
   :parked(technician, condition) = @status else return none
   way = copy try condition.first_met(@replies, free)
   @replies = @replies.difference(way.replies)

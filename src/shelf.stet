@@ -22,7 +22,32 @@ pub type Shelf {
 
 pub Shelf is store.Tables
 
-pub fn Shelf.new() -> Shelf { Shelf {} }
+// How many of a part are reserved, counting job by job.
+spec fn Shelf.promised(self, part: Part) -> Int {
+  @reservations.sum(reservation => if reservation.part == part { reservation.count } else { 0 })
+}
+
+spec fn Shelf.on_hand(self, part: Part) -> Int { @stock.row(part)?.on_hand else 0 }
+
+pub spec fn Shelf.is_sound(self) -> Bool {
+  (every part: Part { @promised(part) == (@stock.row(part)?.reserved else 0) })
+    and every ticket: Ticket, part: Part {
+      if @reservations.row((ticket, part)) is some(reservation) { reservation.part == part }
+    }
+}
+
+// No part is reserved twice: jobs never hold more than there is, and only the rest is free.
+pub proof fn nothing_is_reserved_twice(shelf: Shelf, part: Part) {
+  require shelf.is_sound()
+  claim shelf.promised(part) <= shelf.on_hand(part)
+  claim shelf.free(part) == shelf.on_hand(part) - shelf.promised(part)
+}
+
+pub fn Shelf.new() -> Shelf {
+  claim result.is_sound()
+
+  Shelf {}
+}
 
 fn Shelf.stock_of(self, part: Part) -> Stock { @stock.get(part) else Stock {} }
 
@@ -35,7 +60,7 @@ pub fn Shelf.reserved_for(self, ticket: Ticket) -> List<Reservation> {
   @reservations.all().under(ticket).values()
 }
 
-fn Shelf.count_reserved(self, ticket: Ticket, part: Part) -> Units {
+pub fn Shelf.count_reserved(self, ticket: Ticket, part: Part) -> Units {
   @reservations.get((ticket, part))?.count else 0
 }
 
@@ -47,6 +72,8 @@ fn Shelf.record_note(edit self, note: Note, now: Moment) {
 }
 
 pub fn Shelf.deliver(edit self, note: Note, parts: Parts, now: Moment) {
+  claim if (old self).is_sound() { @is_sound() }
+
   @record_note(note, now)
   for part, count in parts {
     stock = @stock_of(part)
@@ -56,6 +83,8 @@ pub fn Shelf.deliver(edit self, note: Note, parts: Parts, now: Moment) {
 }
 
 pub fn Shelf.withdraw(edit self, note: Note, parts: Parts, now: Moment) {
+  claim if (old self).is_sound() { @is_sound() }
+
   @record_note(note, now)
   for part, count in parts {
     if count > @free(part) { fail Rejection.short }
@@ -66,35 +95,73 @@ pub fn Shelf.withdraw(edit self, note: Note, parts: Parts, now: Moment) {
 
 // ## Reservations
 
-// Every one of the parts has to be free.
+// This is the only function that edits a reservation, or a part's reserved count.
+fn Shelf.set_reserved(edit self, ticket: Ticket, part: Part, count: Units) {
+  claim if (old self).is_sound() { @is_sound() }
+  claim @count_reserved(ticket, part) == count
+  claim @reservations.differs_only_at(old @reservations, (ticket, part))
+  claim @stock.differs_only_at(old @stock, part)
+  claim @on_hand(part) == (old self).on_hand(part)
+  claim @free(part) == (old self).free(part) + (old self).count_reserved(ticket, part) - count
+
+  stock = @stock_of(part)
+  @stock.put(part, Stock {
+    ..stock,
+    reserved: stock.reserved - @count_reserved(ticket, part) + count,
+  })
+
+  if count == 0 {
+    @reservations.remove((ticket, part))
+  } else {
+    @reservations.put((ticket, part), Reservation { part, count })
+  }
+}
+
 pub fn Shelf.reserve(edit self, ticket: Ticket, parts: Parts) {
+  proved require every part, count in parts { count <= @free(part) }
+  claim if (old self).is_sound() { @is_sound() }
+  claim every part: Part {
+    @free(part) == (old self).free(part) - (parts.get(part) else 0)
+  }
+
+  claim every part: Part {
+    @count_reserved(ticket, part)
+      == (old self).count_reserved(ticket, part) + (parts.get(part) else 0)
+  }
+
   for part, count in parts {
-    stock = @stock_of(part)
-    @stock.put(part, Stock { ..stock, reserved: stock.reserved + count })
-    @reservations.put((ticket, part), Reservation {
-      part,
-      count: @count_reserved(ticket, part) + count,
-    })
+    invariant if (old self).is_sound() { @is_sound() }
+    invariant every other: Part {
+      @free(other)
+        == (old self).free(other) - if _rest.has(other) { 0 } else { parts.get(other) else 0 }
+    }
+
+    invariant every other: Part {
+      @count_reserved(ticket, other)
+        == (old self).count_reserved(ticket, other)
+          + if _rest.has(other) { 0 } else { parts.get(other) else 0 }
+    }
+
+    @set_reserved(ticket, part, @count_reserved(ticket, part) + count)
   }
 }
 
 // Makes some of a job's parts free again.
 pub fn Shelf.put_back(edit self, ticket: Ticket, part: Part, count: Units) {
-  left = Units.of(@count_reserved(ticket, part) - count) else fail Rejection.short
-  if left == 0 {
-    @reservations.remove((ticket, part))
-  } else {
-    @reservations.put((ticket, part), Reservation { part, count: left })
-  }
+  claim if (old self).is_sound() { @is_sound() }
 
-  stock = @stock_of(part)
-  @stock.put(part, Stock { ..stock, reserved: stock.reserved - count })
+  left = Units.of(@count_reserved(ticket, part) - count) else fail Rejection.short
+  @set_reserved(ticket, part, left)
 }
 
 // A job's parts leave the shop in its device.
 pub fn Shelf.use_up(edit self, ticket: Ticket) {
+  claim if (old self).is_sound() { @is_sound() }
+
   for Reservation { part, count } in @reserved_for(ticket) {
-    @put_back(ticket, part, count)
+    invariant if (old self).is_sound() { @is_sound() }
+
+    @set_reserved(ticket, part, 0)
     stock = @stock_of(part)
     @stock.put(part, Stock { ..stock, on_hand: stock.on_hand - count })
   }

@@ -63,6 +63,10 @@ pub Shop is saved_state.Stored {
       total: stock => stock.reserved,
     )
     tx.guard_rule("a part's reserved count is the sum of its reservations", reservations_add_up)
+
+    if not tx.skips_proof {
+      proved require if before.shelf.is_sound() { after.shelf.is_sound() }
+    }
   }
 }
 
