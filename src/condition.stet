@@ -37,7 +37,13 @@ pub fn Condition.first_met(self, replies: Set<Reply>, free: pure fn(Part) -> Int
   @ways.first_where(way => way.is_met(replies, free))
 }
 
-pub fn Condition.parts(self) -> Set<Part> { Set.of(@ways.flat_map(way => way.parts.keys())) }
+pub fn Condition.parts(self) -> Set<Part> {
+  claim every way in @ways {
+    every part, _ in way.parts { result.has(part) }
+  }
+
+  Set.of(@ways.flat_map(way => way.parts.keys()))
+}
 
 // ## Parsing
 

@@ -77,6 +77,10 @@ pub fn Job.technician(self) -> Technician? {
   if @status is :parked(technician, _) { technician } else { @hold()?.technician }
 }
 
+pub spec fn Job.wants(self, part: Part) -> Bool {
+  @status is :parked(_, condition) and any way in condition.ways { way.parts.has(part) }
+}
+
 pub fn Job.is_taken_by(self, technician: Technician) -> Bool {
   @status is :taken(hold) and hold.technician == technician
 }

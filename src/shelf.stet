@@ -73,6 +73,11 @@ fn Shelf.record_note(edit self, note: Note, now: Moment) {
 
 pub fn Shelf.deliver(edit self, note: Note, parts: Parts, now: Moment) {
   claim if (old self).is_sound() { @is_sound() }
+  claim if succeeds {
+    every part: Part {
+      @free(part) == (old self).free(part) + (parts.get(part) else 0)
+    }
+  }
 
   @record_note(note, now)
   for part, count in parts {
@@ -84,6 +89,11 @@ pub fn Shelf.deliver(edit self, note: Note, parts: Parts, now: Moment) {
 
 pub fn Shelf.withdraw(edit self, note: Note, parts: Parts, now: Moment) {
   claim if (old self).is_sound() { @is_sound() }
+  claim if succeeds {
+    every part: Part {
+      @free(part) == (old self).free(part) - (parts.get(part) else 0)
+    }
+  }
 
   @record_note(note, now)
   for part, count in parts {
@@ -149,6 +159,11 @@ pub fn Shelf.reserve(edit self, ticket: Ticket, parts: Parts) {
 // Makes some of a job's parts free again.
 pub fn Shelf.put_back(edit self, ticket: Ticket, part: Part, count: Units) {
   claim if (old self).is_sound() { @is_sound() }
+  claim if succeeds {
+    every other: Part {
+      @free(other) == (old self).free(other) + if other == part { count } else { 0 }
+    }
+  }
 
   left = Units.of(@count_reserved(ticket, part) - count) else fail Rejection.short
   @set_reserved(ticket, part, left)
@@ -157,10 +172,12 @@ pub fn Shelf.put_back(edit self, ticket: Ticket, part: Part, count: Units) {
 // A job's parts leave the shop in its device.
 pub fn Shelf.use_up(edit self, ticket: Ticket) {
   claim if (old self).is_sound() { @is_sound() }
+  claim every part: Part { @free(part) == (old self).free(part) }
 
-  for Reservation { part, count } in @reserved_for(ticket) {
+  for Reservation { part, .. } in @reserved_for(ticket) {
     invariant if (old self).is_sound() { @is_sound() }
 
+    count = @count_reserved(ticket, part)
     @set_reserved(ticket, part, 0)
     stock = @stock_of(part)
     @stock.put(part, Stock { ..stock, on_hand: stock.on_hand - count })

@@ -23,13 +23,24 @@ pub data JobIndexes {
 
 pub JobIndexes is store.Indexes<Ticket, Job> {
   fn add_keys(edit self, _ticket: Ticket, job: Job) {
+    claim every part: Part {
+      if job.wants(part) { @wanted.has(part) }
+    }
+
     if job.is_open() { @open.add(job.number) }
     @stage.add((job.stage().name, job.number))
     if job.hold() is some(hold) { @hold_end.add((hold.until, job.number)) }
     match job.status {
       :taken(hold) => @bench.add_unique(hold.technician)
       :woken(hold) => @kept_for.add((hold.technician, job.number))
-      :parked(_, condition) => for part in condition.parts() { @wanted.add(part) }
+      :parked(_, condition) => {
+        parts = condition.parts()
+        for part in parts {
+          invariant every added in parts { _rest.has(added) or @wanted.has(added) }
+
+          @wanted.add(part)
+        }
+      }
       :ready | :done | :canceled => {}
     }
   }
@@ -66,15 +77,22 @@ pub Shop is saved_state.Stored {
 
     if not tx.skips_proof {
       proved require if before.shelf.is_sound() { after.shelf.is_sound() }
+      proved require if before.is_settled() { after.is_settled() }
     }
   }
 }
 
-pub fn Shop.new() -> Shop { Shop {} }
+pub fn Shop.new() -> Shop {
+  claim result.shelf.is_sound() and result.is_settled()
+
+  Shop {}
+}
 
 pub fn Shop.job(self, ticket: Ticket) -> Job { @jobs.get(ticket) else fail Rejection.no_such_job }
 
 pub fn Shop.add(edit self, ticket: Ticket, description: Description, now: Moment) {
+  claim if succeeds and (old self).is_settled() { @is_settled() }
+
   if @jobs.has(ticket) { fail Rejection.duplicate }
   if @jobs.all_by(it => it.open).count() >= max_open_jobs { fail Rejection.too_many_jobs }
   @jobs.insert(ticket, Job(@jobs.size() + 1, description, now))
@@ -102,6 +120,8 @@ pub fn Shop.first_hold_end(self) -> Moment? {
 }
 
 pub fn Shop.give(edit self, ticket: Ticket, technician: Technician, times: Times) {
+  claim if succeeds and (old self).is_settled() { @is_settled() }
+
   var job = @job(ticket)
   job.give_to(technician, times)
   if @bench_of(technician) is some(current) and current != ticket { fail Rejection.hands_full }
@@ -109,13 +129,30 @@ pub fn Shop.give(edit self, ticket: Ticket, technician: Technician, times: Times
 }
 
 pub fn Shop.release(edit self, ticket: Ticket, technician: Technician, now: Moment) {
+  claim if succeeds and (old self).is_settled() { @is_settled() }
+
   var job = @job(ticket)
   job.release(technician, now)
   @jobs.put(ticket, job)
 }
 
 // ## Parking and waking
-// Each change that could meet a condition wakes the jobs itself, and returns their tickets.
+// Each change that could meet a condition wakes the jobs itself.
+
+// Whether the job is parked although it could be finished.
+spec fn Shop.is_due(self, ticket: Ticket) -> Bool {
+  @jobs.row(ticket) is some(job)
+    and job.status is :parked(_, condition)
+    and any way in condition.ways { way.is_covered(job.replies, part => @shelf.free(part)) }
+}
+
+spec fn Shop.wants_any(self, ticket: Ticket, parts: [Part]) -> Bool {
+  @jobs.row(ticket) is some(job) and any part in parts { job.wants(part) }
+}
+
+spec fn Shop.is_settled(self) -> Bool {
+  every ticket: Ticket { not @is_due(ticket) }
+}
 
 pub fn Shop.park(
   edit self,
@@ -124,6 +161,8 @@ pub fn Shop.park(
   condition: Condition,
   times: Times,
 ) {
+  claim if succeeds and (old self).is_settled() { @is_settled() }
+
   var job = @job(ticket)
   job.park(technician, condition, times.now)
   if @shelf.reserved_for(ticket).size >= max_kinds_of_part { fail Rejection.too_many_parts }
@@ -135,6 +174,28 @@ pub fn Shop.park(
 
 // Wakes the job if it's parked and its condition is met, and returns whether it did.
 fn Shop.wake(edit self, ticket: Ticket, times: Times) -> Bool {
+  claim if succeeds { result == (old self).is_due(ticket) and not @is_due(ticket) }
+  claim every other: Ticket {
+    if @is_due(other) { (old self).is_due(other) }
+  }
+
+  claim @jobs.differs_only_at(old @jobs, ticket)
+  claim if (old @shelf).is_sound() { @shelf.is_sound() }
+
+  // A job takes all the parts of one way of meeting its condition, or nothing at all.
+  claim if succeeds and not result { identical(self, old self) }
+  claim if succeeds
+      and result
+      and (old @jobs).row(ticket) is some(job)
+      and job.status is :parked(_, condition) {
+    any way in condition.ways {
+      way.is_covered(job.replies, part => (old @shelf).free(part)) and every part: Part {
+        @shelf.count_reserved(ticket, part)
+          == (old @shelf).count_reserved(ticket, part) + (way.parts.get(part) else 0)
+      }
+    }
+  }
+
   var job = @job(ticket)
   parts = job.wake(part => @shelf.free(part), times) else return false
   @shelf.reserve(ticket, parts)
@@ -142,15 +203,47 @@ fn Shop.wake(edit self, ticket: Ticket, times: Times) -> Bool {
   true
 }
 
-// Offers parts that have become free to the jobs that name them, oldest first. One pass is enough,
-// since a job that wakes never frees anything.
-fn Shop.offer(edit self, parts: [Part], times: Times) -> List<Ticket> {
-  var waiting = Set<Ticket>(), woken = List<Ticket>()
-  for part in parts {
+// The parked jobs whose conditions name any of these parts, oldest first.
+fn Shop.waiting_for(self, parts: [Part]) -> List<Ticket> {
+  claim if succeeds {
+    every ticket: Ticket {
+      if @wants_any(ticket, parts) { result.has(ticket) }
+    }
+  }
+
+  var waiting = Set<Ticket>()
+  for done, part in parts {
+    invariant every ticket: Ticket {
+      if @wants_any(ticket, parts[..done]) { waiting.has(ticket) }
+    }
+
     waiting.extend(@jobs.all_with_key(it => it.wanted, part).keys())
   }
 
-  for (_, ticket) in waiting.map(ticket => (@job(ticket).number, copy ticket)).sorted() {
+  waiting
+    .map(ticket => (@job(ticket).number, copy ticket))
+    .sorted()
+    .map(((_, ticket)) => copy ticket)
+}
+
+// Offers parts that have become free to the jobs that name them, and returns those that woke. One
+// pass is enough, since a job that wakes never frees anything.
+fn Shop.offer(edit self, parts: [Part], times: Times) -> List<Ticket> {
+  spec is_only_news = every ticket: Ticket {
+    if (old self).is_due(ticket) { (old self).wants_any(ticket, parts) }
+  }
+
+  claim if succeeds and is_only_news { @is_settled() }
+  claim if (old @shelf).is_sound() { @shelf.is_sound() }
+
+  waiting = @waiting_for(parts)
+  var woken = List<Ticket>()
+  for done, ticket in waiting {
+    invariant if (old @shelf).is_sound() { @shelf.is_sound() }
+    invariant every other: Ticket {
+      if @is_due(other) { (old self).is_due(other) and not waiting[..done].has(other) }
+    }
+
     if @wake(ticket, times) { woken.push(ticket) }
   }
 
@@ -158,6 +251,12 @@ fn Shop.offer(edit self, parts: [Part], times: Times) -> List<Ticket> {
 }
 
 pub fn Shop.record_reply(edit self, ticket: Ticket, reply: Reply, times: Times) -> List<Ticket> {
+  claim if succeeds {
+    @jobs.row(ticket) is some(job) and (job.replies.has(reply) or job.status is :woken(_))
+  }
+
+  claim if succeeds and (old self).is_settled() { @is_settled() }
+
   var job = @job(ticket)
   job.record_reply(reply)
   @jobs.put(ticket, job)
@@ -165,6 +264,8 @@ pub fn Shop.record_reply(edit self, ticket: Ticket, reply: Reply, times: Times) 
 }
 
 pub fn Shop.deliver(edit self, note: Note, parts: Parts, times: Times) -> List<Ticket> {
+  claim if succeeds and (old self).is_settled() { @is_settled() }
+
   @shelf.deliver(note, parts, times.now)
   @offer(parts.keys(), times)
 }
@@ -176,18 +277,31 @@ pub fn Shop.put_back(
   parts: Parts,
   times: Times,
 ) -> List<Ticket> {
+  claim if succeeds and (old self).is_settled() { @is_settled() }
+
   @job(ticket).check_taken_by(technician)
-  for part, count in parts { @shelf.put_back(ticket, part, count) }
+  for part, count in parts {
+    invariant every other: Part {
+      parts.has(other) or @shelf.free(other) == (old @shelf).free(other)
+    }
+
+    @shelf.put_back(ticket, part, count)
+  }
+
   @offer(parts.keys(), times)
 }
 
 pub fn Shop.withdraw(edit self, note: Note, parts: Parts, now: Moment) {
+  claim if succeeds and (old self).is_settled() { @is_settled() }
+
   @shelf.withdraw(note, parts, now)
 }
 
 // ## Closing jobs
 
 pub fn Shop.complete(edit self, ticket: Ticket, technician: Technician, now: Moment) {
+  claim if succeeds and (old self).is_settled() { @is_settled() }
+
   var job = @job(ticket)
   job.complete(technician, now)
   @jobs.put(ticket, job)
@@ -196,11 +310,20 @@ pub fn Shop.complete(edit self, ticket: Ticket, technician: Technician, now: Mom
 
 // Returns the jobs that its parts have woken.
 pub fn Shop.cancel(edit self, ticket: Ticket, times: Times) -> List<Ticket> {
+  claim if succeeds and (old self).is_settled() { @is_settled() }
+
   var job = @job(ticket)
   job.cancel(times.now)
   @jobs.put(ticket, job)
 
-  reserved = @shelf.reserved_for(ticket)
-  for reservation in reserved { @shelf.put_back(ticket, reservation.part, reservation.count) }
-  @offer(reserved.map(reservation => reservation.part), times)
+  parts = @shelf.reserved_for(ticket).map(reservation => reservation.part)
+  for part in parts {
+    invariant every other: Part {
+      parts.has(other) or @shelf.free(other) == (old @shelf).free(other)
+    }
+
+    @shelf.put_back(ticket, part, @shelf.count_reserved(ticket, part))
+  }
+
+  @offer(parts, times)
 }
