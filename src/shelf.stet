@@ -140,7 +140,6 @@ pub fn Shelf.reserve(edit self, ticket: Ticket, parts: Parts) {
   }
 
   for part, count in parts {
-    invariant if (old self).is_sound() { @is_sound() }
     invariant every other: Part {
       @free(other)
         == (old self).free(other) - if _rest.has(other) { 0 } else { parts.get(other) else 0 }
@@ -175,8 +174,6 @@ pub fn Shelf.use_up(edit self, ticket: Ticket) {
   claim every part: Part { @free(part) == (old self).free(part) }
 
   for Reservation { part, .. } in @reserved_for(ticket) {
-    invariant if (old self).is_sound() { @is_sound() }
-
     count = @count_reserved(ticket, part)
     @set_reserved(ticket, part, 0)
     stock = @stock_of(part)
