@@ -29,6 +29,8 @@ spec fn Shelf.promised(self, part: Part) -> Int {
 
 spec fn Shelf.on_hand(self, part: Part) -> Int { @stock.row(part)?.on_hand else 0 }
 
+// Each part's reserved count agrees with its reservations, and each of those is under the right
+// key.
 pub spec fn Shelf.is_sound(self) -> Bool {
   (every part: Part { @promised(part) == (@stock.row(part)?.reserved else 0) })
     and every ticket: Ticket, part: Part {

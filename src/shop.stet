@@ -75,6 +75,7 @@ pub Shop is saved_state.Stored {
     )
     tx.guard_rule("a part's reserved count is the sum of its reservations", reservations_add_up)
 
+    // These are proved of every change, so they aren't tested as the server runs.
     if not tx.skips_proof {
       proved require if before.shelf.is_sound() { after.shelf.is_sound() }
       proved require if before.is_settled() { after.is_settled() }
@@ -150,6 +151,7 @@ spec fn Shop.wants_any(self, ticket: Ticket, parts: [Part]) -> Bool {
   @jobs.row(ticket) is some(job) and any part in parts { job.wants(part) }
 }
 
+// No job is left parked once it could be finished.
 spec fn Shop.is_settled(self) -> Bool {
   every ticket: Ticket { not @is_due(ticket) }
 }
