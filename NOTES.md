@@ -9,6 +9,8 @@
   a set time, and then anyone may take it.
 - **May a job that needs several parts be overtaken?** It can't hold some while it waits for the
   rest, so a younger job that needs only one of them gets it. Nothing limits how often that happens.
+- **Can a customer take an approval back?** Not by another reply, since the server gives replies'
+  names no meaning. The job's line shows every reply, and the job can be canceled or parked anew.
 - **Who may connect?** The spec has no accounts, so a technician's name is taken on trust.
 
 ## Rules that must always hold
@@ -19,3 +21,27 @@
 5. No two technicians have the same job, and a woken job goes first to the one who parked it.
 6. Nothing that the server has confirmed is lost, even in a power cut.
 7. The purchase that it suggests wakes as many jobs as it says, and no other would wake more.
+
+## Other rules
+- A technician has taken at most one job at a time. Asking again gives the same job, and renews its
+  lease. A disconnection or a restart doesn't end a lease.
+- After its lease or its keep has run out, a job is still its technician's until someone else takes
+  it. Both go by the machine's clock.
+- `TAKE` gives the technician's current job, then the oldest that has woken for them, then the one
+  whose hold ran out first, and then the oldest that's ready. A released job keeps its age.
+- When several technicians are waiting for a job that's open to all, any one of them may get it.
+- Parts that become free go to the oldest job that they complete, by when it was added.
+- A job whose condition is already met wakes as it's parked, and has to be taken again.
+- A job keeps its reserved parts if it's released or parked again. A new condition asks for more.
+- A part that's named twice in one way of meeting a condition is needed twice.
+- A reply counts only for its own job, which has to be open. `PARK` refuses a condition that names a
+  reply which has already woken that job.
+- A ticket or a note's reference can never be used again. Deliveries and withdrawals share one set of
+  references. Closed jobs and references are never removed, so the data grows until memory is full.
+- Advice gives the smallest quantity that wakes the most jobs. Ties go to the smaller quantity, and
+  then by name. A job that also lacks a reply or a second kind of part isn't counted.
+- A blank line gets no reply. A connection is closed after 12 idle hours, unless it's in `WAIT`, and
+  an idle one may be closed sooner if the server is full. A query gets `ERR busy` after 30 seconds.
+- The shop holds 10,000 open jobs, and a billion of each part. A request names at most 10,000 of a
+  part. A condition has at most 16 terms, 64 ways to be met and 31 levels of parentheses. A job has at
+  most 100 replies and 500 bytes of description, and can't be parked once it holds 100 kinds of part.
