@@ -1,8 +1,8 @@
 // These tests run the real main on a simulated network, disk and clock.
 import tasks
 import server/scenarios {
-  checkpoint, close, move_clock, wait, kill, power_loss, send_sigterm, set_disk_fault, start,
-  write_bytes,
+  checkpoint, close, move_clock, wait, kill, power_loss, run_command, send_sigterm, set_disk_fault,
+  start, write_bytes,
 }
 import ./helpers { without_times }
 
@@ -232,5 +232,63 @@ test "the next line ends a wait, and then no job is taken" {
     start_waiting("ann")
     expect send("ann", "ADD t1 phone") == "OK 0\nOK"
     expect send("desk", "JOBS") == "OK 1\nt1 ready -- phone"
+  })
+}
+
+// ## Options
+
+fn restart_with(options: [Text]) { start(["--listen", "127.0.0.1:8090"] + options) }
+
+// Expects ann's hold on t1, which has just begun, to last that long to within two seconds.
+fn expect_hold_of(period: Duration) {
+  send_as("bob", [])
+  move_clock(period - 2s)
+  expect send("bob", "TAKE t1").starts_with("ERR held ")
+  move_clock(2s)
+  expect send("bob", "TAKE t1").starts_with("OK 1\nt1 taken technician=bob ")
+}
+
+test "a taken job is held for --lease, which is four hours by default" {
+  (flag, lease) = each(("--keep=1m", 4h), ("--lease=10s", 10s), ("--lease=8760h", 8760h))
+  with_server(() => {
+    restart_with([flag])
+    send_as("ann", ["ADD t1 phone", "TAKE"])
+    expect_hold_of(lease)
+  })
+}
+
+test "a woken job is held for --keep, which is 15 minutes by default" {
+  (flag, keep) = each(("--lease=1m", 15m), ("--keep=10s", 10s), ("--keep=8760h", 8760h))
+  with_server(() => {
+    restart_with([flag])
+    send_as("ann", ["ADD t1 phone", "TAKE", "PARK t1 screen", "DELIVER n1 screen"])
+    expect_hold_of(keep)
+  })
+}
+
+test "with --keep 0s, anyone may take a job as soon as it wakes" {
+  with_server(() => {
+    restart_with(["--keep", "0s"])
+    send_as("ann", ["ADD t1 phone", "TAKE", "PARK t1 screen", "DELIVER n1 screen"])
+    send_as("bob", [])
+    expect send("bob", "TAKE") == "OK 1\nt1 taken technician=bob parts=screen -- phone"
+  })
+}
+
+test "a period that's out of range is refused" {
+  flag = each("--lease=999ms", "--lease=8761h", "--keep=-1s", "--keep=8761h")
+  scenarios.run(main, autostart: false, () => {
+    outcome = run_command("--listen 127.0.0.1:8090 {flag}")
+    expect outcome.exit_code == 2 and outcome.stderr.contains(flag.cut('=').0)
+  })
+}
+
+test "each --data folder has its own shop, and the default is data" {
+  with_server(() => {
+    expect send("desk", "ADD t1 phone") == "OK"
+    restart_with(["--data", "other"])
+    expect send("second", "JOBS") == "OK 0"
+    restart_with(["--data", "data"])
+    expect send("third", "JOBS") == "OK 1\nt1 ready -- phone"
   })
 }
