@@ -39,3 +39,18 @@ test "a parked job shows the fewest things that would wake it" {
   shop.send_all("desk", ["DELIVER n1 screw b"])
   expect shop.send("desk", "JOBS parked") == "{prefix} missing=3*screw,@ok -- phone"
 }
+
+test "a long list of parts comes in pages, by name" {
+  var shop = TestShop {}
+  parts = List.filled_by(201, i => "p{i.zero_pad(3)}")
+  shop.send_all("desk", ["DELIVER n1 {parts.reversed().join(" ")}"])
+
+  lines = parts.map(part => "{part} free=1 reserved=0")
+  expect shop.send("desk", "STOCK") == "OK 100\n{lines[..100].join("\n")}"
+  expect shop.send("desk", "STOCK p099") == "OK 100\n{lines[100..200].join("\n")}"
+  expect shop.send("desk", "STOCK p199") == "OK 1\n{lines[200]}"
+  expect shop.send("desk", "STOCK p200") == "OK 0"
+
+  // A page can start after a name that isn't in stock.
+  expect shop.send("desk", "STOCK p199x") == "OK 1\n{lines[200]}"
+}
