@@ -113,6 +113,7 @@ fn Model.advice(self, limit: Int) -> List<Text> {
 type Step =
   | add
   | take_next(Text)
+  | take_chosen(Text, Int)
   | release(Text, Int)
   | park(Text, Int, Tree)
   | put_back(Text, Int, Text)
@@ -126,12 +127,25 @@ fn Model.has_taken(self, name: Str, i: Int) -> Bool {
   @jobs[i].status == "taken" and @jobs[i].technician == name
 }
 
+fn Model.may_take(self, name: Str, i: Int) -> Bool {
+  job = @jobs[i]
+  is_available = job.status == "ready"
+    or (job.status is "taken" | "woken" and (job.technician == name or job.until <= @now))
+  is_available and every other in 0..@jobs.size { other == i or not @has_taken(name, other) }
+}
+
+fn Model.give(edit self, name: Str, i: Int) {
+  @jobs[i] = ModelJob { ..@jobs[i], status: "taken", technician: name, until: @now + lease }
+}
+
 // Returns whether the step is allowed.
 fn Model.apply(edit self, step: Step) -> Bool {
   match step {
     :add => @jobs.push(ModelJob {})
-    :take_next(name) => if @next_for(name) is some(i) {
-      @jobs[i] = ModelJob { ..@jobs[i], status: "taken", technician: name, until: @now + lease }
+    :take_next(name) => if @next_for(name) is some(i) { @give(name, i) }
+    :take_chosen(name, i) => {
+      if not @may_take(name, i) { return false }
+      @give(name, i)
     }
     :release(name, i) => {
       if not @has_taken(name, i) { return false }
@@ -188,7 +202,7 @@ fn random_step(edit rng: random.Rng, model: Model) -> Step {
   any_job = rng.below(model.jobs.size)
   own = model.jobs.find_where(job => job.status == "taken" and job.technician == name)
   i = if rng.below(8) == 0 { any_job } else { own else any_job }
-  match rng.below(32) {
+  match rng.below(35) {
     0..=3 => :add
     4..=11 => :take_next(name)
     12 => :release(name, i)
@@ -198,7 +212,8 @@ fn random_step(edit rng: random.Rng, model: Model) -> Step {
     24 => :cancel(any_job)
     25..=27 => :reply(any_job, pick(edit rng, reply_names))
     28..=30 => :deliver(List.filled_by(1 + rng.below(4), _ => pick(edit rng, part_names)))
-    else => :withdraw(pick(edit rng, part_names))
+    31 => :withdraw(pick(edit rng, part_names))
+    else => :take_chosen(name, any_job)
   }
 }
 
@@ -206,6 +221,7 @@ fn send_step(edit shop: TestShop, step: Step, number: Int) -> Text {
   match step {
     :add => shop.send("desk", "ADD {ticket(shop.shop.jobs.size())} phone")
     :take_next(name) => shop.send(name, "TAKE")
+    :take_chosen(name, i) => shop.send(name, "TAKE {ticket(i)}")
     :release(name, i) => shop.send(name, "RELEASE {ticket(i)}")
     :park(name, i, condition) => shop.send(name, "PARK {ticket(i)} {condition.written()}")
     :put_back(name, i, part) => shop.send(name, "RETURN {ticket(i)} {part}")
@@ -227,7 +243,9 @@ fn expect_same(shop: TestShop, model: Model) {
       expect job.technician() == expected.technician
     }
 
+    if expected.status is "taken" | "woken" { expect job.hold()?.until == expected.until }
     expect job.replies.keys().sorted() == expected.said.sorted()
+    expect job.used_replies.keys().sorted() == expected.used.sorted()
     expect shelf.reserved_for(ticket(i)).flat_map(it => List.filled(it.count, it.part))
       == expected.parts.sorted()
   }
@@ -244,10 +262,8 @@ test "the shop agrees with a plain model" (seed: u64) {
     reply = send_step(edit shop, step, number)
     expect reply.starts_with("OK") == model.apply(step)
     woken = model.settle()
-    if step is not :take_next(_) {
-      lines = reply.lines().filter(line => line.contains(" woken "))
-      expect lines.map(line => copy line.cut(' ').0) == woken
-    }
+    lines = reply.lines().filter(line => line.contains(" woken "))
+    expect lines.map(line => copy line.cut(' ').0) == woken
 
     expect_same(shop, model)
     if number % 15 == 14 {
