@@ -1,3 +1,4 @@
+import random
 import ./helpers { TestShop }
 
 fn shop_with(stock: Str, conditions: [Text]) -> TestShop {
@@ -33,4 +34,62 @@ test "no purchase is suggested that's too large for one delivery" {
 test "only the ten best purchases are listed" {
   var shop = shop_with("a", List.filled_by(11, i => "p{i}"))
   expect shop.send("desk", "ADVISE").starts_with("OK 10\n")
+}
+
+test "the best quantity is found however many worse ones lie above it" {
+  // Each of these takes the only `a` and `b` if there are enough screws, and so wakes alone.
+  greedy = List.filled_by(40, i => "{10_000 - 200 * i}*screw & a & b")
+  var shop = shop_with("a b", greedy + ["700*screw & a", "800*screw & b"])
+  expect shop.send("desk", "ADVISE") == "OK 1\nscrew quantity=1500 wakes=2"
+  expect shop.send("desk", "ADVISE 1499") == "OK 1\nscrew quantity=700 wakes=1"
+}
+
+// ## Against real deliveries
+
+const part_names: List<Text> = ["a", "b", "c", "d", "e"]
+
+// Every count is a whole number of packs, so a part of a pack can't make a difference.
+fn random_items(edit rng: random.Rng, pack: Int) -> List<Text> {
+  List.filled_by(1 + rng.below(3), _ => {
+    "{(1 + rng.below(12)) * pack}*{part_names[rng.below(part_names.size)]}"
+  })
+}
+
+fn random_condition(edit rng: random.Rng, pack: Int) -> Text {
+  List.filled_by(1 + rng.below(3), _ => "({random_items(edit rng, pack).join(" & ")})").join(" | ")
+}
+
+fn count_woken(shop: TestShop, part: Str, quantity: Int) -> Int {
+  var trial = copy shop
+  trial.send("desk", "DELIVER trial {quantity}*{part}").count(" woken ")
+}
+
+test "the advice is the best of all the deliveries that could be made" (seed: u64) {
+  set_time_limit(120s)
+  var rng = random.new(seed), shop = TestShop {}
+  pack = [1, 13, 250][rng.below(3)]
+  packs = 1 + rng.below(40)
+  for i in 0..16 {
+    shop.park_new("ann", "t{99 - i}", random_condition(edit rng, pack))
+  }
+
+  for i in 0..4 {
+    shop.send_all("desk", ["DELIVER n{i} {random_items(edit rng, pack).join(" ")}"])
+  }
+
+  best = part_names.map(part => {
+    List
+      .filled_by(packs, i => {
+        quantity = (i + 1) * pack
+        (-count_woken(shop, part, quantity), quantity, copy part)
+      })
+      .sorted()[0]
+  })
+
+  expect shop.send("desk", "ADVISE {packs * pack}").lines()[1..].join("\n")
+    == best
+      .filter(it => it.0 < 0)
+      .sorted()
+      .map(((wakes, quantity, part)) => "{part} quantity={quantity} wakes={-wakes}")
+      .join("\n")
 }
