@@ -33,7 +33,14 @@ pub fn Way.is_met(self, replies: Set<Reply>, free: pure fn(Part) -> Int) -> Bool
   @replies.all(reply => replies.has(reply)) and @parts.all((part, count) => count <= free(part))
 }
 
+// The way that a job with this condition should take: the first that's covered.
+pub spec fn Condition.choice(self, replies: Set<Reply>, free: pure fn(Part) -> Int) -> Way? {
+  @ways[try @ways.find_where(way => way.is_covered(replies, free))]
+}
+
 pub fn Condition.first_met(self, replies: Set<Reply>, free: pure fn(Part) -> Int) -> read Way? {
+  claim identical(result, @choice(replies, free))
+
   @ways.first_where(way => way.is_met(replies, free))
 }
 

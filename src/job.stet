@@ -1,6 +1,6 @@
 // One repair job, and the steps that it may take. Other modules can't write its fields.
 import server/store
-import ./condition { Condition }
+import ./condition { Condition, Way }
 import ./names { Description, Part, Reply, Technician }
 import ./parts { Parts }
 import ./rejection { Rejection }
@@ -145,6 +145,23 @@ pub fn Job.record_reply(edit self, reply: Reply) {
   @replies.add(reply)
 }
 
+// The way in which the job should wake now, if it should.
+pub spec fn Job.choice(self, free: pure fn(Part) -> Int) -> Way? {
+  if @status is :parked(_, condition) { condition.choice(@replies, free) } else { none }
+}
+
+// Whether this is the parked job `was`, woken in that way. It has used up that way's replies and no
+// others, and is kept for the technician who parked it.
+pub spec fn Job.has_woken(self, was: Job, way: Way, times: Times) -> Bool {
+  was.status is :parked(technician, _)
+    and @status == :woken(Hold { technician, until: times.keep_ends })
+    and @number == was.number
+    and every reply: Reply {
+      @replies.has(reply) == (was.replies.has(reply) and not way.replies.has(reply))
+        and @used_replies.has(reply) == (was.used_replies.has(reply) or way.replies.has(reply))
+    }
+}
+
 // Wakes the job if it's parked and its condition is met, and returns the parts that it takes.
 pub fn Job.wake(edit self, free: pure fn(Part) -> Int, times: Times) -> Parts? {
   claim (result is not none)
@@ -157,6 +174,11 @@ pub fn Job.wake(edit self, free: pure fn(Part) -> Int, times: Times) -> Parts? {
     @status == :woken(Hold { technician, until: times.keep_ends }) and any way in condition.ways {
       way.is_covered(old @replies, free) and identical(way.parts, parts)
     }
+  }
+
+  // That's the first way that's met, and it uses up just that way's replies.
+  claim if (old self).choice(free) is some(way) {
+    result is some(parts) and identical(parts, way.parts) and @has_woken(old self, way, times)
   }
 
   :parked(technician, condition) = @status else return none

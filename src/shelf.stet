@@ -107,6 +107,13 @@ pub fn Shelf.withdraw(edit self, note: Note, parts: Parts, now: Moment) {
 
 // ## Reservations
 
+// Whether every job but this one holds the parts that it did.
+pub spec fn Shelf.keeps_others(self, was: Shelf, ticket: Ticket) -> Bool {
+  every other: Ticket, part: Part {
+    other == ticket or @count_reserved(other, part) == was.count_reserved(other, part)
+  }
+}
+
 // This is the only function that edits a reservation, or a part's reserved count.
 fn Shelf.set_reserved(edit self, ticket: Ticket, part: Part, count: Units) {
   claim if (old self).is_sound() { @is_sound() }
@@ -141,7 +148,10 @@ pub fn Shelf.reserve(edit self, ticket: Ticket, parts: Parts) {
       == (old self).count_reserved(ticket, part) + (parts.get(part) else 0)
   }
 
+  claim @keeps_others(old self, ticket)
+
   for part, count in parts {
+    invariant @keeps_others(old self, ticket)
     invariant every other: Part {
       @free(other)
         == (old self).free(other) - if _rest.has(other) { 0 } else { parts.get(other) else 0 }

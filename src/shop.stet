@@ -2,7 +2,7 @@
 // method doesn't have to undo its earlier edits.
 import server/saved_state
 import server/store
-import ./condition { Condition }
+import ./condition { Condition, Way }
 import ./job { Job, Stage, Times }
 import ./names { Description, Note, Part, Reply, Technician, Ticket }
 import ./parts { Parts }
@@ -174,6 +174,23 @@ pub fn Shop.park(
   _ = @wake(ticket, times)
 }
 
+// Whether a job has woken in that way since the shop was `was`, and reserved just that way's parts.
+// With no way, whether the job and its parts are as they were.
+spec fn Shop.has_served(self, was: Shop, ticket: Ticket, chosen: Way?, times: Times) -> Bool {
+  is_right = if chosen is some(way) {
+    @jobs.row(ticket) is some(job)
+      and was.jobs.row(ticket) is some(parked)
+      and job.has_woken(parked, way, times)
+  } else {
+    identical(@jobs.row(ticket), was.jobs.row(ticket))
+  }
+
+  is_right and every part: Part {
+    @shelf.count_reserved(ticket, part)
+      == was.shelf.count_reserved(ticket, part) + (chosen?.parts.get(part) else 0)
+  }
+}
+
 // Wakes the job if it's parked and its condition is met, and returns whether it did.
 fn Shop.wake(edit self, ticket: Ticket, times: Times) -> Bool {
   claim if succeeds { result == (old self).is_due(ticket) and not @is_due(ticket) }
@@ -197,6 +214,19 @@ fn Shop.wake(edit self, ticket: Ticket, times: Times) -> Bool {
       }
     }
   }
+
+  // That's the first way that's met. Its parts come from those that were free, and not from another
+  // job's.
+  claim if succeeds and (old @jobs).row(ticket) is some(job) {
+    chosen = job.choice(part => (old @shelf).free(part))
+    result == (chosen is not none)
+      and @has_served(old self, ticket, chosen, times)
+      and every part: Part {
+        @shelf.free(part) == (old @shelf).free(part) - (chosen?.parts.get(part) else 0)
+      }
+  }
+
+  claim @shelf.keeps_others(old @shelf, ticket)
 
   var job = @job(ticket)
   parts = job.wake(part => @shelf.free(part), times) else return false
