@@ -27,7 +27,7 @@ spec fn Shelf.promised(self, part: Part) -> Int {
   @reservations.sum(reservation => if reservation.part == part { reservation.count } else { 0 })
 }
 
-spec fn Shelf.on_hand(self, part: Part) -> Int { @stock.row(part)?.on_hand else 0 }
+pub spec fn Shelf.on_hand(self, part: Part) -> Int { @stock.row(part)?.on_hand else 0 }
 
 // Each part's reserved count agrees with its reservations, and each of those is under the right
 // key.
@@ -59,6 +59,14 @@ pub fn Shelf.free(self, part: Part) -> Units {
 }
 
 pub fn Shelf.reserved_for(self, ticket: Ticket) -> List<Reservation> {
+  claim if @is_sound() {
+    every part: Part {
+      if @count_reserved(ticket, part) > 0 {
+        any it in result { it.part == part }
+      }
+    }
+  }
+
   @reservations.all().under(ticket).values()
 }
 
@@ -149,6 +157,7 @@ pub fn Shelf.reserve(edit self, ticket: Ticket, parts: Parts) {
   }
 
   claim @keeps_others(old self, ticket)
+  claim every part: Part { @on_hand(part) == (old self).on_hand(part) }
 
   for part, count in parts {
     invariant @keeps_others(old self, ticket)
@@ -176,6 +185,15 @@ pub fn Shelf.put_back(edit self, ticket: Ticket, part: Part, count: Units) {
     }
   }
 
+  claim @keeps_others(old self, ticket)
+  claim every other: Part { @on_hand(other) == (old self).on_hand(other) }
+  claim if succeeds {
+    every other: Part {
+      @count_reserved(ticket, other)
+        == (old self).count_reserved(ticket, other) - if other == part { count } else { 0 }
+    }
+  }
+
   left = Units.of(@count_reserved(ticket, part) - count) else fail Rejection.short
   @set_reserved(ticket, part, left)
 }
@@ -185,7 +203,25 @@ pub fn Shelf.use_up(edit self, ticket: Ticket) {
   claim if (old self).is_sound() { @is_sound() }
   claim every part: Part { @free(part) == (old self).free(part) }
 
-  for Reservation { part, .. } in @reserved_for(ticket) {
+  claim @keeps_others(old self, ticket)
+  claim if (old self).is_sound() {
+    every part: Part { @count_reserved(ticket, part) == 0 }
+  }
+
+  claim every part: Part {
+    @on_hand(part) - @count_reserved(ticket, part)
+      == (old self).on_hand(part) - (old self).count_reserved(ticket, part)
+  }
+
+  reservations = @reserved_for(ticket)
+  for done, Reservation { part, .. } in reservations {
+    invariant @keeps_others(old self, ticket)
+    invariant every other: Part {
+      @count_reserved(ticket, other) <= (old self).count_reserved(ticket, other)
+    }
+
+    invariant every i in 0..done { @count_reserved(ticket, reservations[i].part) == 0 }
+
     count = @count_reserved(ticket, part)
     @set_reserved(ticket, part, 0)
     stock = @stock_of(part)

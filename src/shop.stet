@@ -1,5 +1,7 @@
 // The shop's saved state. A change edits a draft, which is discarded if the change fails, so a
 // method doesn't have to undo its earlier edits.
+part invariants
+
 import server/saved_state
 import server/store
 import ./condition { Condition, Way }
@@ -79,12 +81,17 @@ pub Shop is saved_state.Stored {
     if not tx.skips_proof {
       proved require if before.shelf.is_sound() { after.shelf.is_sound() }
       proved require if before.is_settled() { after.is_settled() }
+      proved require if before.shelf.is_sound() and before.strands_no_parts() {
+        after.strands_no_parts()
+      }
+
+      proved require after.keeps_reservations(before)
     }
   }
 }
 
 pub fn Shop.new() -> Shop {
-  claim result.shelf.is_sound() and result.is_settled()
+  claim result.shelf.is_sound() and result.is_settled() and result.strands_no_parts()
 
   Shop {}
 }
@@ -191,6 +198,23 @@ spec fn Shop.has_served(self, was: Shop, ticket: Ticket, chosen: Way?, times: Ti
   }
 }
 
+// Whether all that has happened since the shop was `was` is that some jobs have woken, each in one
+// of its ways that was met.
+spec fn Shop.has_only_woken(self, was: Shop, times: Times) -> Bool {
+  (every part: Part {
+    @shelf.on_hand(part) == was.shelf.on_hand(part) and @shelf.free(part) <= was.shelf.free(part)
+  })
+    and every ticket: Ticket {
+      @has_served(was, ticket, none, times)
+        or (was.jobs.row(ticket) is some(job)
+          and job.status is :parked(_, condition)
+          and any way in condition.ways {
+            way.is_covered(job.replies, part => was.shelf.free(part))
+              and @has_served(was, ticket, way, times)
+          })
+    }
+}
+
 // Wakes the job if it's parked and its condition is met, and returns whether it did.
 fn Shop.wake(edit self, ticket: Ticket, times: Times) -> Bool {
   claim if succeeds { result == (old self).is_due(ticket) and not @is_due(ticket) }
@@ -227,6 +251,7 @@ fn Shop.wake(edit self, ticket: Ticket, times: Times) -> Bool {
   }
 
   claim @shelf.keeps_others(old @shelf, ticket)
+  claim if succeeds { @has_only_woken(old self, times) }
 
   var job = @job(ticket)
   parts = job.wake(part => @shelf.free(part), times) else return false
@@ -267,11 +292,13 @@ fn Shop.offer(edit self, parts: [Part], times: Times) -> List<Ticket> {
 
   claim if succeeds and is_only_news { @is_settled() }
   claim if (old @shelf).is_sound() { @shelf.is_sound() }
+  claim if succeeds { @has_only_woken(old self, times) }
 
   waiting = @waiting_for(parts)
   var woken = List<Ticket>()
   for done, ticket in waiting {
     invariant if (old @shelf).is_sound() { @shelf.is_sound() }
+    invariant @has_only_woken(old self, times)
     invariant every other: Ticket {
       if @is_due(other) { (old self).is_due(other) and not waiting[..done].has(other) }
     }
@@ -311,10 +338,27 @@ pub fn Shop.put_back(
 ) -> List<Ticket> {
   claim if succeeds and (old self).is_settled() { @is_settled() }
 
+  // The job gives up just those parts, and they stay in the shop.
+  claim if succeeds {
+    every part: Part {
+      @shelf.on_hand(part) == (old @shelf).on_hand(part)
+        and @shelf.count_reserved(ticket, part)
+          == (old @shelf).count_reserved(ticket, part) - (parts.get(part) else 0)
+    }
+  }
+
   @job(ticket).check_taken_by(technician)
   for part, count in parts {
     invariant every other: Part {
       parts.has(other) or @shelf.free(other) == (old @shelf).free(other)
+    }
+
+    invariant @shelf.keeps_others(old @shelf, ticket)
+    invariant every other: Part {
+      @shelf.on_hand(other) == (old @shelf).on_hand(other)
+        and @shelf.count_reserved(ticket, other)
+          == (old @shelf).count_reserved(ticket, other)
+            - if _rest.has(other) { 0 } else { parts.get(other) else 0 }
     }
 
     @shelf.put_back(ticket, part, count)
@@ -334,6 +378,15 @@ pub fn Shop.withdraw(edit self, note: Note, parts: Parts, now: Moment) {
 pub fn Shop.complete(edit self, ticket: Ticket, technician: Technician, now: Moment) {
   claim if succeeds and (old self).is_settled() { @is_settled() }
 
+  // Just this job's parts leave the shop, and all of them do.
+  claim if succeeds and (old @shelf).is_sound() {
+    @shelf.keeps_others(old @shelf, ticket) and every part: Part {
+      @shelf.count_reserved(ticket, part) == 0
+        and @shelf.on_hand(part)
+          == (old @shelf).on_hand(part) - (old @shelf).count_reserved(ticket, part)
+    }
+  }
+
   var job = @job(ticket)
   job.complete(technician, now)
   @jobs.put(ticket, job)
@@ -344,12 +397,26 @@ pub fn Shop.complete(edit self, ticket: Ticket, technician: Technician, now: Mom
 pub fn Shop.cancel(edit self, ticket: Ticket, times: Times) -> List<Ticket> {
   claim if succeeds and (old self).is_settled() { @is_settled() }
 
+  // The job gives up all its parts, and they stay in the shop.
+  claim if succeeds and (old @shelf).is_sound() {
+    every part: Part {
+      @shelf.on_hand(part) == (old @shelf).on_hand(part)
+        and @shelf.count_reserved(ticket, part) == 0
+    }
+  }
+
   var job = @job(ticket)
   job.cancel(times.now)
   @jobs.put(ticket, job)
 
   parts = @shelf.reserved_for(ticket).map(reservation => reservation.part)
-  for part in parts {
+  for done, part in parts {
+    invariant @shelf.keeps_others(old @shelf, ticket)
+    invariant every other: Part {
+      @shelf.count_reserved(ticket, other)
+        == if parts[..done].has(other) { 0 } else { (old @shelf).count_reserved(ticket, other) }
+    }
+
     invariant every other: Part {
       parts.has(other) or @shelf.free(other) == (old @shelf).free(other)
     }
