@@ -2,6 +2,16 @@
 // compares the shop with how it was before the change.
 part of shop
 
+spec fn Shop.may_follow(self, was: Shop) -> Bool {
+  opaque
+  (if was.shelf.is_sound() { @shelf.is_sound() })
+    and (if was.is_settled() { @is_settled() })
+    and (if was.shelf.is_sound() and was.strands_no_parts() { @strands_no_parts() })
+    and (if was.uses_replies_once() { @uses_replies_once() })
+    and @keeps_reservations(was)
+    and @keeps_replies(was)
+}
+
 // Only open jobs hold parts. Those of any other could never be used or put back.
 spec fn Shop.strands_no_parts(self) -> Bool {
   every ticket: Ticket, part: Part {
@@ -19,6 +29,29 @@ spec fn Shop.keeps_reservations(self, was: Shop) -> Bool {
       (some(:taken(before)), some(:taken(after))) => gain < 0 and after == before
       (_, some(:done | :canceled)) => gain < 0
       else => false
+    }
+  }
+}
+
+// A job keeps each reply until it's used in waking that job, and then remembers that it was.
+spec fn Shop.keeps_replies(self, was: Shop) -> Bool {
+  every ticket: Ticket {
+    if was.jobs.row(ticket) is some(earlier) {
+      @jobs.row(ticket) is some(job) and every reply: Reply {
+        has_just_woken = job.status is :woken(_) and earlier.status is :taken(_) | :parked(_, _)
+        is_kept = job.replies.has(reply) or (has_just_woken and job.used_replies.has(reply))
+        (is_kept or not earlier.replies.has(reply))
+          and (job.used_replies.has(reply) or not earlier.used_replies.has(reply))
+      }
+    }
+  }
+}
+
+// A reply that has woken a job isn't there to wake it again.
+spec fn Shop.uses_replies_once(self) -> Bool {
+  every ticket: Ticket, reply: Reply {
+    if @jobs.row(ticket) is some(job) {
+      not (job.replies.has(reply) and job.used_replies.has(reply))
     }
   }
 }

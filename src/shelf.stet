@@ -176,26 +176,63 @@ pub fn Shelf.reserve(edit self, ticket: Ticket, parts: Parts) {
   }
 }
 
+// Whether the only change is that this job has put back that many of each part.
+pub spec fn Shelf.has_put_back(
+  self,
+  was: Shelf,
+  ticket: Ticket,
+  count: pure fn(Part) -> Int,
+) -> Bool {
+  @keeps_others(was, ticket) and every part: Part {
+    @on_hand(part) == was.on_hand(part)
+      and @free(part) == was.free(part) + count(part)
+      and @count_reserved(ticket, part) == was.count_reserved(ticket, part) - count(part)
+  }
+}
+
 // Makes some of a job's parts free again.
-pub fn Shelf.put_back(edit self, ticket: Ticket, part: Part, count: Units) {
+pub fn Shelf.put_back(edit self, ticket: Ticket, parts: Parts) {
   claim if (old self).is_sound() { @is_sound() }
   claim if succeeds {
-    every other: Part {
-      @free(other) == (old self).free(other) + if other == part { count } else { 0 }
-    }
+    @has_put_back(old self, ticket, part => parts.get(part) else 0)
   }
 
-  claim @keeps_others(old self, ticket)
-  claim every other: Part { @on_hand(other) == (old self).on_hand(other) }
-  claim if succeeds {
-    every other: Part {
-      @count_reserved(ticket, other)
-        == (old self).count_reserved(ticket, other) - if other == part { count } else { 0 }
-    }
+  for part, count in parts {
+    invariant @has_put_back(old self, ticket, it => if _rest.has(it) {
+      0
+    } else {
+      parts.get(it) else 0
+    })
+
+    left = Units.of(@count_reserved(ticket, part) - count) else fail Rejection.short
+    @set_reserved(ticket, part, left)
+  }
+}
+
+// Makes all of a job's parts free again, and returns their names.
+pub fn Shelf.put_back_all(edit self, ticket: Ticket) -> List<Part> {
+  claim if (old self).is_sound() {
+    @is_sound() and every part: Part { @count_reserved(ticket, part) == 0 }
   }
 
-  left = Units.of(@count_reserved(ticket, part) - count) else fail Rejection.short
-  @set_reserved(ticket, part, left)
+  claim @has_put_back(old self, ticket, part => if result.has(part) {
+    (old self).count_reserved(ticket, part)
+  } else {
+    0
+  })
+
+  parts = @reserved_for(ticket).map(reservation => reservation.part)
+  for done, part in parts {
+    invariant @has_put_back(old self, ticket, it => if parts[..done].has(it) {
+      (old self).count_reserved(ticket, it)
+    } else {
+      0
+    })
+
+    @set_reserved(ticket, part, 0)
+  }
+
+  parts
 }
 
 // A job's parts leave the shop in its device.
@@ -204,6 +241,10 @@ pub fn Shelf.use_up(edit self, ticket: Ticket) {
   claim every part: Part { @free(part) == (old self).free(part) }
 
   claim @keeps_others(old self, ticket)
+  claim every part: Part {
+    @count_reserved(ticket, part) <= (old self).count_reserved(ticket, part)
+  }
+
   claim if (old self).is_sound() {
     every part: Part { @count_reserved(ticket, part) == 0 }
   }

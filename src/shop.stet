@@ -79,19 +79,14 @@ pub Shop is saved_state.Stored {
 
     // These are proved of every change, so they aren't tested as the server runs.
     if not tx.skips_proof {
-      proved require if before.shelf.is_sound() { after.shelf.is_sound() }
-      proved require if before.is_settled() { after.is_settled() }
-      proved require if before.shelf.is_sound() and before.strands_no_parts() {
-        after.strands_no_parts()
-      }
-
-      proved require after.keeps_reservations(before)
+      proved require after.may_follow(before)
     }
   }
 }
 
 pub fn Shop.new() -> Shop {
   claim result.shelf.is_sound() and result.is_settled() and result.strands_no_parts()
+  claim result.uses_replies_once()
 
   Shop {}
 }
@@ -99,7 +94,7 @@ pub fn Shop.new() -> Shop {
 pub fn Shop.job(self, ticket: Ticket) -> Job { @jobs.get(ticket) else fail Rejection.no_such_job }
 
 pub fn Shop.add(edit self, ticket: Ticket, description: Description, now: Moment) {
-  claim if succeeds and (old self).is_settled() { @is_settled() }
+  claim if succeeds { @may_follow(old self) }
 
   if @jobs.has(ticket) { fail Rejection.duplicate }
   if @jobs.all_by(it => it.open).count() >= max_open_jobs { fail Rejection.too_many_jobs }
@@ -128,7 +123,7 @@ pub fn Shop.first_hold_end(self) -> Moment? {
 }
 
 pub fn Shop.give(edit self, ticket: Ticket, technician: Technician, times: Times) {
-  claim if succeeds and (old self).is_settled() { @is_settled() }
+  claim if succeeds { @may_follow(old self) }
 
   var job = @job(ticket)
   job.give_to(technician, times)
@@ -137,7 +132,7 @@ pub fn Shop.give(edit self, ticket: Ticket, technician: Technician, times: Times
 }
 
 pub fn Shop.release(edit self, ticket: Ticket, technician: Technician, now: Moment) {
-  claim if succeeds and (old self).is_settled() { @is_settled() }
+  claim if succeeds { @may_follow(old self) }
 
   var job = @job(ticket)
   job.release(technician, now)
@@ -170,7 +165,22 @@ pub fn Shop.park(
   condition: Condition,
   times: Times,
 ) {
-  claim if succeeds and (old self).is_settled() { @is_settled() }
+  claim if succeeds { @may_follow(old self) }
+
+  // The replies that the job already has count, however recently they came. If they and the free
+  // parts meet the condition then it wakes at once, and otherwise it keeps them.
+  claim if succeeds {
+    (old @jobs).row(ticket) is some(earlier)
+      and @jobs.row(ticket) is some(job)
+      and if condition.choice(earlier.replies, part => (old @shelf).free(part)) is some(way) {
+        job.status is :woken(_) and every part: Part {
+          @shelf.count_reserved(ticket, part)
+            == (old @shelf).count_reserved(ticket, part) + (way.parts.get(part) else 0)
+        }
+      } else {
+        identical(job.status, :parked(technician, condition)) and job.replies == earlier.replies
+      }
+  }
 
   var job = @job(ticket)
   job.park(technician, condition, times.now)
@@ -310,11 +320,20 @@ fn Shop.offer(edit self, parts: [Part], times: Times) -> List<Ticket> {
 }
 
 pub fn Shop.record_reply(edit self, ticket: Ticket, reply: Reply, times: Times) -> List<Ticket> {
+  // A new reply to an open job is accepted whatever the job's status, up to the limit.
+  claim succeeds
+    == ((old @jobs).row(ticket) is some(job)
+      and job.status is not (:done | :canceled)
+      and not job.replies.has(reply)
+      and not job.used_replies.has(reply)
+      and job.replies.size + job.used_replies.size < 100)
+
   claim if succeeds {
-    @jobs.row(ticket) is some(job) and (job.replies.has(reply) or job.status is :woken(_))
+    @jobs.row(ticket) is some(job)
+      and (job.replies.has(reply) or (job.status is :woken(_) and job.used_replies.has(reply)))
   }
 
-  claim if succeeds and (old self).is_settled() { @is_settled() }
+  claim if succeeds { @may_follow(old self) }
 
   var job = @job(ticket)
   job.record_reply(reply)
@@ -323,7 +342,7 @@ pub fn Shop.record_reply(edit self, ticket: Ticket, reply: Reply, times: Times) 
 }
 
 pub fn Shop.deliver(edit self, note: Note, parts: Parts, times: Times) -> List<Ticket> {
-  claim if succeeds and (old self).is_settled() { @is_settled() }
+  claim if succeeds { @may_follow(old self) }
 
   @shelf.deliver(note, parts, times.now)
   @offer(parts.keys(), times)
@@ -336,7 +355,7 @@ pub fn Shop.put_back(
   parts: Parts,
   times: Times,
 ) -> List<Ticket> {
-  claim if succeeds and (old self).is_settled() { @is_settled() }
+  claim if succeeds { @may_follow(old self) }
 
   // The job gives up just those parts, and they stay in the shop.
   claim if succeeds {
@@ -348,27 +367,12 @@ pub fn Shop.put_back(
   }
 
   @job(ticket).check_taken_by(technician)
-  for part, count in parts {
-    invariant every other: Part {
-      parts.has(other) or @shelf.free(other) == (old @shelf).free(other)
-    }
-
-    invariant @shelf.keeps_others(old @shelf, ticket)
-    invariant every other: Part {
-      @shelf.on_hand(other) == (old @shelf).on_hand(other)
-        and @shelf.count_reserved(ticket, other)
-          == (old @shelf).count_reserved(ticket, other)
-            - if _rest.has(other) { 0 } else { parts.get(other) else 0 }
-    }
-
-    @shelf.put_back(ticket, part, count)
-  }
-
+  @shelf.put_back(ticket, parts)
   @offer(parts.keys(), times)
 }
 
 pub fn Shop.withdraw(edit self, note: Note, parts: Parts, now: Moment) {
-  claim if succeeds and (old self).is_settled() { @is_settled() }
+  claim if succeeds { @may_follow(old self) }
 
   @shelf.withdraw(note, parts, now)
 }
@@ -376,7 +380,7 @@ pub fn Shop.withdraw(edit self, note: Note, parts: Parts, now: Moment) {
 // ## Closing jobs
 
 pub fn Shop.complete(edit self, ticket: Ticket, technician: Technician, now: Moment) {
-  claim if succeeds and (old self).is_settled() { @is_settled() }
+  claim if succeeds { @may_follow(old self) }
 
   // Just this job's parts leave the shop, and all of them do.
   claim if succeeds and (old @shelf).is_sound() {
@@ -395,7 +399,7 @@ pub fn Shop.complete(edit self, ticket: Ticket, technician: Technician, now: Mom
 
 // Returns the jobs that its parts have woken.
 pub fn Shop.cancel(edit self, ticket: Ticket, times: Times) -> List<Ticket> {
-  claim if succeeds and (old self).is_settled() { @is_settled() }
+  claim if succeeds { @may_follow(old self) }
 
   // The job gives up all its parts, and they stay in the shop.
   claim if succeeds and (old @shelf).is_sound() {
@@ -408,21 +412,6 @@ pub fn Shop.cancel(edit self, ticket: Ticket, times: Times) -> List<Ticket> {
   var job = @job(ticket)
   job.cancel(times.now)
   @jobs.put(ticket, job)
-
-  parts = @shelf.reserved_for(ticket).map(reservation => reservation.part)
-  for done, part in parts {
-    invariant @shelf.keeps_others(old @shelf, ticket)
-    invariant every other: Part {
-      @shelf.count_reserved(ticket, other)
-        == if parts[..done].has(other) { 0 } else { (old @shelf).count_reserved(ticket, other) }
-    }
-
-    invariant every other: Part {
-      parts.has(other) or @shelf.free(other) == (old @shelf).free(other)
-    }
-
-    @shelf.put_back(ticket, part, @shelf.count_reserved(ticket, part))
-  }
-
+  parts = @shelf.put_back_all(ticket)
   @offer(parts, times)
 }
