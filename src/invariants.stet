@@ -2,14 +2,21 @@
 // compares the shop with how it was before the change.
 part of shop
 
-spec fn Shop.may_follow(self, was: Shop) -> Bool {
+spec fn Shop.may_follow(self, was: Shop, now: Moment) -> Bool {
+  opaque
+  @is_safe_step(was, now) and (if was.is_settled() { @is_settled() })
+}
+
+// The rules that also hold partway through a change, before it has woken any jobs.
+spec fn Shop.is_safe_step(self, was: Shop, now: Moment) -> Bool {
   opaque
   (if was.shelf.is_sound() { @shelf.is_sound() })
-    and (if was.is_settled() { @is_settled() })
     and (if was.shelf.is_sound() and was.strands_no_parts() { @strands_no_parts() })
     and (if was.uses_replies_once() { @uses_replies_once() })
     and @keeps_reservations(was)
     and @keeps_replies(was)
+    and @respects_holds(was, now)
+    and (if was.is_numbered() { @is_numbered() and @keeps_ages(was) })
 }
 
 // Only open jobs hold parts. Those of any other could never be used or put back.
@@ -52,6 +59,49 @@ spec fn Shop.uses_replies_once(self) -> Bool {
   every ticket: Ticket, reply: Reply {
     if @jobs.row(ticket) is some(job) {
       not (job.replies.has(reply) and job.used_replies.has(reply))
+    }
+  }
+}
+
+// A parked job can only wake for the technician who parked it. A job that's held for someone goes
+// to nobody else until that hold has ended, and one that has woken is kept for all of that time.
+spec fn Shop.respects_holds(self, was: Shop, now: Moment) -> Bool {
+  every ticket: Ticket {
+    match (was.jobs.row(ticket)?.status, @jobs.row(ticket)?.status) {
+      (none, some(:ready)) | (some(:ready), some(:taken(_))) | (some(_), some(:canceled)) => true
+      (
+        some(:parked(owner, _) | :taken(Hold { technician: owner, .. })),
+        some(:parked(technician, _) | :woken(Hold { technician, .. })),
+      ) => technician == owner
+      (some(:taken(hold) | :woken(hold)), some(:taken(next))) =>
+        next.technician == hold.technician or hold.until <= now
+      (some(:taken(_)), some(:ready | :done)) => true
+      (before, after) => identical(before, after)
+    }
+  }
+}
+
+// No two jobs have the same number, and the next number is new.
+pub spec fn Shop.is_numbered(self) -> Bool {
+  (every ticket: Ticket {
+    if @jobs.row(ticket) is some(job) { 1 <= job.number <= @jobs.size() }
+  })
+    and every first: Ticket, second: Ticket {
+      if @jobs.row(first) is some(one) and @jobs.row(second) is some(other) {
+        one.number != other.number or first == second
+      }
+    }
+}
+
+// A job keeps its number, and a new one is younger than all that were there.
+spec fn Shop.keeps_ages(self, was: Shop) -> Bool {
+  every ticket: Ticket {
+    if @jobs.row(ticket) is some(job) {
+      if was.jobs.row(ticket) is some(earlier) {
+        job.number == earlier.number
+      } else {
+        job.number > was.jobs.size()
+      }
     }
   }
 }

@@ -1,11 +1,11 @@
 // The shop's saved state. A change edits a draft, which is discarded if the change fails, so a
 // method doesn't have to undo its earlier edits.
-part invariants
+part invariants, proofs/waking
 
 import server/saved_state
 import server/store
 import ./condition { Condition, Way }
-import ./job { Job, Stage, Times }
+import ./job { Hold, Job, Stage, Times }
 import ./names { Description, Note, Part, Reply, Technician, Ticket }
 import ./parts { Parts }
 import ./rejection { Rejection }
@@ -79,14 +79,14 @@ pub Shop is saved_state.Stored {
 
     // These are proved of every change, so they aren't tested as the server runs.
     if not tx.skips_proof {
-      proved require after.may_follow(before)
+      proved require after.may_follow(before, tx.now)
     }
   }
 }
 
 pub fn Shop.new() -> Shop {
   claim result.shelf.is_sound() and result.is_settled() and result.strands_no_parts()
-  claim result.uses_replies_once()
+  claim result.uses_replies_once() and result.is_numbered()
 
   Shop {}
 }
@@ -94,7 +94,7 @@ pub fn Shop.new() -> Shop {
 pub fn Shop.job(self, ticket: Ticket) -> Job { @jobs.get(ticket) else fail Rejection.no_such_job }
 
 pub fn Shop.add(edit self, ticket: Ticket, description: Description, now: Moment) {
-  claim if succeeds { @may_follow(old self) }
+  claim if succeeds { @may_follow(old self, now) }
 
   if @jobs.has(ticket) { fail Rejection.duplicate }
   if @jobs.all_by(it => it.open).count() >= max_open_jobs { fail Rejection.too_many_jobs }
@@ -102,6 +102,10 @@ pub fn Shop.add(edit self, ticket: Ticket, description: Description, now: Moment
 }
 
 // ## Handing out jobs
+
+spec fn Shop.is_on_bench(self, ticket: Ticket, technician: Technician) -> Bool {
+  @jobs.row(ticket)?.status is some(:taken(hold)) and hold.technician == technician
+}
 
 fn Shop.bench_of(self, technician: Technician) -> Ticket? {
   @jobs.all_with_key(it => it.bench, technician).keys().first()
@@ -123,7 +127,7 @@ pub fn Shop.first_hold_end(self) -> Moment? {
 }
 
 pub fn Shop.give(edit self, ticket: Ticket, technician: Technician, times: Times) {
-  claim if succeeds { @may_follow(old self) }
+  claim if succeeds { @may_follow(old self, times.now) }
 
   var job = @job(ticket)
   job.give_to(technician, times)
@@ -132,7 +136,8 @@ pub fn Shop.give(edit self, ticket: Ticket, technician: Technician, times: Times
 }
 
 pub fn Shop.release(edit self, ticket: Ticket, technician: Technician, now: Moment) {
-  claim if succeeds { @may_follow(old self) }
+  claim if succeeds { @may_follow(old self, now) }
+  claim succeeds == (old self).is_on_bench(ticket, technician)
 
   var job = @job(ticket)
   job.release(technician, now)
@@ -165,7 +170,8 @@ pub fn Shop.park(
   condition: Condition,
   times: Times,
 ) {
-  claim if succeeds { @may_follow(old self) }
+  claim if succeeds { @may_follow(old self, times.now) }
+  claim if succeeds { (old @jobs).row(ticket)?.technician() == technician }
 
   // The replies that the job already has count, however recently they came. If they and the free
   // parts meet the condition then it wakes at once, and otherwise it keeps them.
@@ -188,7 +194,10 @@ pub fn Shop.park(
   @jobs.put(ticket, job)
 
   // What it's waiting for may be here already.
+  spec partway = self
+  prove @is_safe_step(old self, times.now)
   _ = @wake(ticket, times)
+  proof waking_is_safe(old self, partway, self, times)
 }
 
 // Whether a job has woken in that way since the shop was `was`, and reserved just that way's parts.
@@ -211,9 +220,11 @@ spec fn Shop.has_served(self, was: Shop, ticket: Ticket, chosen: Way?, times: Ti
 // Whether all that has happened since the shop was `was` is that some jobs have woken, each in one
 // of its ways that was met.
 spec fn Shop.has_only_woken(self, was: Shop, times: Times) -> Bool {
-  (every part: Part {
-    @shelf.on_hand(part) == was.shelf.on_hand(part) and @shelf.free(part) <= was.shelf.free(part)
-  })
+  @jobs.size() == was.jobs.size()
+    and (if was.shelf.is_sound() { @shelf.is_sound() })
+    and (every part: Part {
+      @shelf.on_hand(part) == was.shelf.on_hand(part) and @shelf.free(part) <= was.shelf.free(part)
+    })
     and every ticket: Ticket {
       @has_served(was, ticket, none, times)
         or (was.jobs.row(ticket) is some(job)
@@ -296,24 +307,36 @@ fn Shop.waiting_for(self, parts: [Part]) -> List<Ticket> {
 // Offers parts that have become free to the jobs that name them, and returns those that woke. One
 // pass is enough, since a job that wakes never frees anything.
 fn Shop.offer(edit self, parts: [Part], times: Times) -> List<Ticket> {
-  spec is_only_news = every ticket: Ticket {
-    if (old self).is_due(ticket) { (old self).wants_any(ticket, parts) }
-  }
-
-  claim if succeeds and is_only_news { @is_settled() }
-  claim if (old @shelf).is_sound() { @shelf.is_sound() }
   claim if succeeds { @has_only_woken(old self, times) }
+  claim if succeeds {
+    every was: Shop {
+      if (old self).is_safe_step(was, times.now) and (old self).has_only_freed(was, parts) {
+        @may_follow(was, times.now)
+      }
+    }
+  }
 
   waiting = @waiting_for(parts)
   var woken = List<Ticket>()
   for done, ticket in waiting {
-    invariant if (old @shelf).is_sound() { @shelf.is_sound() }
     invariant @has_only_woken(old self, times)
     invariant every other: Ticket {
       if @is_due(other) { (old self).is_due(other) and not waiting[..done].has(other) }
     }
 
     if @wake(ticket, times) { woken.push(ticket) }
+  }
+
+  prove every was: Shop {
+    if (old self).is_safe_step(was, times.now) and (old self).has_only_freed(was, parts) {
+      @may_follow(was, times.now)
+    }
+  } by {
+    waking_is_safe(was, old self, self, times)
+    if was.is_settled() {
+      due_jobs_want_the_parts(was, old self, parts)
+      prove @is_settled()
+    }
   }
 
   woken
@@ -333,18 +356,24 @@ pub fn Shop.record_reply(edit self, ticket: Ticket, reply: Reply, times: Times) 
       and (job.replies.has(reply) or (job.status is :woken(_) and job.used_replies.has(reply)))
   }
 
-  claim if succeeds { @may_follow(old self) }
+  claim if succeeds { @may_follow(old self, times.now) }
 
   var job = @job(ticket)
   job.record_reply(reply)
   @jobs.put(ticket, job)
-  if @wake(ticket, times) { [ticket] } else { [] }
+
+  spec partway = self
+  prove @is_safe_step(old self, times.now)
+  has_woken = @wake(ticket, times)
+  proof waking_is_safe(old self, partway, self, times)
+  if has_woken { [ticket] } else { [] }
 }
 
 pub fn Shop.deliver(edit self, note: Note, parts: Parts, times: Times) -> List<Ticket> {
-  claim if succeeds { @may_follow(old self) }
+  claim if succeeds { @may_follow(old self, times.now) }
 
   @shelf.deliver(note, parts, times.now)
+  prove @is_safe_step(old self, times.now), @has_only_freed(old self, parts.keys())
   @offer(parts.keys(), times)
 }
 
@@ -355,7 +384,8 @@ pub fn Shop.put_back(
   parts: Parts,
   times: Times,
 ) -> List<Ticket> {
-  claim if succeeds { @may_follow(old self) }
+  claim if succeeds { @may_follow(old self, times.now) }
+  claim if succeeds { (old self).is_on_bench(ticket, technician) }
 
   // The job gives up just those parts, and they stay in the shop.
   claim if succeeds {
@@ -368,11 +398,12 @@ pub fn Shop.put_back(
 
   @job(ticket).check_taken_by(technician)
   @shelf.put_back(ticket, parts)
+  prove @is_safe_step(old self, times.now), @has_only_freed(old self, parts.keys())
   @offer(parts.keys(), times)
 }
 
 pub fn Shop.withdraw(edit self, note: Note, parts: Parts, now: Moment) {
-  claim if succeeds { @may_follow(old self) }
+  claim if succeeds { @may_follow(old self, now) }
 
   @shelf.withdraw(note, parts, now)
 }
@@ -380,7 +411,8 @@ pub fn Shop.withdraw(edit self, note: Note, parts: Parts, now: Moment) {
 // ## Closing jobs
 
 pub fn Shop.complete(edit self, ticket: Ticket, technician: Technician, now: Moment) {
-  claim if succeeds { @may_follow(old self) }
+  claim if succeeds { @may_follow(old self, now) }
+  claim succeeds == (old self).is_on_bench(ticket, technician)
 
   // Just this job's parts leave the shop, and all of them do.
   claim if succeeds and (old @shelf).is_sound() {
@@ -399,7 +431,7 @@ pub fn Shop.complete(edit self, ticket: Ticket, technician: Technician, now: Mom
 
 // Returns the jobs that its parts have woken.
 pub fn Shop.cancel(edit self, ticket: Ticket, times: Times) -> List<Ticket> {
-  claim if succeeds { @may_follow(old self) }
+  claim if succeeds { @may_follow(old self, times.now) }
 
   // The job gives up all its parts, and they stay in the shop.
   claim if succeeds and (old @shelf).is_sound() {
@@ -413,5 +445,6 @@ pub fn Shop.cancel(edit self, ticket: Ticket, times: Times) -> List<Ticket> {
   job.cancel(times.now)
   @jobs.put(ticket, job)
   parts = @shelf.put_back_all(ticket)
+  prove @is_safe_step(old self, times.now), @has_only_freed(old self, parts)
   @offer(parts, times)
 }

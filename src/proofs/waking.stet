@@ -1,0 +1,24 @@
+// Lemmas which show that waking jobs keeps the shop's invariants.
+part of shop
+
+// Whether the only news for parked jobs is that more of these parts may be free.
+spec fn Shop.has_only_freed(self, was: Shop, parts: [Part]) -> Bool {
+  (every part: Part { parts.has(part) or @shelf.free(part) == was.shelf.free(part) })
+    and every ticket: Ticket {
+      if @jobs.row(ticket)?.status is some(:parked(_, _)) {
+        identical(@jobs.row(ticket), was.jobs.row(ticket))
+      }
+    }
+}
+
+proof fn waking_is_safe(was: Shop, partway: Shop, after: Shop, times: Times) {
+  require partway.is_safe_step(was, times.now), after.has_only_woken(partway, times)
+  claim after.is_safe_step(was, times.now)
+}
+
+proof fn due_jobs_want_the_parts(was: Shop, partway: Shop, parts: [Part]) {
+  require partway.has_only_freed(was, parts), was.is_settled()
+  claim every ticket: Ticket {
+    if partway.is_due(ticket) { partway.wants_any(ticket, parts) }
+  }
+}
