@@ -86,6 +86,7 @@ pub fn Shelf.deliver(edit self, note: Note, parts: Parts, now: Moment) {
   claim if succeeds {
     every part: Part {
       @free(part) == (old self).free(part) + (parts.get(part) else 0)
+        and @on_hand(part) == (old self).on_hand(part) + (parts.get(part) else 0)
     }
   }
 

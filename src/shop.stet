@@ -1,13 +1,13 @@
 // The shop's saved state. A change edits a draft, which is discarded if the change fails, so a
 // method doesn't have to undo its earlier edits.
-part invariants, proofs/waking
+part invariants, turns, proofs/turns, proofs/waking
 
 import server/saved_state
 import server/store
 import ./condition { Condition, Way }
 import ./job { Hold, Job, Stage, Times }
 import ./names { Description, Note, Part, Reply, Technician, Ticket }
-import ./parts { Parts }
+import ./parts { Count, Parts }
 import ./rejection { Rejection }
 import ./shelf { Shelf }
 
@@ -217,6 +217,19 @@ spec fn Shop.has_served(self, was: Shop, ticket: Ticket, chosen: Way?, times: Ti
   }
 }
 
+// Whether this job alone has been offered the free parts since the shop was `was`.
+spec fn Shop.has_tried(self, was: Shop, ticket: Ticket, has_woken: Bool, times: Times) -> Bool {
+  job = was.jobs.row(ticket) else return false
+  chosen = job.choice(part => was.shelf.free(part))
+  has_woken == (chosen is not none)
+    and @has_served(was, ticket, chosen, times)
+    and @jobs.differs_only_at(was.jobs, ticket)
+    and @shelf.keeps_others(was.shelf, ticket)
+    and every part: Part {
+      @shelf.free(part) == was.shelf.free(part) - (chosen?.parts.get(part) else 0)
+    }
+}
+
 // Whether all that has happened since the shop was `was` is that some jobs have woken, each in one
 // of its ways that was met.
 spec fn Shop.has_only_woken(self, was: Shop, times: Times) -> Bool {
@@ -262,16 +275,7 @@ fn Shop.wake(edit self, ticket: Ticket, times: Times) -> Bool {
 
   // That's the first way that's met. Its parts come from those that were free, and not from another
   // job's.
-  claim if succeeds and (old @jobs).row(ticket) is some(job) {
-    chosen = job.choice(part => (old @shelf).free(part))
-    result == (chosen is not none)
-      and @has_served(old self, ticket, chosen, times)
-      and every part: Part {
-        @shelf.free(part) == (old @shelf).free(part) - (chosen?.parts.get(part) else 0)
-      }
-  }
-
-  claim @shelf.keeps_others(old @shelf, ticket)
+  claim if succeeds { @has_tried(old self, ticket, result, times) }
   claim if succeeds { @has_only_woken(old self, times) }
 
   var job = @job(ticket)
@@ -281,6 +285,14 @@ fn Shop.wake(edit self, ticket: Ticket, times: Times) -> Bool {
   true
 }
 
+spec fn Shop.number_of(self, ticket: Ticket) -> Int { @jobs.row(ticket)?.number else 0 }
+
+spec fn Shop.is_oldest_first(self, tickets: [Ticket]) -> Bool {
+  (every ticket in tickets { @jobs.row(ticket) is not none }) and every j in 0..tickets.size {
+    every i in 0..j { @number_of(tickets[i]) < @number_of(tickets[j]) }
+  }
+}
+
 // The parked jobs whose conditions name any of these parts, oldest first.
 fn Shop.waiting_for(self, parts: [Part]) -> List<Ticket> {
   claim if succeeds {
@@ -288,6 +300,8 @@ fn Shop.waiting_for(self, parts: [Part]) -> List<Ticket> {
       if @wants_any(ticket, parts) { result.has(ticket) }
     }
   }
+
+  claim if succeeds and @is_numbered() { @is_oldest_first(result) }
 
   var waiting = Set<Ticket>()
   for done, part in parts {
@@ -307,6 +321,14 @@ fn Shop.waiting_for(self, parts: [Part]) -> List<Ticket> {
 // Offers parts that have become free to the jobs that name them, and returns those that woke. One
 // pass is enough, since a job that wakes never frees anything.
 fn Shop.offer(edit self, parts: [Part], times: Times) -> List<Ticket> {
+  spec is_orderly = (old self).is_numbered() and every ticket: Ticket {
+    if (old self).is_due(ticket) { (old self).wants_any(ticket, parts) }
+  }
+
+  claim if succeeds and is_orderly {
+    @has_taken_turns(old self, SpecMap(), (old @jobs).size(), result, times)
+  }
+
   claim if succeeds { @has_only_woken(old self, times) }
   claim if succeeds {
     every was: Shop {
@@ -324,7 +346,25 @@ fn Shop.offer(edit self, parts: [Part], times: Times) -> List<Ticket> {
       if @is_due(other) { (old self).is_due(other) and not waiting[..done].has(other) }
     }
 
-    if @wake(ticket, times) { woken.push(ticket) }
+    invariant if is_orderly {
+      last = if done == 0 { 0 } else { (old self).number_of(waiting[done - 1]) }
+      @has_taken_turns(old self, SpecMap(), last, woken, times)
+    }
+
+    spec before = self
+    has_woken = @wake(ticket, times)
+    proof if is_orderly and (old @jobs).row(ticket) is some(job) {
+      last = if done == 0 { 0 } else { (old self).number_of(waiting[done - 1]) }
+      passes_over(old self, before, last, job.number - 1, woken, times)
+      serves_next(old self, before, self, ticket, job, woken, has_woken, times)
+    }
+
+    if has_woken { woken.push(ticket) }
+  }
+
+  proof if is_orderly {
+    last = if waiting.is_empty() { 0 } else { (old self).number_of(waiting[waiting.size - 1]) }
+    passes_over(old self, self, last, (old @jobs).size(), woken, times)
   }
 
   prove every was: Shop {
@@ -372,9 +412,27 @@ pub fn Shop.record_reply(edit self, ticket: Ticket, reply: Reply, times: Times) 
 pub fn Shop.deliver(edit self, note: Note, parts: Parts, times: Times) -> List<Ticket> {
   claim if succeeds { @may_follow(old self, times.now) }
 
+  // Just what was delivered is added, and the oldest job has the first choice of it.
+  claim if succeeds {
+    every part: Part {
+      @shelf.on_hand(part) == (old @shelf).on_hand(part) + (parts.get(part) else 0)
+    }
+  }
+
+  claim if succeeds and (old self).is_numbered() and (old self).is_settled() {
+    @has_taken_turns(old self, SpecMap.of(parts), (old @jobs).size(), result, times)
+  }
+
   @shelf.deliver(note, parts, times.now)
+  spec stocked = self
   prove @is_safe_step(old self, times.now), @has_only_freed(old self, parts.keys())
-  @offer(parts.keys(), times)
+  woken = @offer(parts.keys(), times)
+  proof if (old self).is_numbered() and (old self).is_settled() {
+    due_jobs_want_the_parts(old self, stocked, parts.keys())
+    shares_out_arrivals(old self, stocked, self, SpecMap.of(parts), woken, times)
+  }
+
+  woken
 }
 
 pub fn Shop.put_back(

@@ -1,0 +1,59 @@
+// How parts ought to be shared out, for claims to compare the code with. Every job has a turn,
+// oldest first, and wakes if what's left meets its condition.
+part of shop
+
+// Parts that arrive, on top of those that are free.
+pub type Arrivals = SpecMap<Part, Count>
+
+pub spec fn Shop.numbered(self, number: Int) -> Ticket? {
+  opaque
+
+  claim if result is some(ticket) { @jobs.row(ticket) is some(job) and job.number == number }
+  claim if result is none {
+    every ticket: Ticket { @jobs.row(ticket)?.number != number }
+  }
+
+  @jobs.entries()[try @jobs.entries().find_where(entry => entry.1.number == number)].0
+}
+
+// How many of a part are left once jobs have woken in these ways.
+pub spec fn Shop.left(self, arrivals: Arrivals, taken: [Way], part: Part) -> Int {
+  @shelf.free(part) + (arrivals.get(part) else 0) - taken.sum(way => way.parts.get(part) else 0)
+}
+
+// The ways in which the jobs up to this number wake.
+pub spec fn Shop.ways_taken(self, arrivals: Arrivals, last: Int) -> [Way] {
+  if last <= 0 { return [] }
+  earlier = @ways_taken(arrivals, last - 1)
+  ticket = @numbered(last) else return earlier
+  job = @jobs.row(ticket) else return earlier
+  way = job.choice(part => @left(arrivals, earlier, part)) else return earlier
+  earlier + [way]
+}
+
+// The way in which this job wakes at its turn, if it does.
+pub spec fn Shop.turn(self, arrivals: Arrivals, job: Job) -> Way? {
+  job.choice(part => @left(arrivals, @ways_taken(arrivals, job.number - 1), part))
+}
+
+// Whether each job up to this number has had its turn since the shop was `was`, and the rest are
+// as they were. `woken` has those that woke.
+spec fn Shop.has_taken_turns(
+  self,
+  was: Shop,
+  arrivals: Arrivals,
+  last: Int,
+  woken: [Ticket],
+  times: Times,
+) -> Bool {
+  opaque
+  taken = was.ways_taken(arrivals, last)
+  woken.size == taken.size
+    and (every part: Part { @shelf.free(part) == was.left(arrivals, taken, part) })
+    and every ticket: Ticket {
+      if was.jobs.row(ticket) is some(job) {
+        way = if job.number <= last { was.turn(arrivals, job) } else { none }
+        @has_served(was, ticket, way, times) and woken.has(ticket) == (way is not none)
+      }
+    }
+}
