@@ -4,7 +4,9 @@ part of shop
 
 spec fn Shop.may_follow(self, was: Shop, now: Moment) -> Bool {
   opaque
-  @is_safe_step(was, now) and (if was.is_settled() { @is_settled() })
+  @is_safe_step(was, now)
+    and (if was.is_settled() { @is_settled() })
+    and (if was.is_settled() and was.is_numbered() { @overtakes_nobody(was) })
 }
 
 // The rules that also hold partway through a change, before it has woken any jobs.
@@ -104,4 +106,24 @@ spec fn Shop.keeps_ages(self, was: Shop) -> Bool {
       }
     }
   }
+}
+
+// No job is left parked that could have woken, but for the parts that a younger one has just taken.
+spec fn Shop.overtakes_nobody(self, was: Shop) -> Bool {
+  every older: Ticket, younger: Ticket {
+    if @number_of(older) < @number_of(younger) { not @is_overtaken(was, older, younger) }
+  }
+}
+
+spec fn Shop.is_overtaken(self, was: Shop, ticket: Ticket, by: Ticket) -> Bool {
+  @jobs.row(ticket) is some(job)
+    and job.status is :parked(_, condition)
+    and any way in condition.ways {
+      way.is_covered(
+        job.replies,
+        part => @shelf.free(part)
+          + @shelf.count_reserved(by, part)
+          - was.shelf.count_reserved(by, part),
+      )
+    }
 }

@@ -196,8 +196,8 @@ pub fn Shop.park(
   // What it's waiting for may be here already.
   spec partway = self
   prove @is_safe_step(old self, times.now)
-  _ = @wake(ticket, times)
-  proof waking_is_safe(old self, partway, self, times)
+  _has_woken = @wake(ticket, times)
+  proof waking_one_is_enough(old self, partway, self, ticket, _has_woken, times)
 }
 
 // Whether a job has woken in that way since the shop was `was`, and reserved just that way's parts.
@@ -351,6 +351,20 @@ fn Shop.offer(edit self, parts: [Part], times: Times) -> List<Ticket> {
       @has_taken_turns(old self, SpecMap(), last, woken, times)
     }
 
+    invariant if is_orderly {
+      every older: Ticket, younger: Ticket {
+        if (old self).number_of(older) < (old self).number_of(younger)
+            and @is_overtaken(old self, older, younger) {
+          waiting[done..].has(older) and not waiting[..done].has(younger)
+        }
+      }
+    }
+
+    invariant every other: Ticket, part: Part {
+      waiting[..done].has(other)
+        or @shelf.count_reserved(other, part) == (old @shelf).count_reserved(other, part)
+    }
+
     spec before = self
     has_woken = @wake(ticket, times)
     proof if is_orderly and (old @jobs).row(ticket) is some(job) {
@@ -367,6 +381,7 @@ fn Shop.offer(edit self, parts: [Part], times: Times) -> List<Ticket> {
     passes_over(old self, self, last, (old @jobs).size(), woken, times)
   }
 
+  prove if is_orderly { @overtakes_nobody(old self) }
   prove every was: Shop {
     if (old self).is_safe_step(was, times.now) and (old self).has_only_freed(was, parts) {
       @may_follow(was, times.now)
@@ -405,7 +420,7 @@ pub fn Shop.record_reply(edit self, ticket: Ticket, reply: Reply, times: Times) 
   spec partway = self
   prove @is_safe_step(old self, times.now)
   has_woken = @wake(ticket, times)
-  proof waking_is_safe(old self, partway, self, times)
+  proof waking_one_is_enough(old self, partway, self, ticket, has_woken, times)
   if has_woken { [ticket] } else { [] }
 }
 
