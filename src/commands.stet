@@ -6,6 +6,14 @@ import ./queries
 import ./shop { Shop }
 
 pub fn run(edit shop: Shop, command: Command, times: Times) -> Text {
+  // TAKE gives the job that it names, or else the first in the technician's queue.
+  claim if succeeds and command is :take_job(technician, chosen) {
+    match chosen else (old shop).next_for(technician, times.now) {
+      some(ticket) => shop.is_on_bench(ticket, technician)
+      none => identical(shop, old shop)
+    }
+  }
+
   match command {
     :add(ticket, description) => {
       shop.add(ticket, description, times.now)

@@ -15,6 +15,7 @@ spec fn Shop.is_safe_step(self, was: Shop, now: Moment) -> Bool {
   (if was.shelf.is_sound() { @shelf.is_sound() })
     and (if was.shelf.is_sound() and was.strands_no_parts() { @strands_no_parts() })
     and (if was.uses_replies_once() { @uses_replies_once() })
+    and (if was.has_one_job_each() { @has_one_job_each() })
     and @keeps_reservations(was)
     and @keeps_replies(was)
     and @respects_holds(was, now)
@@ -80,6 +81,13 @@ spec fn Shop.respects_holds(self, was: Shop, now: Moment) -> Bool {
       (some(:taken(_)), some(:ready | :done)) => true
       (before, after) => identical(before, after)
     }
+  }
+}
+
+// No technician has taken two jobs.
+spec fn Shop.has_one_job_each(self) -> Bool {
+  every first: Ticket, second: Ticket, technician: Technician {
+    if @is_on_bench(first, technician) and @is_on_bench(second, technician) { first == second }
   }
 }
 

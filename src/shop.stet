@@ -1,6 +1,6 @@
 // The shop's saved state. A change edits a draft, which is discarded if the change fails, so a
 // method doesn't have to undo its earlier edits.
-part invariants, turns, proofs/turns, proofs/waking
+part invariants, queue, turns, proofs/turns, proofs/waking
 
 import server/saved_state
 import server/store
@@ -35,16 +35,20 @@ pub JobIndexes is store.Indexes<Ticket, Job> {
     match job.status {
       :taken(hold) => @bench.add_unique(hold.technician)
       :woken(hold) => @kept_for.add((hold.technician, job.number))
-      :parked(_, condition) => {
-        parts = condition.parts()
-        for part in parts {
-          invariant every added in parts { _rest.has(added) or @wanted.has(added) }
-
-          @wanted.add(part)
-        }
-      }
+      :parked(_, condition) => add_all(edit @wanted, condition.parts())
       :ready | :done | :canceled => {}
     }
+  }
+}
+
+// With this loop in `add_keys` itself, a proof wouldn't know which rows `all_by` gives.
+fn add_all(edit index: store.Index<Part>, parts: Set<Part>) {
+  claim every part in parts { index.has(part) }
+
+  for part in parts {
+    invariant every added in parts { _rest.has(added) or index.has(added) }
+
+    index.add(part)
   }
 }
 
@@ -86,7 +90,7 @@ pub Shop is saved_state.Stored {
 
 pub fn Shop.new() -> Shop {
   claim result.shelf.is_sound() and result.is_settled() and result.strands_no_parts()
-  claim result.uses_replies_once() and result.is_numbered()
+  claim result.uses_replies_once() and result.is_numbered() and result.has_one_job_each()
 
   Shop {}
 }
@@ -103,31 +107,15 @@ pub fn Shop.add(edit self, ticket: Ticket, description: Description, now: Moment
 
 // ## Handing out jobs
 
-spec fn Shop.is_on_bench(self, ticket: Ticket, technician: Technician) -> Bool {
-  @jobs.row(ticket)?.status is some(:taken(hold)) and hold.technician == technician
-}
-
-fn Shop.bench_of(self, technician: Technician) -> Ticket? {
-  @jobs.all_with_key(it => it.bench, technician).keys().first()
-}
-
-// The job that a technician should work on. Their own come first, then work that someone else
-// began and has left too long, and then the oldest that nobody has.
-pub fn Shop.next_for(self, technician: Technician, now: Moment) -> Ticket? {
-  @bench_of(technician)
-    else @jobs.all_by(it => it.kept_for).under(technician).limit(1).keys().first()
-    else @jobs.all_by(it => it.hold_end).through(now).limit(1).keys().first()
-    else @jobs.all_by(it => it.stage).under(Stage.ready.name).limit(1).keys().first()
-}
-
-// The earliest time at which a job can become available without any change to the shop.
-pub fn Shop.first_hold_end(self) -> Moment? {
-  job = try @jobs.all_by(it => it.hold_end).limit(1).values().first()
-  job.hold()?.until
-}
-
 pub fn Shop.give(edit self, ticket: Ticket, technician: Technician, times: Times) {
   claim if succeeds { @may_follow(old self, times.now) }
+
+  claim if succeeds { @is_on_bench(ticket, technician) }
+
+  // The job that `next_for` picks is never refused.
+  claim if (old self).has_one_job_each() and (old self).next_for(technician, times.now) == ticket {
+    succeeds
+  }
 
   var job = @job(ticket)
   job.give_to(technician, times)
