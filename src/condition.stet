@@ -2,6 +2,8 @@
 //
 // A condition is multiplied out into the ways of meeting it. Testing its terms one by one wouldn't
 // do, since in `(a | b) & (a | c)` a single `a` would then count twice.
+part meaning
+
 import scan
 import ./names { Part, Reply, parse_name }
 import ./parts { Parts, add_item, parse_item }
@@ -54,61 +56,98 @@ pub fn Condition.parts(self) -> Set<Part> {
 
 // ## Parsing
 
+// The ways of meeting some of a condition.
+type Parsed { ways: List<Way>, term: ProofOnly<Term> }
+  claim are_ways_of(@ways, @term.readings())
+
 pub fn parse_condition(text: Str) -> Condition {
   if text.count("&") + text.count("|") >= max_terms { fail Rejection.too_complex }
 
   var input = scan.new(text)
-  ways = parse_group(edit input) catch TooDeep(_) { fail Rejection.too_complex }
+  parsed = parse_group(edit input) catch TooDeep(_) { fail Rejection.too_complex }
   if input.skip_to_token() is not none { fail Rejection.bad_condition }
-  Condition { text: text.words().list().join("").lower_ascii(), ways }
+  Condition { text: text.words().list().join("").lower_ascii(), ways: parsed.ways }
 }
 
 // A group uses only one operator. If `&` bound tighter, `screen & a | b & @approved` would be
 // accepted, and could wake a job without its approval.
-fn parse_group(edit input: scan.Scanner) -> List<Way> {
+fn parse_group(edit input: scan.Scanner) -> Parsed {
   max_depth 32
 
-  var ways = parse_term(edit input)
+  var parsed = parse_term(edit input)
   if input.skip_to_token() == '&' {
-    while input.eat_token("&") { ways = both(ways, parse_term(edit input)) }
+    while input.eat_token("&") { parsed = both(parsed, parse_term(edit input)) }
   } else {
-    while input.eat_token("|") { ways = either(ways, parse_term(edit input)) }
+    while input.eat_token("|") { parsed = either(parsed, parse_term(edit input)) }
   }
 
   if input.skip_to_token() is some('&' | '|') { fail Rejection.ambiguous }
-  ways
+  parsed
 }
 
-fn parse_term(edit input: scan.Scanner) -> List<Way> {
+fn parse_term(edit input: scan.Scanner) -> Parsed {
   if input.eat_token("(") {
-    ways = parse_group(edit input)
+    inner = parse_group(edit input)
     if not input.eat_token(")") { fail Rejection.bad_condition }
-    return ways
+    return Parsed { ways: inner.ways, term: proof_only(:group(inner.term)) }
   }
 
   _ = input.skip_to_token()
   word = input.eat_until_one_of(term_ends)
+  item = parse_word(word)
+  Parsed { term: proof_only(:word(word, item)), ways: [item] }
+}
+
+fn parse_word(word: Str) -> Way {
   if word.is_empty() { fail Rejection.bad_condition }
-  if word.strip_prefix("@") is some(name) { return [Way { replies: Set.of([parse_name(name)]) }] }
-  [Way { parts: Map.of_pairs([parse_item(word)]) }]
+  if word.strip_prefix("@") is some(name) { return Way { replies: Set.of([parse_name(name)]) } }
+  Way { parts: Map.of_pairs([parse_item(word)]) }
 }
 
-fn either(first: [Way], second: [Way]) -> List<Way> {
-  if first.size + second.size > max_ways { fail Rejection.too_complex }
-  first + second
+fn either(first: Parsed, second: Parsed) -> Parsed {
+  claim if succeeds { identical(result.term, :either(first.term, second.term)) }
+
+  if first.ways.size + second.ways.size > max_ways { fail Rejection.too_complex }
+  Parsed { ways: first.ways + second.ways, term: proof_only(:either(first.term, second.term)) }
 }
 
-fn both(first: [Way], second: [Way]) -> List<Way> {
-  if first.size * second.size > max_ways { fail Rejection.too_complex }
+fn both(first: Parsed, second: Parsed) -> Parsed {
+  claim if succeeds { identical(result.term, :both(first.term, second.term)) }
 
+  if first.ways.size * second.ways.size > max_ways { fail Rejection.too_complex }
+
+  spec lefts = first.term.readings()
+  spec rights = second.term.readings()
   var ways = List<Way>()
-  for left in first {
-    for right in second {
-      var way = Way { parts: left.parts, replies: left.replies.union(right.replies) }
-      for part, count in right.parts { add_item(edit way.parts, part, count) }
+  for i, left in first.ways {
+    invariant are_ways_of(ways, pairings(lefts[..i], rights))
+
+    for j, right in second.ways {
+      invariant are_ways_of(
+        ways,
+        pairings(lefts[..i], rights) + rights[..j].map(it => lefts[i] + it),
+      )
+
+      way = left.plus(right)
+      prove way.is_sum_of(lefts[i] + rights[j])
       ways.push(way)
     }
   }
 
-  ways
+  Parsed { ways, term: proof_only(:both(first.term, second.term)) }
+}
+
+fn Way.plus(self, other: Way) -> Way {
+  claim if succeeds {
+    (every part: Part {
+      (result.parts.get(part) else 0) == (@parts.get(part) else 0) + (other.parts.get(part) else 0)
+    })
+      and every reply: Reply {
+        result.replies.has(reply) == (@replies.has(reply) or other.replies.has(reply))
+      }
+  }
+
+  var way = Way { parts: @parts, replies: @replies.union(other.replies) }
+  for part, count in other.parts { add_item(edit way.parts, part, count) }
+  way
 }
