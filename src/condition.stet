@@ -12,6 +12,7 @@ import ./rejection { Rejection }
 const max_terms = 16
 const max_ways = 64
 
+const spaces = ascii_set_where(byte => byte.is_space())
 const term_ends = ascii_set("&|() \t\r")
 
 // One way to meet a condition. All of it is needed.
@@ -60,12 +61,25 @@ pub fn Condition.parts(self) -> Set<Part> {
 type Parsed { ways: List<Way>, term: ProofOnly<Term> }
   claim are_ways_of(@ways, @term.readings())
 
+spec fn Parsed.was_read(self, text: [u8], rest: [u8]) -> Bool {
+  @term.is_well_formed() and unspaced(text) == @term.written() + unspaced(rest)
+}
+
 pub fn parse_condition(text: Str) -> Condition {
+  claim if succeeds {
+    any term: Term {
+      term.written() == unspaced(text)
+        and term.is_well_formed()
+        and are_ways_of(result.ways, term.readings())
+    }
+  }
+
   if text.count("&") + text.count("|") >= max_terms { fail Rejection.too_complex }
 
   var input = scan.new(text)
   parsed = parse_group(edit input) catch TooDeep(_) { fail Rejection.too_complex }
-  if input.skip_to_token() is not none { fail Rejection.bad_condition }
+  if next_symbol(edit input) is not none { fail Rejection.bad_condition }
+  prove parsed.term.written() == unspaced(text)
   Condition { text: text.words().list().join("").lower_ascii(), ways: parsed.ways }
 }
 
@@ -73,32 +87,68 @@ pub fn parse_condition(text: Str) -> Condition {
 // accepted, and could wake a job without its approval.
 fn parse_group(edit input: scan.Scanner) -> Parsed {
   max_depth 32
+  claim if succeeds { result.was_read(old input.rest, input.rest) }
 
   var parsed = parse_term(edit input)
-  if input.skip_to_token() == '&' {
-    while input.eat_token("&") { parsed = both(parsed, parse_term(edit input)) }
+  if next_symbol(edit input) == '&' {
+    while eat_symbol(edit input, "&") {
+      invariant parsed.was_read(old input.rest, input.rest) and parsed.term is not :either(_, _)
+
+      parsed = both(parsed, parse_term(edit input))
+    }
   } else {
-    while input.eat_token("|") { parsed = either(parsed, parse_term(edit input)) }
+    while eat_symbol(edit input, "|") {
+      invariant parsed.was_read(old input.rest, input.rest) and parsed.term is not :both(_, _)
+
+      parsed = either(parsed, parse_term(edit input))
+    }
   }
 
-  if input.skip_to_token() is some('&' | '|') { fail Rejection.ambiguous }
+  if next_symbol(edit input) is some('&' | '|') { fail Rejection.ambiguous }
   parsed
 }
 
 fn parse_term(edit input: scan.Scanner) -> Parsed {
-  if input.eat_token("(") {
+  claim if succeeds {
+    result.was_read(old input.rest, input.rest) and result.term.is_single()
+  }
+
+  if eat_symbol(edit input, "(") {
     inner = parse_group(edit input)
-    if not input.eat_token(")") { fail Rejection.bad_condition }
+    if not eat_symbol(edit input, ")") { fail Rejection.bad_condition }
     return Parsed { ways: inner.ways, term: proof_only(:group(inner.term)) }
   }
 
-  _ = input.skip_to_token()
+  _ = next_symbol(edit input)
   word = input.eat_until_one_of(term_ends)
   item = parse_word(word)
   Parsed { term: proof_only(:word(word, item)), ways: [item] }
 }
 
+// The scanner's own calls for tokens also skip comments, which a proof can't tell that it hasn't
+// got.
+fn next_symbol(edit input: scan.Scanner) -> u8? {
+  claim unspaced(input.rest) == unspaced(old input.rest)
+  claim result == input.rest.get(0)
+
+  input.skip_while(spaces)
+  input.peek_byte()
+}
+
+fn eat_symbol(edit input: scan.Scanner, symbol: Str) -> Bool {
+  claim unspaced(old input.rest)
+    == (if result { unspaced(symbol) } else { [] }) + unspaced(input.rest)
+
+  _ = next_symbol(edit input)
+  input.eat(symbol)
+}
+
 fn parse_word(word: Str) -> Way {
+  // A word names one reply or one kind of part.
+  claim if succeeds {
+    (result.replies.size, result.parts.size) == if word.starts_with("@") { (1, 0) } else { (0, 1) }
+  }
+
   if word.is_empty() { fail Rejection.bad_condition }
   if word.strip_prefix("@") is some(name) { return Way { replies: Set.of([parse_name(name)]) } }
   Way { parts: Map.of_pairs([parse_item(word)]) }
