@@ -3,6 +3,8 @@
 // Counting the jobs that lack a part isn't enough, because they may compete for other parts too. So
 // this plays out the delivery. Nor is more always better, since a large order may wake an old job
 // that takes what two younger ones needed. So it tries each quantity that has a different outcome.
+part lineup
+
 import ./condition { Way }
 import ./job { Stage }
 import ./names { Part }
@@ -27,18 +29,28 @@ pub fn best_purchases(shop: Shop, limit: Count) -> List<Purchase> {
 }
 
 // A contest is played many times, so it numbers its parts. The one that's bought is in slot 0.
-data Need { slot: u32, count: u32 }
+data Need { slot: u32, count: u32, part: ProofOnly<Part> }
 
 // A job, with just those of its ways that lack nothing but the part that's bought. `least` is the
 // fewest of that part that any of them takes.
 data Contender { number: Int, ways: List<List<Need>> = [], least: Int }
 
 // The jobs that buying one part might wake, oldest first, and what's free of the parts they need.
-data Contest {
-  slots: Map<Part, u32> = Map(),
-  free: List<Int> = [],
+type Contest {
+  slots: Map<Part, u32>,
+  free: List<Int>,
   contenders: List<Contender> = [],
+  order: ProofOnly<Order>,
+  entrants: ProofOnly<List<Entrant>> = proof_only([]),
 }
+  claim @slots.get(@order.bought) == 0
+  claim every part, slot in @slots { slot < @free.size and @free[slot] == @order.shelf.free(part) }
+  claim every one: Part, other: Part {
+    if @slots.has(one) and @slots.get(one) == @slots.get(other) { one == other }
+  }
+
+  claim @contenders.size == @entrants.size
+    and every i in 0..@contenders.size { @contenders[i].stands_for(@entrants[i], @order, @slots) }
 
 // `quantity` is how much of the purchase the jobs took.
 data Outcome { quantity: Int, wakes: Int }
@@ -46,26 +58,65 @@ data Outcome { quantity: Int, wakes: Int }
 fn contests(shop: Shop) -> Map<Part, Contest> {
   var found = Map<Part, Contest>()
   for row in shop.jobs.all_by(it => it.stage).under(Stage.parked.name) {
+    invariant every part, contest in found {
+      identical(contest.order, Order { shelf: shop.shelf, bought: part })
+    }
+
     job = row.value()
     :parked(_, condition) = job.status else panic("the index has only parked jobs here")
     for way in condition.ways {
-      if not job.replies.has_all(way.replies) { continue }
-      lacking = way.parts.filter_map((part, count) => if count > shop.shelf.free(part) {
-        some(copy part)
-      } else {
-        none
-      })
-
-      if lacking is [part] {
-        found.get_or_insert(part, Contest {}).enter(job.number, way, part, shop.shelf)
+      invariant every part, contest in found {
+        identical(contest.order, Order { shelf: shop.shelf, bought: part })
       }
+
+      if not job.replies.has_all(way.replies) { continue }
+      part = only_lack(way, shop.shelf) else continue
+      found
+        .get_or_insert_by(part, () => Contest(part, shop.shelf))
+        .enter(job.number, way, part, shop.shelf)
     }
   }
 
   found
 }
 
+spec fn lacks_only(way: Way, shelf: Shelf, bought: Part) -> Bool {
+  every part: Part { (count_in(way, part) > shelf.free(part)) == (part == bought) }
+}
+
+// The part that a way is short of, if there's just one.
+fn only_lack(way: Way, shelf: Shelf) -> Part? {
+  claim every part: Part { (result == part) == lacks_only(way, shelf, part) }
+
+  var lack: Part? = none
+  for part, count in way.parts {
+    invariant every it: Part {
+      (lack == it) == (not _rest.has(it) and count_in(way, it) > shelf.free(it))
+    }
+
+    if count <= shelf.free(part) { continue }
+    if lack is not none { return none }
+    lack = part
+  }
+
+  lack
+}
+
+fn Contest.new(bought: Part, shelf: Shelf) -> Contest {
+  claim identical(result.order, Order { shelf, bought }) and result.entrants.is_empty()
+
+  Contest {
+    slots: Map.of_pairs([(bought, u32(0))]),
+    free: [shelf.free(bought)],
+    order: proof_only(Order { shelf, bought }),
+  }
+}
+
 fn Contest.slot_of(edit self, part: Part, shelf: Shelf) -> u32 {
+  proved require identical(shelf, @order.shelf)
+  claim @slots.get(part) == result
+  claim every known, slot in old @slots { @slots.get(known) == slot }
+
   if @slots.get(part) is some(slot) { return slot }
   slot = u32(@free.size)
   @slots[part] = slot
@@ -74,17 +125,33 @@ fn Contest.slot_of(edit self, part: Part, shelf: Shelf) -> u32 {
 }
 
 fn Contest.enter(edit self, number: Int, way: Way, bought: Part, shelf: Shelf) {
-  _ = @slot_of(bought, shelf)
+  proved require identical(@order, Order { shelf, bought }),
+    count_in(way, bought) > shelf.free(bought)
+  claim identical(@order, old @order) and identical(@entrants, with_way(old @entrants, number, way))
+
   var needs = List<Need>()
   for part, count in way.parts {
-    needs.push(Need { slot: @slot_of(part, shelf), count: u32(count) })
+    invariant every need in needs {
+      @slots.get(need.part) == need.slot
+        and way.parts.has(need.part)
+        and need.count == count_in(way, need.part)
+    }
+
+    invariant every it: Part {
+      total_need(needs, it) == if _rest.has(it) { 0 } else { count_in(way, it) }
+    }
+
+    needs.push(Need { slot: @slot_of(part, shelf), count: u32(count), part: proof_only(part) })
   }
+
+  prove are_needs_of(needs, way, @slots)
 
   count = way.parts[bought]
   if @contenders.last()?.number != number { @contenders.push(Contender { number, least: count }) }
   edit contender = @contenders[@contenders.size - 1]
   contender.ways.push(needs)
   contender.least = min(contender.least, count)
+  @entrants = proof_only(with_way(@entrants, number, way))
 }
 
 fn Contest.best(self, limit: Count) -> Outcome? {
@@ -106,13 +173,31 @@ fn Contest.best(self, limit: Count) -> Outcome? {
 
 // Wakes the jobs as a delivery would.
 fn Contest.play(self, quantity: Int) -> Outcome {
+  claim result.wakes == @taken(quantity).size
+  claim result.quantity == used(@taken(quantity), @order.bought) - @free[0]
+
   var free = copy @free, wakes = 0
   free[0] += quantity
-  for contender in @contenders {
+  for done, contender in @contenders {
+    spec taken = @order.taken(quantity, @entrants[..done])
+
+    invariant wakes == taken.size and @shows_left(free, quantity, taken)
+
+    spec ways = @entrants[done].ways
+    proof fits_alike(self, done, free, quantity, taken)
     if contender.least > free[0] { continue }
-    way = contender.ways.first_where(needs => needs.all(need => need.count <= free[need.slot]))
+    at = contender.ways.find_where(needs => needs.all(need => need.count <= free[need.slot]))
       else continue
-    for need in way { free[need.slot] -= need.count }
+    prove identical(@order.taken(quantity, @entrants[..done + 1]), taken + [ways[at]])
+    needs = contender.ways[at]
+    for paid, need in needs {
+      invariant free.size == @free.size and every part, slot in @slots {
+        free[slot] == @order.left(quantity, taken, part) - total_need(needs[..paid], part)
+      }
+
+      free[need.slot] -= need.count
+    }
+
     wakes += 1
   }
 

@@ -1,0 +1,82 @@
+// What a Contest stands for, in terms of parts and ways. Only proofs use this.
+part of advice
+
+// A job, with just those of its ways that lack nothing but the part that's bought.
+spec data Entrant { number: Int, ways: List<Way> }
+
+// One part that might be bought, and the shelf that it would be added to.
+spec data Order { shelf: Shelf, bought: Part }
+
+spec fn count_in(way: Way, part: Part) -> Int { way.parts.get(part) else 0 }
+
+spec fn used(taken: [Way], part: Part) -> Int { taken.sum(way => way.parts.get(part) else 0) }
+
+spec fn Order.left(self, quantity: Int, taken: [Way], part: Part) -> Int {
+  @shelf.free(part) + (if part == @bought { quantity } else { 0 }) - used(taken, part)
+}
+
+spec fn Order.fits(self, quantity: Int, taken: [Way], way: Way) -> Bool {
+  every part, count in way.parts { count <= @left(quantity, taken, part) }
+}
+
+// The ways in which these entrants wake, if that many are bought.
+spec fn Order.taken(self, quantity: Int, entrants: [Entrant]) -> [Way] {
+  if entrants.is_empty() { return [] }
+  earlier = @taken(quantity, entrants[..entrants.size - 1])
+  ways = entrants[entrants.size - 1].ways
+  at = ways.find_where(way => @fits(quantity, earlier, way)) else return earlier
+  earlier + [ways[at]]
+}
+
+spec fn with_way(entrants: [Entrant], number: Int, way: Way) -> [Entrant] {
+  last = entrants.size - 1
+  if last < 0 or entrants[last].number != number {
+    return entrants + [Entrant { number, ways: [way] }]
+  }
+
+  entrants[..last] + [Entrant { number, ways: entrants[last].ways + [way] }]
+}
+
+spec fn total_need(needs: [Need], part: Part) -> Int {
+  needs.sum(need => if need.part == part { Int(need.count) } else { 0 })
+}
+
+spec fn are_needs_of(needs: [Need], way: Way, slots: Map<Part, u32>) -> Bool {
+  (every need in needs {
+    slots.get(need.part) == need.slot
+      and way.parts.has(need.part)
+      and need.count == count_in(way, need.part)
+  }) and every part: Part { total_need(needs, part) == count_in(way, part) }
+}
+
+spec fn Contender.stands_for(self, entrant: Entrant, order: Order, slots: Map<Part, u32>) -> Bool {
+  @number == entrant.number
+    and @least > order.shelf.free(order.bought)
+    and @ways.size == entrant.ways.size
+    and every i in 0..@ways.size {
+      are_needs_of(@ways[i], entrant.ways[i], slots)
+        and @least <= count_in(entrant.ways[i], order.bought)
+    }
+}
+
+spec fn Contest.taken(self, quantity: Int) -> [Way] { @order.taken(quantity, @entrants) }
+
+spec fn Contest.shows_left(self, free: [Int], quantity: Int, taken: [Way]) -> Bool {
+  free.size == @free.size
+    and every part, slot in @slots { free[slot] == @order.left(quantity, taken, part) }
+}
+
+proof fn fits_alike(contest: Contest, at: Int, free: [Int], quantity: Int, taken: [Way]) {
+  require 0 <= at < contest.contenders.size, contest.shows_left(free, quantity, taken)
+
+  spec contender = contest.contenders[at]
+  spec ways = contest.entrants[at].ways
+  claim every i in 0..ways.size {
+    contest.order.fits(quantity, taken, ways[i])
+      == every need in contender.ways[i] { need.count <= free[need.slot] }
+  }
+
+  claim if contender.least > free[0] {
+    every way in ways { not contest.order.fits(quantity, taken, way) }
+  }
+}
