@@ -3,7 +3,7 @@
 // Counting the jobs that lack a part isn't enough, because they may compete for other parts too. So
 // this plays out the delivery. Nor is more always better, since a large order may wake an old job
 // that takes what two younger ones needed. So it tries each quantity that has a different outcome.
-part lineup
+part lineup, proofs/best_quantity
 
 import ./condition { Way }
 import ./job { Stage }
@@ -154,8 +154,27 @@ fn Contest.enter(edit self, number: Int, way: Way, bought: Part, shelf: Shelf) {
   @entrants = proof_only(with_way(@entrants, number, way))
 }
 
+// Whether no quantity in this range wakes more jobs, and no smaller one wakes as many.
+spec fn Contest.is_unbeaten(self, best: Outcome, from: Int, through: Int) -> Bool {
+  every quantity in from..through + 1 {
+    @wakes(quantity) < best.wakes or (@wakes(quantity) == best.wakes and best.quantity <= quantity)
+  }
+}
+
 fn Contest.best(self, limit: Count) -> Outcome? {
+  claim if result is some(best) {
+    1 <= best.quantity <= limit
+      and best.wakes > 0
+      and best.wakes == @wakes(best.quantity)
+      and @is_unbeaten(best, 1, limit)
+  }
+
+  claim if result is none {
+    every quantity in 1..limit + 1 { @wakes(quantity) == 0 }
+  }
+
   var best = @play(limit)
+  proof same_outcome_down_to(self, limit, best.quantity)
   if best.wakes == 0 { return none }
 
   // Every quantity from what the jobs took up to what was offered has the same outcome, so the next
@@ -163,9 +182,18 @@ fn Contest.best(self, limit: Count) -> Outcome? {
   smallest_needs = @contenders.map(contender => contender.least).sorted()
   var quantity = best.quantity - 1
   while @free[0] + quantity >= smallest_needs[..best.wakes].sum() {
+    invariant 1 <= best.quantity <= limit and best.wakes > 0 and best.wakes == @wakes(best.quantity)
+    invariant quantity < best.quantity and @is_unbeaten(best, quantity + 1, limit)
+
     outcome = @play(quantity)
+    prove @free[0] + quantity >= 0
+    proof same_outcome_down_to(self, quantity, outcome.quantity)
     if outcome.wakes >= best.wakes { best = outcome }
     quantity = outcome.quantity - 1
+  }
+
+  prove every smaller in 1..quantity + 1 { @wakes(smaller) < best.wakes } by {
+    takes_the_smallest_needs(self, smaller, smallest_needs, best.wakes)
   }
 
   best

@@ -21,6 +21,8 @@ spec fn Order.fits(self, quantity: Int, taken: [Way], way: Way) -> Bool {
 
 // The ways in which these entrants wake, if that many are bought.
 spec fn Order.taken(self, quantity: Int, entrants: [Entrant]) -> [Way] {
+  claim result.size <= entrants.size
+
   if entrants.is_empty() { return [] }
   earlier = @taken(quantity, entrants[..entrants.size - 1])
   ways = entrants[entrants.size - 1].ways
@@ -60,6 +62,8 @@ spec fn Contender.stands_for(self, entrant: Entrant, order: Order, slots: Map<Pa
 }
 
 spec fn Contest.taken(self, quantity: Int) -> [Way] { @order.taken(quantity, @entrants) }
+
+spec fn Contest.wakes(self, quantity: Int) -> Int { @taken(quantity).size }
 
 spec fn Contest.shows_left(self, free: [Int], quantity: Int, taken: [Way]) -> Bool {
   free.size == @free.size
