@@ -147,7 +147,7 @@ spec fn Shop.wants_any(self, ticket: Ticket, parts: [Part]) -> Bool {
 }
 
 // No job is left parked once it could be finished.
-spec fn Shop.is_settled(self) -> Bool {
+pub spec fn Shop.is_settled(self) -> Bool {
   every ticket: Ticket { not @is_due(ticket) }
 }
 
@@ -273,12 +273,42 @@ fn Shop.wake(edit self, ticket: Ticket, times: Times) -> Bool {
   true
 }
 
-spec fn Shop.number_of(self, ticket: Ticket) -> Int { @jobs.row(ticket)?.number else 0 }
+pub spec fn Shop.number_of(self, ticket: Ticket) -> Int { @jobs.row(ticket)?.number else 0 }
 
-spec fn Shop.is_oldest_first(self, tickets: [Ticket]) -> Bool {
+pub spec fn Shop.is_oldest_first(self, tickets: [Ticket]) -> Bool {
   (every ticket in tickets { @jobs.row(ticket) is not none }) and every j in 0..tickets.size {
     every i in 0..j { @number_of(tickets[i]) < @number_of(tickets[j]) }
   }
+}
+
+pub fn Shop.parked(self) -> List<Ticket> {
+  claim if @is_numbered() { @is_oldest_first(result) }
+  claim every ticket: Ticket {
+    result.has(ticket) == (@jobs.row(ticket)?.status is some(:parked(_, _)))
+  }
+
+  var tickets = @jobs.all_by(it => it.stage).under(Stage.parked.name).keys()
+  prove every i in 0..tickets.size { @jobs.row(tickets[i])?.status is some(:parked(_, _)) }
+  prove every ticket: Ticket {
+    if @jobs.row(ticket)?.status is some(:parked(_, _)) { tickets.has(ticket) }
+  }
+
+  prove every j in 0..tickets.size {
+    every i in 0..j { @number_of(tickets[i]) <= @number_of(tickets[j]) }
+  }
+
+  // There are no repeats to remove, but the store's claims don't say so.
+  tickets.dedup()
+  prove every j in 0..tickets.size {
+    every i in 0..j { @number_of(tickets[i]) <= @number_of(tickets[j]) }
+  }
+
+  prove every j in 1..tickets.size { tickets[j - 1] != tickets[j] }
+  prove if @is_numbered() {
+    every j in 1..tickets.size { @number_of(tickets[j - 1]) < @number_of(tickets[j]) }
+  }
+
+  tickets
 }
 
 // The parked jobs whose conditions name any of these parts, oldest first.
@@ -426,6 +456,11 @@ pub fn Shop.deliver(edit self, note: Note, parts: Parts, times: Times) -> List<T
     @has_taken_turns(old self, SpecMap.of(parts), (old @jobs).size(), result, times)
   }
 
+  // This is the number that the advice goes by.
+  claim if succeeds and (old self).is_numbered() and (old self).is_settled() and parts.size == 1 {
+    every part, quantity in parts { result.size == (old self).would_wake(part, quantity) }
+  }
+
   @shelf.deliver(note, parts, times.now)
   spec stocked = self
   prove @is_safe_step(old self, times.now), @has_only_freed(old self, parts.keys())
@@ -433,6 +468,15 @@ pub fn Shop.deliver(edit self, note: Note, parts: Parts, times: Times) -> List<T
   proof if (old self).is_numbered() and (old self).is_settled() {
     due_jobs_want_the_parts(old self, stocked, parts.keys())
     shares_out_arrivals(old self, stocked, self, SpecMap.of(parts), woken, times)
+    if parts.size == 1 {
+      only = parts.entry_list()[0]
+      same_turns(
+        old self,
+        stocked,
+        SpecMap<Part, Count>().with_entry(only.key, only.value),
+        (old @jobs).size(),
+      )
+    }
   }
 
   woken

@@ -36,6 +36,11 @@ pub spec fn Shop.turn(self, arrivals: Arrivals, job: Job) -> Way? {
   job.choice(part => @left(arrivals, @ways_taken(arrivals, job.number - 1), part))
 }
 
+// How many jobs a delivery of one kind of part would wake.
+pub spec fn Shop.would_wake(self, part: Part, quantity: Count) -> Int {
+  @ways_taken(SpecMap<Part, Count>().with_entry(part, quantity), @jobs.size()).size
+}
+
 // Whether each job up to this number has had its turn since the shop was `was`, and the rest are
 // as they were. `woken` has those that woke.
 spec fn Shop.has_taken_turns(
