@@ -47,6 +47,11 @@ pub type Job {
     if old @status is :parked(_, _) { @status is :parked(_, _) | :canceled }
   }
 
+  // Nothing but `wake` makes a job woken.
+  claim every method except [wake, move_to] {
+    if @status is :woken(_) { @status == old @status }
+  }
+
 pub Job is store.Row
 
 pub fn Job.new(number: Int, description: Description, now: Moment) -> Job {

@@ -7,8 +7,15 @@ import system
 import tasks
 import server/listener
 import server/saved_state
+import ./job
+import ./shelf
 import ./shop { database }
 import ./talk
+
+// `Shop.wake` is proved to test the whole condition and reserve just its parts, so no command may
+// wake a job or reserve a part in any other way.
+claim never uses job.Job.wake except [shop.Shop.wake]
+claim never uses shelf.Shelf.reserve except [shop.Shop.wake]
 
 data Options is cli.Cli {
   listen: net.Address,   // where terminals connect

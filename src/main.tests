@@ -4,7 +4,7 @@ import server/scenarios {
   checkpoint, close, move_clock, wait, kill, power_loss, run_command, send_sigterm, set_disk_fault,
   start, write_bytes,
 }
-import ./helpers { without_times }
+import ./helpers { TestShop, without_times }
 
 with scenarios
 
@@ -110,6 +110,45 @@ test "whatever fails, a delivery wakes its job with all its parts or leaves no t
     power_loss()
     start([])
     expect send("later", "JOBS woken\nSTOCK") == saved
+  })
+}
+
+// Each kind of change, in an order in which all are accepted.
+const session: List<Text> = [
+  "ADD t1 phone",
+  "ADD t2 laptop",
+  "ADD t3 radio",
+  "REPLY t1 approved",
+  "TAKE",
+  "PARK t1 3*screw & (a | b) & @approved",
+  "TAKE",
+  "PARK t2 screw & @approved",
+  "DELIVER n1 3*screw a b",
+  "WITHDRAW w1 b",
+  "TAKE",
+  "RETURN t1 2*screw",
+  "REPLY t2 approved",
+  "RELEASE t1",
+  "CANCEL t2",
+  "TAKE",
+  "DONE t1",
+]
+
+test "every kind of change survives a power cut, and the shop carries on from there" {
+  with_server(() => {
+    var expected = TestShop {}
+    for i, request in session {
+      expect send("ann-{i}", "HELLO ann\n{request}") == "OK\n{expected.send("ann", request)}"
+      power_loss()
+      start([])
+      for query in ["JOBS", "JOBS done", "JOBS canceled", "STOCK", "ADVISE"] {
+        expect send("desk-{i}", query) == expected.send("desk", query)
+      }
+    }
+
+    expect send("last", "STOCK")
+      == "OK 3\na free=0 reserved=0\nb free=0 reserved=0\nscrew free=2 reserved=0"
+    expect send("last", "DELIVER w1 a").starts_with("ERR duplicate ")
   })
 }
 
