@@ -79,7 +79,6 @@ pub fn parse_condition(text: Str) -> Condition {
   var input = scan.new(text)
   parsed = parse_group(edit input) catch TooDeep(_) { fail Rejection.too_complex }
   if next_symbol(edit input) is not none { fail Rejection.bad_condition }
-  prove parsed.term.written() == unspaced(text)
   Condition { text: text.words().list().join("").lower_ascii(), ways: parsed.ways }
 }
 

@@ -88,7 +88,6 @@ pub proof fn no_way_falls_short(term: Term, ways: [Way]) {
   claim every way in ways { term.is_true_of(way) }
 
   prove every i in 0..ways.size { term.is_true_of(ways[i]) } by {
-    prove every item in term.readings()[i] { ways[i].includes(item) }
     any_reading_is_enough(term, ways[i])
   }
 }

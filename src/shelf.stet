@@ -161,7 +161,6 @@ pub fn Shelf.reserve(edit self, ticket: Ticket, parts: Parts) {
   claim every part: Part { @on_hand(part) == (old self).on_hand(part) }
 
   for part, count in parts {
-    invariant @keeps_others(old self, ticket)
     invariant every other: Part {
       @free(other)
         == (old self).free(other) - if _rest.has(other) { 0 } else { parts.get(other) else 0 }
@@ -257,11 +256,6 @@ pub fn Shelf.use_up(edit self, ticket: Ticket) {
 
   reservations = @reserved_for(ticket)
   for done, Reservation { part, .. } in reservations {
-    invariant @keeps_others(old self, ticket)
-    invariant every other: Part {
-      @count_reserved(ticket, other) <= (old self).count_reserved(ticket, other)
-    }
-
     invariant every i in 0..done { @count_reserved(ticket, reservations[i].part) == 0 }
 
     count = @count_reserved(ticket, part)

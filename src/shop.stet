@@ -45,11 +45,7 @@ pub JobIndexes is store.Indexes<Ticket, Job> {
 fn add_all(edit index: store.Index<Part>, parts: Set<Part>) {
   claim every part in parts { index.has(part) }
 
-  for part in parts {
-    invariant every added in parts { _rest.has(added) or index.has(added) }
-
-    index.add(part)
-  }
+  for part in parts { index.add(part) }
 }
 
 pub type Shop {

@@ -59,13 +59,12 @@ proof fn takes_the_smallest_needs(contest: Contest, quantity: Int, needs: [Int],
   // with the smallest needs have a discount.
   price = needs[wakes - 1]
   leasts = contest.contenders.map(contender => contender.least)
-  prove every least in leasts { least >= 0 }
-  prove price >= 0
   takes_what_there_is(contest, quantity, contest.entrants.size)
   pays_the_price(contest, quantity, contest.entrants.size, leasts, price)
+
+  // Sorting the needs doesn't change the total of their discounts.
   permutation_sum(needs, leasts, need => max(price - need, 0))
   prove discounts(needs[wakes..], price) == 0
-  prove discounts(needs, price) == discounts(needs[..wakes], price)
   full_discounts(needs[..wakes], price)
 }
 

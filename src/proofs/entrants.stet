@@ -66,7 +66,6 @@ proof fn next_entrant(shop: Shop, last: Int, ticket: Ticket, job: Job) {
   }
 
   none_enter_between(shop, last, job.number - 1)
-  prove shop.numbered(job.number) == ticket
 }
 
 proof fn contests_match_deliveries(shop: Shop, found: Map<Part, Contest>) {

@@ -1,33 +1,12 @@
 // Lemmas which show that `Shop.offer` gives each job its turn.
 part of shop
 
-pub proof fn same_choice(job: Job, one: pure fn(Part) -> Int, other: pure fn(Part) -> Int) {
+proof fn same_choice(job: Job, one: pure fn(Part) -> Int, other: pure fn(Part) -> Int) {
   require every part: Part { one(part) == other(part) }
   claim identical(job.choice(one), job.choice(other))
 }
 
-// A job whose condition isn't met by all that there is can't wake at its turn.
-proof fn misses_its_turn(shop: Shop, ticket: Ticket, job: Job) {
-  require identical(shop.jobs.row(ticket), some(job)), not shop.is_due(ticket)
-  claim shop.turn(SpecMap(), job) is none
-}
-
-// The list is changed only by the jobs that wake.
-pub proof fn skips_turns(shop: Shop, arrivals: Arrivals, done: Int, last: Int) {
-  require 0 <= done <= last
-  require every ticket: Ticket {
-    if shop.jobs.row(ticket) is some(job) and done < job.number <= last {
-      shop.turn(arrivals, job) is none
-    }
-  }
-
-  claim identical(shop.ways_taken(arrivals, last), shop.ways_taken(arrivals, done))
-  decreases last - done
-
-  if done < last { skips_turns(shop, arrivals, done, last - 1) }
-}
-
-pub proof fn takes_turn(shop: Shop, arrivals: Arrivals, ticket: Ticket, job: Job) {
+proof fn takes_turn(shop: Shop, arrivals: Arrivals, ticket: Ticket, job: Job) {
   require shop.is_numbered(), identical(shop.jobs.row(ticket), some(job))
 
   spec earlier = shop.ways_taken(arrivals, job.number - 1)
@@ -39,6 +18,7 @@ pub proof fn takes_turn(shop: Shop, arrivals: Arrivals, ticket: Ticket, job: Job
   prove shop.numbered(job.number) == ticket
 }
 
+// Jobs that weren't due to begin with don't need their turns.
 proof fn passes_over(was: Shop, shop: Shop, done: Int, last: Int, woken: [Ticket], times: Times) {
   require 0 <= done <= last, shop.has_taken_turns(was, SpecMap(), done, woken, times)
   require every ticket: Ticket {
@@ -51,11 +31,7 @@ proof fn passes_over(was: Shop, shop: Shop, done: Int, last: Int, woken: [Ticket
     if was.jobs.row(ticket) is some(job) and done < job.number <= last {
       was.turn(SpecMap(), job) is none
     }
-  } by {
-    if was.jobs.row(ticket) is some(job) { misses_its_turn(was, ticket, job) }
   }
-
-  skips_turns(was, SpecMap(), done, last)
 }
 
 proof fn serves_next(
