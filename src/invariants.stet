@@ -66,8 +66,9 @@ spec fn Shop.uses_replies_once(self) -> Bool {
   }
 }
 
-// A parked job can only wake for the technician who parked it. A job that's held for someone goes
-// to nobody else until that hold has ended, and one that has woken is kept for all of that time.
+// These are the only steps that a job's status takes. A parked job can only wake for the technician
+// who parked it. A job that's held for someone goes to nobody else until that hold has ended, and
+// one that has woken is kept for all of that time.
 spec fn Shop.respects_holds(self, was: Shop, now: Moment) -> Bool {
   every ticket: Ticket {
     match (was.jobs.row(ticket)?.status, @jobs.row(ticket)?.status) {

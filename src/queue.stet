@@ -1,5 +1,46 @@
-// Which job a technician gets next.
+// The order in which jobs are served, and which one a technician gets next.
 part of shop
+
+pub spec fn Shop.number_of(self, ticket: Ticket) -> Int { @jobs.row(ticket)?.number else 0 }
+
+pub spec fn Shop.is_oldest_first(self, tickets: [Ticket]) -> Bool {
+  (every ticket in tickets { @jobs.row(ticket) is not none }) and every j in 0..tickets.size {
+    every i in 0..j { @number_of(tickets[i]) < @number_of(tickets[j]) }
+  }
+}
+
+// The parked jobs, oldest first.
+pub fn Shop.parked(self) -> List<Ticket> {
+  claim if @is_numbered() { @is_oldest_first(result) }
+  claim every ticket: Ticket {
+    result.has(ticket) == (@jobs.row(ticket)?.status is some(:parked(_, _)))
+  }
+
+  var tickets = @jobs.all_by(it => it.stage).under(Stage.parked.name).keys()
+  prove every i in 0..tickets.size { @jobs.row(tickets[i])?.status is some(:parked(_, _)) }
+  prove every ticket: Ticket {
+    if @jobs.row(ticket)?.status is some(:parked(_, _)) { tickets.has(ticket) }
+  }
+
+  prove every j in 0..tickets.size {
+    every i in 0..j { @number_of(tickets[i]) <= @number_of(tickets[j]) }
+  }
+
+  // There are no repeats to remove, but the store's claims don't say so.
+  tickets.dedup()
+  prove every j in 0..tickets.size {
+    every i in 0..j { @number_of(tickets[i]) <= @number_of(tickets[j]) }
+  }
+
+  prove every j in 1..tickets.size { tickets[j - 1] != tickets[j] }
+  prove if @is_numbered() {
+    every j in 1..tickets.size { @number_of(tickets[j - 1]) < @number_of(tickets[j]) }
+  }
+
+  tickets
+}
+
+// ## A technician's queue
 
 pub spec fn Shop.is_on_bench(self, ticket: Ticket, technician: Technician) -> Bool {
   @jobs.row(ticket)?.status is some(:taken(hold)) and hold.technician == technician

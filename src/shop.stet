@@ -77,7 +77,7 @@ pub Shop is saved_state.Stored {
     )
     tx.guard_rule("a part's reserved count is the sum of its reservations", reservations_add_up)
 
-    // These are proved of every change, so they aren't tested as the server runs.
+    // The rules in invariants.stet are proved of every change, so they aren't tested as it runs.
     if not tx.skips_proof {
       proved require after.may_follow(before, tx.now)
     }
@@ -105,7 +105,6 @@ pub fn Shop.add(edit self, ticket: Ticket, description: Description, now: Moment
 
 pub fn Shop.give(edit self, ticket: Ticket, technician: Technician, times: Times) {
   claim if succeeds { @may_follow(old self, times.now) }
-
   claim if succeeds { @is_on_bench(ticket, technician) }
 
   // The job that `next_for` picks is never refused.
@@ -184,55 +183,6 @@ pub fn Shop.park(
   proof waking_one_is_enough(old self, partway, self, ticket, _has_woken, times)
 }
 
-// Whether a job has woken in that way since the shop was `was`, and reserved just that way's parts.
-// With no way, whether the job and its parts are as they were.
-spec fn Shop.has_served(self, was: Shop, ticket: Ticket, chosen: Way?, times: Times) -> Bool {
-  is_right = if chosen is some(way) {
-    @jobs.row(ticket) is some(job)
-      and was.jobs.row(ticket) is some(parked)
-      and job.has_woken(parked, way, times)
-  } else {
-    identical(@jobs.row(ticket), was.jobs.row(ticket))
-  }
-
-  is_right and every part: Part {
-    @shelf.count_reserved(ticket, part)
-      == was.shelf.count_reserved(ticket, part) + (chosen?.parts.get(part) else 0)
-  }
-}
-
-// Whether this job alone has been offered the free parts since the shop was `was`.
-spec fn Shop.has_tried(self, was: Shop, ticket: Ticket, has_woken: Bool, times: Times) -> Bool {
-  job = was.jobs.row(ticket) else return false
-  chosen = job.choice(part => was.shelf.free(part))
-  has_woken == (chosen is not none)
-    and @has_served(was, ticket, chosen, times)
-    and @jobs.differs_only_at(was.jobs, ticket)
-    and @shelf.keeps_others(was.shelf, ticket)
-    and every part: Part {
-      @shelf.free(part) == was.shelf.free(part) - (chosen?.parts.get(part) else 0)
-    }
-}
-
-// Whether all that has happened since the shop was `was` is that some jobs have woken, each in one
-// of its ways that was met.
-spec fn Shop.has_only_woken(self, was: Shop, times: Times) -> Bool {
-  @jobs.size() == was.jobs.size()
-    and (if was.shelf.is_sound() { @shelf.is_sound() })
-    and (every part: Part {
-      @shelf.on_hand(part) == was.shelf.on_hand(part) and @shelf.free(part) <= was.shelf.free(part)
-    })
-    and every ticket: Ticket {
-      @has_served(was, ticket, none, times)
-        or (was.jobs.row(ticket) is some(job)
-          and job.status is :parked(_, condition)
-          and any way in condition.ways {
-            way.is_covered(job.replies, part => was.shelf.free(part))
-              and @has_served(was, ticket, way, times)
-          })
-    }
-}
-
 // Wakes the job if it's parked and its condition is met, and returns whether it did.
 fn Shop.wake(edit self, ticket: Ticket, times: Times) -> Bool {
   claim if succeeds { result == (old self).is_due(ticket) and not @is_due(ticket) }
@@ -269,44 +219,6 @@ fn Shop.wake(edit self, ticket: Ticket, times: Times) -> Bool {
   true
 }
 
-pub spec fn Shop.number_of(self, ticket: Ticket) -> Int { @jobs.row(ticket)?.number else 0 }
-
-pub spec fn Shop.is_oldest_first(self, tickets: [Ticket]) -> Bool {
-  (every ticket in tickets { @jobs.row(ticket) is not none }) and every j in 0..tickets.size {
-    every i in 0..j { @number_of(tickets[i]) < @number_of(tickets[j]) }
-  }
-}
-
-pub fn Shop.parked(self) -> List<Ticket> {
-  claim if @is_numbered() { @is_oldest_first(result) }
-  claim every ticket: Ticket {
-    result.has(ticket) == (@jobs.row(ticket)?.status is some(:parked(_, _)))
-  }
-
-  var tickets = @jobs.all_by(it => it.stage).under(Stage.parked.name).keys()
-  prove every i in 0..tickets.size { @jobs.row(tickets[i])?.status is some(:parked(_, _)) }
-  prove every ticket: Ticket {
-    if @jobs.row(ticket)?.status is some(:parked(_, _)) { tickets.has(ticket) }
-  }
-
-  prove every j in 0..tickets.size {
-    every i in 0..j { @number_of(tickets[i]) <= @number_of(tickets[j]) }
-  }
-
-  // There are no repeats to remove, but the store's claims don't say so.
-  tickets.dedup()
-  prove every j in 0..tickets.size {
-    every i in 0..j { @number_of(tickets[i]) <= @number_of(tickets[j]) }
-  }
-
-  prove every j in 1..tickets.size { tickets[j - 1] != tickets[j] }
-  prove if @is_numbered() {
-    every j in 1..tickets.size { @number_of(tickets[j - 1]) < @number_of(tickets[j]) }
-  }
-
-  tickets
-}
-
 // The parked jobs whose conditions name any of these parts, oldest first.
 fn Shop.waiting_for(self, parts: [Part]) -> List<Ticket> {
   claim if succeeds {
@@ -339,11 +251,14 @@ fn Shop.offer(edit self, parts: [Part], times: Times) -> List<Ticket> {
     if (old self).is_due(ticket) { (old self).wants_any(ticket, parts) }
   }
 
+  // If only these parts can wake a job, the outcome is as if every job had had its turn.
   claim if succeeds and is_orderly {
     @has_taken_turns(old self, SpecMap(), (old @jobs).size(), result, times)
   }
 
   claim if succeeds { @has_only_woken(old self, times) }
+
+  // A change that frees parts and then offers them keeps all of the invariants.
   claim if succeeds {
     every was: Shop {
       if (old self).is_safe_step(was, times.now) and (old self).has_only_freed(was, parts) {

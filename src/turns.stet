@@ -1,5 +1,5 @@
 // How parts ought to be shared out, for claims to compare the code with. Every job has a turn,
-// oldest first, and wakes if what's left meets its condition.
+// oldest first, and wakes if what's left meets its condition. Only proofs use this.
 part of shop
 
 // Parts that arrive, on top of those that are free.
@@ -39,6 +39,55 @@ pub spec fn Shop.turn(self, arrivals: Arrivals, job: Job) -> Way? {
 // How many jobs a delivery of one kind of part would wake.
 pub spec fn Shop.would_wake(self, part: Part, quantity: Count) -> Int {
   @ways_taken(SpecMap<Part, Count>().with_entry(part, quantity), @jobs.size()).size
+}
+
+// Whether a job has woken in that way since the shop was `was`, and reserved just that way's parts.
+// With no way, whether the job and its parts are as they were.
+spec fn Shop.has_served(self, was: Shop, ticket: Ticket, chosen: Way?, times: Times) -> Bool {
+  is_right = if chosen is some(way) {
+    @jobs.row(ticket) is some(job)
+      and was.jobs.row(ticket) is some(parked)
+      and job.has_woken(parked, way, times)
+  } else {
+    identical(@jobs.row(ticket), was.jobs.row(ticket))
+  }
+
+  is_right and every part: Part {
+    @shelf.count_reserved(ticket, part)
+      == was.shelf.count_reserved(ticket, part) + (chosen?.parts.get(part) else 0)
+  }
+}
+
+// Whether this job alone has been offered the free parts since the shop was `was`.
+spec fn Shop.has_tried(self, was: Shop, ticket: Ticket, has_woken: Bool, times: Times) -> Bool {
+  job = was.jobs.row(ticket) else return false
+  chosen = job.choice(part => was.shelf.free(part))
+  has_woken == (chosen is not none)
+    and @has_served(was, ticket, chosen, times)
+    and @jobs.differs_only_at(was.jobs, ticket)
+    and @shelf.keeps_others(was.shelf, ticket)
+    and every part: Part {
+      @shelf.free(part) == was.shelf.free(part) - (chosen?.parts.get(part) else 0)
+    }
+}
+
+// Whether all that has happened since the shop was `was` is that some jobs have woken, each in one
+// of its ways that was met.
+spec fn Shop.has_only_woken(self, was: Shop, times: Times) -> Bool {
+  @jobs.size() == was.jobs.size()
+    and (if was.shelf.is_sound() { @shelf.is_sound() })
+    and (every part: Part {
+      @shelf.on_hand(part) == was.shelf.on_hand(part) and @shelf.free(part) <= was.shelf.free(part)
+    })
+    and every ticket: Ticket {
+      @has_served(was, ticket, none, times)
+        or (was.jobs.row(ticket) is some(job)
+          and job.status is :parked(_, condition)
+          and any way in condition.ways {
+            way.is_covered(job.replies, part => was.shelf.free(part))
+              and @has_served(was, ticket, way, times)
+          })
+    }
 }
 
 // Whether each job up to this number has had its turn since the shop was `was`, and the rest are

@@ -1,0 +1,159 @@
+// The jobs that compete for a purchase of one part, and the quantity that wakes the most of them.
+part of advice
+
+// A contest is played many times, so it numbers its parts. The one that's bought is in slot 0.
+data Need { slot: u32, count: u32, part: ProofOnly<Part> }
+
+// A job, with just those of its ways that lack nothing but the part that's bought. `least` is the
+// fewest of that part that any of them takes.
+data Contender { number: Int, ways: List<List<Need>> = [], least: Int }
+
+// The jobs that buying one part might wake, oldest first, and what's free of the parts they need.
+type Contest {
+  slots: Map<Part, u32>,
+  free: List<Int>,
+  contenders: List<Contender> = [],
+  order: ProofOnly<Order>,
+  entrants: ProofOnly<List<Entrant>> = proof_only([]),
+}
+  claim @slots.get(@order.bought) == 0
+  claim every part, slot in @slots { slot < @free.size and @free[slot] == @order.shelf.free(part) }
+  claim every one: Part, other: Part {
+    if @slots.has(one) and @slots.get(one) == @slots.get(other) { one == other }
+  }
+
+  claim @contenders.size == @entrants.size
+    and every i in 0..@contenders.size { @contenders[i].stands_for(@entrants[i], @order, @slots) }
+
+// `quantity` is how much of the purchase the jobs took.
+data Outcome { quantity: Int, wakes: Int }
+
+fn Contest.new(bought: Part, shelf: Shelf) -> Contest {
+  claim identical(result.order, Order { shelf, bought }) and result.entrants.is_empty()
+
+  Contest {
+    slots: Map.of_pairs([(bought, u32(0))]),
+    free: [shelf.free(bought)],
+    order: proof_only(Order { shelf, bought }),
+  }
+}
+
+fn Contest.slot_of(edit self, part: Part, shelf: Shelf) -> u32 {
+  proved require identical(shelf, @order.shelf)
+  claim @slots.get(part) == result
+  claim every known, slot in old @slots { @slots.get(known) == slot }
+
+  if @slots.get(part) is some(slot) { return slot }
+  slot = u32(@free.size)
+  @slots[part] = slot
+  @free.push(shelf.free(part))
+  slot
+}
+
+fn Contest.enter(edit self, number: Int, way: Way, bought: Part, shelf: Shelf) {
+  proved require identical(@order, Order { shelf, bought }),
+    count_in(way, bought) > shelf.free(bought)
+  claim identical(@order, old @order) and identical(@entrants, with_way(old @entrants, number, way))
+
+  var needs = List<Need>()
+  for part, count in way.parts {
+    invariant every need in needs {
+      @slots.get(need.part) == need.slot
+        and way.parts.has(need.part)
+        and need.count == count_in(way, need.part)
+    }
+
+    invariant every it: Part {
+      total_need(needs, it) == if _rest.has(it) { 0 } else { count_in(way, it) }
+    }
+
+    needs.push(Need { slot: @slot_of(part, shelf), count: u32(count), part: proof_only(part) })
+  }
+
+  prove are_needs_of(needs, way, @slots)
+
+  count = way.parts[bought]
+  if @contenders.last()?.number != number { @contenders.push(Contender { number, least: count }) }
+  edit contender = @contenders[@contenders.size - 1]
+  contender.ways.push(needs)
+  contender.least = min(contender.least, count)
+  @entrants = proof_only(with_way(@entrants, number, way))
+}
+
+// Whether no quantity in this range wakes more jobs, and no smaller one wakes as many.
+spec fn Contest.is_unbeaten(self, best: Outcome, from: Int, through: Int) -> Bool {
+  every quantity in from..through + 1 {
+    @wakes(quantity) < best.wakes or (@wakes(quantity) == best.wakes and best.quantity <= quantity)
+  }
+}
+
+fn Contest.best(self, limit: Count) -> Outcome? {
+  claim if result is some(best) {
+    1 <= best.quantity <= limit
+      and best.wakes > 0
+      and best.wakes == @wakes(best.quantity)
+      and @is_unbeaten(best, 1, limit)
+  }
+
+  claim if result is none {
+    every quantity in 1..limit + 1 { @wakes(quantity) == 0 }
+  }
+
+  var best = @play(limit)
+  proof same_outcome_down_to(self, limit, best.quantity)
+  if best.wakes == 0 { return none }
+
+  // Every quantity from what the jobs took up to what was offered has the same outcome, so the next
+  // to try is one less than they took. It has to cover the smallest needs of as many jobs.
+  smallest_needs = @contenders.map(contender => contender.least).sorted()
+  var quantity = best.quantity - 1
+  while @free[0] + quantity >= smallest_needs[..best.wakes].sum() {
+    invariant 1 <= best.quantity <= limit and best.wakes > 0 and best.wakes == @wakes(best.quantity)
+    invariant quantity < best.quantity and @is_unbeaten(best, quantity + 1, limit)
+
+    outcome = @play(quantity)
+    prove @free[0] + quantity >= 0
+    proof same_outcome_down_to(self, quantity, outcome.quantity)
+    if outcome.wakes >= best.wakes { best = outcome }
+    quantity = outcome.quantity - 1
+  }
+
+  prove every smaller in 1..quantity + 1 { @wakes(smaller) < best.wakes } by {
+    takes_the_smallest_needs(self, smaller, smallest_needs, best.wakes)
+  }
+
+  best
+}
+
+// Wakes the jobs as a delivery would.
+fn Contest.play(self, quantity: Int) -> Outcome {
+  claim result.wakes == @taken(quantity).size
+  claim result.quantity == used(@taken(quantity), @order.bought) - @free[0]
+
+  var free = copy @free, wakes = 0
+  free[0] += quantity
+  for done, contender in @contenders {
+    spec taken = @order.taken(quantity, @entrants[..done])
+
+    invariant wakes == taken.size and @shows_left(free, quantity, taken)
+
+    spec ways = @entrants[done].ways
+    proof fits_alike(self, done, free, quantity, taken)
+    if contender.least > free[0] { continue }
+    at = contender.ways.find_where(needs => needs.all(need => need.count <= free[need.slot]))
+      else continue
+    prove identical(@order.taken(quantity, @entrants[..done + 1]), taken + [ways[at]])
+    needs = contender.ways[at]
+    for paid, need in needs {
+      invariant free.size == @free.size and every part, slot in @slots {
+        free[slot] == @order.left(quantity, taken, part) - total_need(needs[..paid], part)
+      }
+
+      free[need.slot] -= need.count
+    }
+
+    wakes += 1
+  }
+
+  Outcome { quantity: quantity - free[0], wakes }
+}
