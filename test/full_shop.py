@@ -2,20 +2,15 @@
 """Fills the built server to its limit of open jobs from many terminals at once, kills it, and wakes
 every job with one delivery.
 
-PROGRAM is the server's path, and PORT is a free port. With the argument "largest", every name and
-condition is as large as is allowed.
+With the argument "largest", every name and condition is as large as is allowed.
 """
-import os
-import socket
-import subprocess
 import sys
-import time
 from concurrent.futures import ThreadPoolExecutor
-from contextlib import contextmanager
+
+from harness import Terminal, server, timed
 
 JOBS = 10_000
 TERMINALS = 50
-PORT = int(os.environ["PORT"])
 LARGEST = sys.argv[1:] == ["largest"]
 
 
@@ -27,42 +22,6 @@ SCREEN, GLUE = name("screen"), name("glue")
 CHOICES = [(name(f"a{i}"), name(f"b{i}")) for i in range(6 if LARGEST else 1)]
 EXTRAS = [name(f"extra{i}") for i in range(2 if LARGEST else 0)]
 DESCRIPTION = "x" * 500 if LARGEST else "phone"
-
-
-class Terminal:
-    def __init__(self, technician):
-        self.socket = socket.create_connection(("127.0.0.1", PORT), timeout=120)
-        self.lines = self.socket.makefile("r")
-        self.ask(f"HELLO {technician}")
-
-    def send(self, request):
-        self.socket.sendall(f"{request}\n".encode())
-        return self.lines.readline().strip()
-
-    def ask(self, request):
-        """Returns the lines after the reply's OK."""
-        reply = self.send(request)
-        assert reply.startswith("OK"), (request[:40], reply)
-        return [self.lines.readline().strip() for _ in range(int(reply[3:] or 0))]
-
-
-@contextmanager
-def server():
-    command = [os.environ["PROGRAM"], "--listen", f"127.0.0.1:{PORT}", "--data", "data"]
-    with subprocess.Popen(command, stdout=subprocess.PIPE, text=True) as process:
-        try:
-            with timed("start"):
-                assert process.stdout.readline().startswith("listening on ")
-            yield process
-        finally:
-            process.kill()
-
-
-@contextmanager
-def timed(label):
-    start = time.monotonic()
-    yield
-    print(f"{label}: {time.monotonic() - start:.2f} s", flush=True)
 
 
 def at_every_terminal(work):
@@ -98,7 +57,8 @@ with server():
     desk.ask("DELIVER n1 " + " ".join(f"{JOBS}*{part}" for part in in_stock))
     with timed("park every job"):
         at_every_terminal(park)
-    assert desk.send("ADD one-more phone").startswith("ERR too_many_jobs ")
+    desk.send("ADD one-more phone")
+    assert desk.read_line().startswith("ERR too_many_jobs ")
 
 with server() as process:
     desk = Terminal("desk")
