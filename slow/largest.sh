@@ -1,5 +1,5 @@
 #!/bin/sh
-# Runs test/full_shop.py with every name and condition as large as is allowed. The server then needs
-# over a gigabyte of memory. Run it in an empty folder, with PROGRAM and PORT set.
+# Runs test/full_shop.py with every job as large as is allowed. The server then needs about two
+# gigabytes of memory. Run it in an empty folder, with PROGRAM and PORT set.
 set -e
 "$(dirname "$0")/../test/full_shop.py" largest

@@ -1,8 +1,9 @@
 #!/usr/bin/env python3
-"""Fills the built server to its limit of open jobs from many terminals at once, kills it, and wakes
-every job with one delivery.
+"""Fills the built server to its limit of open jobs from many terminals at once, and wakes every job
+with one delivery. The server is killed before that delivery, and after it.
 
-With the argument "largest", every name and condition is as large as is allowed.
+With the argument "largest", every name and condition is as large as is allowed, and every job has as
+many replies as it can hold.
 """
 import sys
 from concurrent.futures import ThreadPoolExecutor
@@ -21,6 +22,7 @@ def name(text):
 SCREEN, GLUE = name("screen"), name("glue")
 CHOICES = [(name(f"a{i}"), name(f"b{i}")) for i in range(6 if LARGEST else 1)]
 EXTRAS = [name(f"extra{i}") for i in range(2 if LARGEST else 0)]
+REPLIES = [name(f"reply{i}") for i in range(100 if LARGEST else 0)]
 DESCRIPTION = "x" * 500 if LARGEST else "phone"
 
 
@@ -36,7 +38,7 @@ def park(terminal, numbers):
     for number in numbers:
         ticket = name(f"t{number}")
         terms = [SCREEN, GLUE, *EXTRAS, *(f"({a} | {b})" for a, b in CHOICES)]
-        terminal.ask(f"ADD {ticket} {DESCRIPTION}")
+        terminal.ask(f"ADD {ticket} {DESCRIPTION}", *(f"REPLY {ticket} {it}" for it in REPLIES))
         terminal.ask(f"TAKE {ticket}")
         [line] = terminal.ask(f"PARK {ticket} {' & '.join(terms)}")
         assert line.startswith(f"{ticket} parked "), line
@@ -60,7 +62,7 @@ with server():
     desk.send("ADD one-more phone")
     assert desk.read_line().startswith("ERR too_many_jobs ")
 
-with server() as process:
+with server():
     desk = Terminal("desk")
     with timed("list every job"):
         listed = desk.ask("JOBS parked")
@@ -74,6 +76,9 @@ with server() as process:
         assert desk.ask(f"DELIVER n2 {GLUE}") == []
     with timed("a delivery that wakes every job"):
         assert len(desk.ask(f"DELIVER n3 {JOBS}*{SCREEN}")) == JOBS
+
+with server() as process:
+    desk = Terminal("desk")
     assert f"{GLUE} free=1 reserved={JOBS}" in desk.ask("STOCK")
 
     with timed("finish every job"):
