@@ -26,13 +26,17 @@ data Options is cli.Cli {
   where 1s <= lease <= 8760h, "--lease has to be from a second to a year",
     0s <= keep <= 8760h, "--keep can't be over a year"
 
+// One delivery may wake every job, and can't be saved in pieces. The shop's own limits keep that
+// change to about 100 MB, which is more than the store allows by default.
+const store_options = saved_state.Options { max_change_bytes: system.no_limit }
+
 // The exit code is 2 for a bad option, 3 if the data is in use, 4 if it's damaged, and 1 for any
 // other failure.
 fn main() {
   system.private_file_modes()  // so that this machine's other users can't read what it saves
   options = cli.read<Options>("parts-queue")
   folder: Path = options.data?.path() else "data"
-  with saved_state.Store = database.open_in(folder) {
+  with saved_state.Store = database.open_in(folder, store_options) {
     database.upkeep()
       .run(() => listen(options.listen, talk.Periods { lease: options.lease, keep: options.keep }))
   }
