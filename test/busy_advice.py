@@ -1,0 +1,27 @@
+#!/usr/bin/env python3
+"""Has many terminals ask the built server for advice that's costly to work out, and expects it to
+serve the others meanwhile.
+"""
+from harness import Terminal, server, timed
+
+CHOICES = " & ".join(f"(a{i} | b{i})" for i in range(6))
+STOCK = "glue " + " ".join(f"10000*a{i} 10000*b{i}" for i in range(6))
+
+# The first job takes the only glue. Thanks to the last 14, every quantity of screens has a different
+# outcome.
+CONDITIONS = [f"screen & {CHOICES} & glue"] * 5_000 + [f"{2**i}*screen" for i in range(13, -1, -1)]
+
+with server():
+    ann = Terminal("ann")
+    ann.ask(f"DELIVER stock {STOCK}")
+    for number, condition in enumerate(CONDITIONS):
+        ann.ask(f"ADD t{number} phone", f"TAKE t{number}", f"PARK t{number} {condition}")
+
+    buyers = [Terminal("buyer") for _ in range(300)]
+    for buyer in buyers:
+        buyer.send("ADVISE")
+
+    bob = Terminal("bob")
+    bob.socket.settimeout(10)
+    with timed("SHOW"):
+        bob.ask("SHOW t1")
