@@ -11,6 +11,13 @@ STOCK = "glue " + " ".join(f"10000*a{i} 10000*b{i}" for i in range(6))
 # outcome.
 CONDITIONS = [f"screen & {CHOICES} & glue"] * 5_000 + [f"{2**i}*screen" for i in range(13, -1, -1)]
 
+# Every other command, in an order in which all are accepted.
+REQUESTS = [
+    "HELLO bob", "ADD new phone", "REPLY new approved", "TAKE", "PARK new lens & @approved",
+    "DELIVER n1 2*lens", "WITHDRAW w1 lens", "WAIT", "RETURN new lens", "RELEASE new", "TAKE new",
+    "DONE new", "CANCEL t2", "STOCK", "JOBS", "SHOW t1",
+]
+
 with server():
     ann = Terminal("ann")
     ann.ask(f"DELIVER stock {STOCK}")
@@ -23,5 +30,6 @@ with server():
 
     bob = Terminal("bob")
     bob.socket.settimeout(10)
-    with timed("SHOW"):
-        bob.ask("SHOW t1")
+    for request in REQUESTS:
+        with timed(request):
+            bob.ask(request)
