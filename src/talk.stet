@@ -15,7 +15,7 @@ import ./rejection { Rejection }
 import ./shop { database }
 
 const max_line_size = 4_096
-const longest_query = 30s
+const longest_advice = 30s
 
 // Holds end by the date, which can be changed during a wait, so a long wait is made in pieces.
 const longest_wait = 1m
@@ -84,10 +84,13 @@ fn respond(
   }
 }
 
-// Other clients are served while this runs, since advice for a full shop can take seconds.
+// Advice for a full shop can take seconds, so it waits for a helper thread while other clients are
+// served. The other queries read one page at most, and mustn't wait in that line.
 fn answer(query: Query) -> Text {
   shop = database.state()
-  tasks.limit_waits(longest_query, () => cores.compute(() => queries.run(shop, query)))
+  if query is not :advise(_) { return queries.run(shop, query) }
+
+  tasks.limit_waits(longest_advice, () => cores.compute(() => queries.run(shop, query)))
     else fail Rejection.busy
 }
 
