@@ -33,3 +33,7 @@ with server():
     for request in REQUESTS:
         with timed(request):
             bob.ask(request)
+
+    with timed("a change that's sent together with ADVISE"):
+        bob.send("ADD last phone", "ADVISE")
+        bob.read_reply()
