@@ -79,17 +79,18 @@ fn respond(
       "OK"
     }
     :wait(technician) => wait_for_job(edit connection, technician, periods)
-    :query(query) => answer(query)
+    :query(query) => answer(edit connection, query)
     :command(command) => change(command, periods)
   }
 }
 
 // Advice for a full shop can take seconds, so it waits for a helper thread while other clients are
 // served. The other queries read one page at most, and mustn't wait in that line.
-fn answer(query: Query) -> Text {
-  shop = database.state()
-  if query is not :advise(_) { return queries.run(shop, query) }
+fn answer(edit connection: listener.Connection, query: Query) -> Text {
+  if query is not :advise(_) { return queries.run(database.state(), query) }
 
+  connection.flush()  // Nor must the replies to this client's earlier requests.
+  shop = database.state()
   tasks.limit_waits(longest_advice, () => cores.compute(() => queries.run(shop, query)))
     else fail Rejection.busy
 }
