@@ -1,0 +1,42 @@
+#!/usr/bin/env python3
+"""Fills the built server with jobs that make advice as costly as it can be, and expects the right
+answer before ADVISE runs out of time. Run it in an empty folder, with PROGRAM and PORT set.
+"""
+import shutil
+import sys
+from pathlib import Path
+
+sys.path.append(str(Path(__file__).parent.parent / "test"))
+from harness import Terminal, server, timed
+
+# Behind the other jobs, these give every quantity of screens a different outcome. At best 13 wake,
+# with 8,191 screens.
+LAST = [f"{2**i}*screen" for i in range(13, -1, -1)]
+FIRST = range(10_000 - len(LAST))
+
+
+def choices(count):
+    return " & ".join(f"(a{i} | b{i})" for i in range(count))
+
+
+def check(label, stock, conditions, wakes):
+    """The stock is enough to wake that many of these jobs, which each lack one screen."""
+    with server():
+        ann = Terminal("ann")
+        for number, parts in enumerate(stock):
+            ann.ask(f"DELIVER n{number} {parts}")
+        for number, condition in enumerate(conditions + LAST):
+            ann.ask(f"ADD t{number} phone", f"TAKE t{number}", f"PARK t{number} {condition}")
+        with timed(label):
+            assert ann.ask("ADVISE") == [f"screen quantity={8191 + wakes} wakes={13 + wakes}"]
+    shutil.rmtree("data")
+
+
+PLENTY = [f"10000*a{i} 10000*b{i}" for i in range(6)]
+
+check(
+    "every way needs the part that runs out",
+    [*PLENTY, "glue"],
+    [f"screen & {choices(6)} & glue" for _ in FIRST],
+    wakes=1,
+)
