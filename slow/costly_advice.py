@@ -15,8 +15,8 @@ LAST = [f"{2**i}*screen" for i in range(13, -1, -1)]
 FIRST = range(10_000 - len(LAST))
 
 
-def choices(count):
-    return " & ".join(f"(a{i} | b{i})" for i in range(count))
+def choices(count, model=""):
+    return " & ".join(f"({model}a{i} | {model}b{i})" for i in range(count))
 
 
 def check(label, stock, conditions, wakes):
@@ -39,4 +39,22 @@ check(
     [*PLENTY, "glue"],
     [f"screen & {choices(6)} & glue" for _ in FIRST],
     wakes=1,
+)
+check(
+    "the last choice is between two parts that run out",
+    [*PLENTY, "glue tape"],
+    [f"screen & {choices(5)} & (glue | tape)" for _ in FIRST],
+    wakes=2,
+)
+check(
+    "each job has parts of its own",
+    ["glue", *(" ".join(f"{job}a{i} {job}b{i}" for i in range(6)) for job in FIRST)],
+    [f"screen & {choices(6, job)} & glue" for job in FIRST],
+    wakes=1,
+)
+check(
+    "each way needs different counts",
+    ["63*a 63*b"],
+    ["screen & " + " & ".join(f"({2**i}*a | {2**i}*b)" for i in range(6)) for _ in FIRST],
+    wakes=2,
 )
