@@ -41,7 +41,7 @@
 - Advice gives the smallest quantity that wakes the most jobs. Ties go to the smaller quantity, and
   then by name. A job that also lacks a reply or a second kind of part isn't counted.
 - A blank line gets no reply. A connection is closed after 12 idle hours, unless it's in `WAIT`, and
-  an idle one may be closed sooner if the server is full. `ADVISE` gets `ERR busy` after 30 seconds.
+  an idle one may be closed sooner if the server is full. `ADVISE` gets `ERR busy` after a minute.
 - The shop holds 10,000 open jobs, and a billion of each part. A request names at most 10,000 of a
   part. A condition has at most 16 terms, 64 ways to be met and 31 levels of parentheses. A job has at
   most 100 replies and 500 bytes of description, and can't be parked once it holds 100 kinds of part.

@@ -11,6 +11,7 @@ import ./names { Part, Reply, Ticket }
 import ./parts { Count }
 import ./shelf { Shelf }
 import ./shop { Shop }
+import ./sieve { Need, Sieve }
 
 pub data Purchase { part: Part, quantity: Int, wakes: Int }
 

@@ -44,6 +44,12 @@ test "the best quantity is found however many worse ones lie above it" {
   expect shop.send("desk", "ADVISE 1499") == "OK 1\nscrew quantity=700 wakes=1"
 }
 
+test "a job that's left with only the last of its 64 ways is counted" {
+  choices = "screen" + " & (a | b)".repeat(6)
+  var shop = shop_with("6*a 6*b", List.filled(3, choices))
+  expect shop.send("desk", "ADVISE") == "OK 1\nscreen quantity=2 wakes=2"
+}
+
 // ## Against real deliveries
 
 const part_names: List<Text> = ["a", "b", "c", "d", "e"]

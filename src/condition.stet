@@ -10,7 +10,7 @@ import ./parts { Parts, add_item, parse_item }
 import ./rejection { Rejection }
 
 const max_terms = 16
-const max_ways = 64
+const max_ways = 64  // A Sieve has room for no more.
 
 const spaces = ascii_set_where(byte => byte.is_space())
 const term_ends = ascii_set("&|() \t\r")

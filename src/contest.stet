@@ -1,14 +1,12 @@
 // The jobs that compete for a purchase of one part, and the quantity that wakes the most of them.
 part of advice
 
-// A contest is played many times, so it numbers its parts. The one that's bought is in slot 0.
-data Need { slot: u32, count: u32, part: ProofOnly<Part> }
-
 // A job, with just those of its ways that lack nothing but the part that's bought. `least` is the
 // fewest of that part that any of them takes.
-data Contender { number: Int, ways: List<List<Need>> = [], least: Int }
+data Contender { number: Int, sieve: Sieve = Sieve(), least: Int }
 
 // The jobs that buying one part might wake, oldest first, and what's free of the parts they need.
+// A contest is played many times, so it numbers its parts. The one that's bought is in slot 0.
 type Contest {
   slots: Map<Part, u32>,
   free: List<Int>,
@@ -75,7 +73,7 @@ fn Contest.enter(edit self, number: Int, way: Way, bought: Part, shelf: Shelf) {
   count = way.parts[bought]
   if @contenders.last()?.number != number { @contenders.push(Contender { number, least: count }) }
   edit contender = @contenders[@contenders.size - 1]
-  contender.ways.push(needs)
+  contender.sieve.add(needs)
   contender.least = min(contender.least, count)
   @entrants = proof_only(with_way(@entrants, number, way))
 }
@@ -140,10 +138,9 @@ fn Contest.play(self, quantity: Int) -> Outcome {
     spec ways = @entrants[done].ways
     proof fits_alike(self, done, free, quantity, taken)
     if contender.least > free[0] { continue }
-    at = contender.ways.find_where(needs => needs.all(need => need.count <= free[need.slot]))
-      else continue
+    at = contender.sieve.first_covered(free) else continue
     prove identical(@order.taken(quantity, @entrants[..done + 1]), taken + [ways[at]])
-    needs = contender.ways[at]
+    needs = contender.sieve.ways[at]
     for paid, need in needs {
       invariant free.size == @free.size and every part, slot in @slots {
         free[slot] == @order.left(quantity, taken, part) - total_need(needs[..paid], part)

@@ -15,7 +15,7 @@ import ./rejection { Rejection }
 import ./shop { database }
 
 const max_line_size = 4_096
-const longest_advice = 30s
+const longest_advice = 1m  // The costliest shop in slow/costly_advice.py takes about 25 s.
 
 // Holds end by the date, which can be changed during a wait, so a long wait is made in pieces.
 const longest_wait = 1m

@@ -54,9 +54,9 @@ spec fn are_needs_of(needs: [Need], way: Way, slots: Map<Part, u32>) -> Bool {
 spec fn Contender.stands_for(self, entrant: Entrant, order: Order, slots: Map<Part, u32>) -> Bool {
   @number == entrant.number
     and @least > order.shelf.free(order.bought)
-    and @ways.size == entrant.ways.size
-    and every i in 0..@ways.size {
-      are_needs_of(@ways[i], entrant.ways[i], slots)
+    and @sieve.ways.size == entrant.ways.size
+    and every i in 0..@sieve.ways.size {
+      are_needs_of(@sieve.ways[i], entrant.ways[i], slots)
         and @least <= count_in(entrant.ways[i], order.bought)
     }
 }
@@ -77,7 +77,7 @@ proof fn fits_alike(contest: Contest, at: Int, free: [Int], quantity: Int, taken
   spec ways = contest.entrants[at].ways
   claim every i in 0..ways.size {
     contest.order.fits(quantity, taken, ways[i])
-      == every need in contender.ways[i] { need.count <= free[need.slot] }
+      == every need in contender.sieve.ways[i] { need.count <= free[need.slot] }
   }
 
   claim if contender.least > free[0] {
