@@ -1,6 +1,8 @@
 // Carries out the requests that change the shop, and words their replies.
+part effects
+
 import ./job { Times }
-import ./names { Ticket }
+import ./names { Reply, Ticket }
 import ./protocol { Command }
 import ./queries
 import ./shop { Shop }
@@ -11,6 +13,14 @@ pub fn run(edit shop: Shop, command: Command, times: Times) -> Text {
     match chosen else (old shop).next_for(technician, times.now) {
       some(ticket) => shop.is_on_bench(ticket, technician)
       none => identical(shop, old shop)
+    }
+  }
+
+  // No command but REPLY gives a job a reply, and that gives just the one that it names.
+  claim if succeeds {
+    every ticket: Ticket, reply: Reply {
+      shop.has_heard(ticket, reply)
+        == ((old shop).has_heard(ticket, reply) or sends_reply(command, ticket, reply))
     }
   }
 

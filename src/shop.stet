@@ -326,6 +326,11 @@ fn Shop.offer(edit self, parts: [Part], times: Times) -> List<Ticket> {
   woken
 }
 
+// Whether the job's customer has sent this reply, even if it has since been used.
+pub spec fn Shop.has_heard(self, ticket: Ticket, reply: Reply) -> Bool {
+  @jobs.row(ticket) is some(job) and (job.replies.has(reply) or job.used_replies.has(reply))
+}
+
 pub fn Shop.record_reply(edit self, ticket: Ticket, reply: Reply, times: Times) -> List<Ticket> {
   // A new reply to an open job is accepted whatever the job's status, up to the limit.
   claim succeeds
