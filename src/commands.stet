@@ -2,7 +2,7 @@
 part effects
 
 import ./job { Times }
-import ./names { Reply, Ticket }
+import ./names { Note, Part, Reply, Ticket }
 import ./protocol { Command }
 import ./queries
 import ./shop { Shop }
@@ -21,6 +21,24 @@ pub fn run(edit shop: Shop, command: Command, times: Times) -> Text {
     every ticket: Ticket, reply: Reply {
       shop.has_heard(ticket, reply)
         == ((old shop).has_heard(ticket, reply) or sends_reply(command, ticket, reply))
+    }
+  }
+
+  // Parts arrive only by DELIVER, and leave only by WITHDRAW or DONE.
+  claim if succeeds and (old shop).shelf.is_sound() {
+    every part: Part {
+      shop.shelf.on_hand(part) == (old shop).shelf.on_hand(part) + arrivals(command, old shop, part)
+    }
+  }
+
+  // A note is never counted twice.
+  claim if succeeds {
+    every note: Note {
+      if uses_note(command, note) {
+        shop.shelf.has_note(note) and not (old shop).shelf.has_note(note)
+      } else {
+        shop.shelf.has_note(note) == (old shop).shelf.has_note(note)
+      }
     }
   }
 

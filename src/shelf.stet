@@ -76,12 +76,21 @@ pub fn Shelf.count_reserved(self, ticket: Ticket, part: Part) -> Units {
 
 // ## Deliveries and withdrawals
 
+pub spec fn Shelf.has_note(self, note: Note) -> Bool { @notes.row(note) is not none }
+
+pub spec fn Shelf.keeps_notes(self, was: Shelf) -> Bool { identical(@notes, was.notes) }
+
+pub spec fn Shelf.adds_note(self, was: Shelf, note: Note) -> Bool {
+  not was.has_note(note) and every it: Note { @has_note(it) == (it == note or was.has_note(it)) }
+}
+
 fn Shelf.record_note(edit self, note: Note, now: Moment) {
   if @notes.has(note) { fail Rejection.duplicate }
   @notes.insert(note, now)
 }
 
 pub fn Shelf.deliver(edit self, note: Note, parts: Parts, now: Moment) {
+  claim if succeeds { @adds_note(old self, note) }
   claim if (old self).is_sound() { @is_sound() }
   claim if succeeds {
     every part: Part {

@@ -257,6 +257,7 @@ fn Shop.offer(edit self, parts: [Part], times: Times) -> List<Ticket> {
   }
 
   claim if succeeds { @has_only_woken(old self, times) }
+  claim @shelf.keeps_notes(old @shelf)
 
   // A change that frees parts and then offers them keeps all of the invariants.
   claim if succeeds {
@@ -360,6 +361,7 @@ pub fn Shop.record_reply(edit self, ticket: Ticket, reply: Reply, times: Times) 
 
 pub fn Shop.deliver(edit self, note: Note, parts: Parts, times: Times) -> List<Ticket> {
   claim if succeeds { @may_follow(old self, times.now) }
+  claim if succeeds { @shelf.adds_note(old @shelf, note) }
 
   // Just what was delivered is added, and the oldest job has the first choice of it.
   claim if succeeds {
