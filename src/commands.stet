@@ -1,7 +1,8 @@
 // Carries out the requests that change the shop, and words their replies.
 part effects
 
-import ./job { Times }
+import ./condition { Way }
+import ./job { Hold, Status, Times }
 import ./names { Note, Part, Reply, Ticket }
 import ./protocol { Command }
 import ./queries
@@ -13,6 +14,14 @@ pub fn run(edit shop: Shop, command: Command, times: Times) -> Text {
     match chosen else (old shop).next_for(technician, times.now) {
       some(ticket) => shop.is_on_bench(ticket, technician)
       none => identical(shop, old shop)
+    }
+  }
+
+  // A command moves just the job that it's about, and other jobs can only wake.
+  claim if succeeds {
+    every ticket: Ticket {
+      status = new_status(command, old shop, ticket, times) else (old shop).jobs.row(ticket)?.status
+      is_left_as(shop, old shop, ticket, status, times)
     }
   }
 

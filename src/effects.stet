@@ -19,3 +19,33 @@ spec fn arrivals(command: Command, was: Shop, part: Part) -> Int {
 spec fn uses_note(command: Command, note: Note) -> Bool {
   command is :deliver(used, _) | :withdraw(used, _) and used == note
 }
+
+// The status that the command gives this job, if it gives it one.
+spec fn new_status(command: Command, was: Shop, ticket: Ticket, times: Times) -> Status? {
+  match command {
+    :add(it, _) if it == ticket => :ready
+    :take_job(technician, chosen) if (chosen else was.next_for(technician, times.now)) == ticket =>
+      :taken(Hold { technician, until: times.lease_ends })
+    :release(_, it) if it == ticket => :ready
+    :park(technician, it, condition) if it == ticket => :parked(technician, condition)
+    :complete(_, it) if it == ticket => :done
+    :cancel(it) if it == ticket => :canceled
+    else => none
+  }
+}
+
+// Whether the job has that status, or has woken from it with all that one of its ways needs.
+spec fn is_left_as(shop: Shop, was: Shop, ticket: Ticket, status: Status?, times: Times) -> Bool {
+  identical(shop.jobs.row(ticket)?.status, status)
+    or (status is some(:parked(technician, condition))
+      and shop.jobs.row(ticket)?.status is some(:woken(hold))
+      and hold == Hold { technician, until: times.keep_ends }
+      and any way in condition.ways { has_gained(shop, was, ticket, way) })
+}
+
+spec fn has_gained(shop: Shop, was: Shop, ticket: Ticket, way: Way) -> Bool {
+  (every reply in way.replies { shop.has_heard(ticket, reply) }) and every part: Part {
+    shop.shelf.count_reserved(ticket, part)
+      == was.shelf.count_reserved(ticket, part) + (way.parts.get(part) else 0)
+  }
+}

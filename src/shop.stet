@@ -419,6 +419,8 @@ pub fn Shop.put_back(
     }
   }
 
+  claim if succeeds { @has_only_woken_others(old self, ticket, times) }
+
   @job(ticket).check_taken_by(technician)
   @shelf.put_back(ticket, parts)
   prove @is_safe_step(old self, times.now), @has_only_freed(old self, parts.keys())
@@ -463,6 +465,8 @@ pub fn Shop.cancel(edit self, ticket: Ticket, times: Times) -> List<Ticket> {
         and @shelf.count_reserved(ticket, part) == 0
     }
   }
+
+  claim if succeeds { @has_only_woken_others(old self, ticket, times) }
 
   var job = @job(ticket)
   job.cancel(times.now)

@@ -90,6 +90,16 @@ spec fn Shop.has_only_woken(self, was: Shop, times: Times) -> Bool {
     }
 }
 
+// Whether every job but this one is as it was, or has woken in one of its ways.
+spec fn Shop.has_only_woken_others(self, was: Shop, ticket: Ticket, times: Times) -> Bool {
+  every other: Ticket {
+    other == ticket
+      or @has_served(was, other, none, times)
+      or (was.jobs.row(other)?.status is some(:parked(_, condition))
+        and any way in condition.ways { @has_served(was, other, way, times) })
+  }
+}
+
 // Whether each job up to this number has had its turn since the shop was `was`, and the rest are
 // as they were. `woken` has those that woke.
 spec fn Shop.has_taken_turns(
