@@ -420,10 +420,14 @@ pub fn Shop.put_back(
   }
 
   claim if succeeds { @has_only_woken_others(old self, ticket, times) }
+  claim if succeeds and (old self).is_numbered() and (old self).is_settled() {
+    @has_shared_out(old self, ticket, result, times)
+  }
 
   @job(ticket).check_taken_by(technician)
   @shelf.put_back(ticket, parts)
   prove @is_safe_step(old self, times.now), @has_only_freed(old self, parts.keys())
+  proof if (old self).is_settled() { due_jobs_want_the_parts(old self, self, parts.keys()) }
   @offer(parts.keys(), times)
 }
 
@@ -467,11 +471,15 @@ pub fn Shop.cancel(edit self, ticket: Ticket, times: Times) -> List<Ticket> {
   }
 
   claim if succeeds { @has_only_woken_others(old self, ticket, times) }
+  claim if succeeds and (old self).is_numbered() and (old self).is_settled() {
+    @has_shared_out(old self, ticket, result, times)
+  }
 
   var job = @job(ticket)
   job.cancel(times.now)
   @jobs.put(ticket, job)
   parts = @shelf.put_back_all(ticket)
   prove @is_safe_step(old self, times.now), @has_only_freed(old self, parts)
+  proof if (old self).is_settled() { due_jobs_want_the_parts(old self, self, parts) }
   @offer(parts, times)
 }

@@ -100,6 +100,26 @@ spec fn Shop.has_only_woken_others(self, was: Shop, ticket: Ticket, times: Times
   }
 }
 
+// Whether this job has given up parts since the shop was `was`, and then each job has had its turn.
+spec fn Shop.has_shared_out(
+  self,
+  was: Shop,
+  ticket: Ticket,
+  woken: [Ticket],
+  times: Times,
+) -> Bool {
+  any freed: Shop {
+    freed.jobs.differs_only_at(was.jobs, ticket)
+      and freed.jobs.row(ticket)?.status is not some(:parked(_, _))
+      and freed.shelf.has_put_back(
+        was.shelf,
+        ticket,
+        part => was.shelf.count_reserved(ticket, part) - @shelf.count_reserved(ticket, part),
+      )
+      and @has_taken_turns(freed, SpecMap(), was.jobs.size(), woken, times)
+  }
+}
+
 // Whether each job up to this number has had its turn since the shop was `was`, and the rest are
 // as they were. `woken` has those that woke.
 spec fn Shop.has_taken_turns(
