@@ -266,6 +266,31 @@ test "each new job goes to one of those who are waiting, and the others go on wa
   })
 }
 
+test "every change that frees a job delivers it to the technician who is waiting" {
+  request = each("RELEASE t2", "REPLY t1 declined", "RETURN t2 screen", "CANCEL t2")
+  with_server(() => {
+    send_as("bob", ["DELIVER n1 screen", "ADD t2 phone", "TAKE", "PARK t2 screen", "TAKE"])
+    send_as("ann", ["ADD t1 phone", "TAKE", "PARK t1 screen | @declined"])
+
+    // The wait may begin before the change, during it or after it.
+    (early, _) =
+      simulate(only: [], () => tasks.all(() => send("ann", "WAIT"), () => send("bob", request)))
+    ticket = if request == "RELEASE t2" { "t2" } else { "t1" }
+    expect (early + receive("ann")).starts_with("OK 1\n{ticket} taken technician=ann ")
+  })
+}
+
+test "an idle connection is closed after 12 hours, but a wait goes on" {
+  with_server(() => {
+    send_as("bob", [])
+    start_waiting("ann")
+    wait(13h)
+    expect write_bytes("bob", "", 1s).is_closed()
+    send_as("desk", ["ADD t1 phone"])
+    expect receive("ann") == "OK 1\nt1 taken technician=ann -- phone"
+  })
+}
+
 test "the next line ends a wait, and then no job is taken" {
   with_server(() => {
     start_waiting("ann")
