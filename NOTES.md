@@ -3,14 +3,29 @@
 ## Open questions
 - **May one approval wake a job twice?** The spec doesn't say. We chose no, since a customer who
   approved one quote hasn't approved the next. A second question needs a reply with a new name.
+- **How long does an unused approval count?** Until it wakes the job, even if the customer has since
+  declined or the job has been parked on another quote. Say a job waits for
+  `(screen & @approved) | @declined`, gets both replies and wakes by the second. If it's then parked
+  on `board & @approved`, the old approval counts. We could drop all of a job's replies as it wakes,
+  but that would lose an early approval of its next step.
+- **What if a reference is reused for something else?** Two suppliers may both send a note 1001. The
+  second gets `ERR duplicate`, just as a repeat does, and its parts aren't counted. The same goes for
+  a ticket. We could save what each note held, and give a clash its own error.
+- **May a parked job keep parts from an earlier waking?** It does, since they may be fitted already.
+  So two parked jobs can each hold what the other needs, and `RETURN` only works on a taken job. We
+  could let a parked job's technician return its parts too.
 - **Is a "single purchase" one unit, or one kind of part?** We chose one kind of part, in the
-  quantity that wakes the most jobs. A caller can limit the quantity, down to one unit.
+  quantity that wakes the most jobs. A caller can limit the quantity, down to one unit. So there's no
+  advice for a job that lacks both a screen and a battery.
 - **How strong is "preferably to the same technician"?** We keep a woken job for its technician for
   a set time, and then anyone may take it.
 - **May a job that needs several parts be overtaken?** It can't hold some while it waits for the
   rest, so a younger job that needs only one of them gets it. Nothing limits how often that happens.
 - **Can a customer take an approval back?** Not by another reply, since the server gives replies'
-  names no meaning. The job's line shows every reply, and the job can be canceled or parked anew.
+  names no meaning. The job's line shows every reply, and the job can be canceled, or parked on a
+  reply with a new name.
+- **How long should closed jobs be kept?** They stay in memory for good, at about 450 MB for a
+  million. When it's nearly full, `ADD` gets `ERR not_saved`. We could move them to disk.
 - **Who may connect?** The spec has no accounts, so a technician's name is taken on trust.
 
 ## Rules that must always hold
@@ -37,11 +52,13 @@
 - A reply counts only for its own job, which has to be open. `PARK` refuses a condition that names a
   reply which has already woken that job.
 - A ticket or a note's reference can never be used again. Deliveries and withdrawals share one set of
-  references. Closed jobs and references are never removed, so the data grows until memory is full.
+  references.
 - Advice gives the smallest quantity that wakes the most jobs. Ties go to the smaller quantity, and
   then by name. A job that also lacks a reply or a second kind of part isn't counted.
 - A blank line gets no reply. A connection is closed after 12 idle hours, unless it's in `WAIT`, and
   an idle one may be closed sooner if the server is full. `ADVISE` gets `ERR busy` after a minute.
+- A connection is closed without a reply if a line takes over 30 seconds to arrive, or if its first
+  line looks like an HTTP request, as `ADD r1 HTTP/1.1` does.
 - The shop holds 10,000 open jobs, and a billion of each part. A request names at most 10,000 of a
   part. A condition has at most 16 terms, 64 ways to be met and 31 levels of parentheses. A job has at
   most 100 replies and 500 bytes of description, and can't be parked once it holds 100 kinds of part.
