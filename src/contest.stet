@@ -106,6 +106,7 @@ fn Contest.best(self, limit: Count) -> Outcome? {
   smallest_needs = @contenders.map(contender => contender.least).sorted()
   var quantity = best.quantity - 1
   while @free[0] + quantity >= smallest_needs[..best.wakes].sum() {
+    // `best` is a real outcome, and none of the quantities that have been tried beats it.
     invariant 1 <= best.quantity <= limit and best.wakes > 0 and best.wakes == @wakes(best.quantity)
     invariant quantity < best.quantity and @is_unbeaten(best, quantity + 1, limit)
 

@@ -332,6 +332,10 @@ pub spec fn Shop.has_heard(self, ticket: Ticket, reply: Reply) -> Bool {
   @jobs.row(ticket) is some(job) and (job.replies.has(reply) or job.used_replies.has(reply))
 }
 
+spec fn Shop.has_same_replies(self, was: Shop) -> Bool {
+  every ticket: Ticket, reply: Reply { @has_heard(ticket, reply) == was.has_heard(ticket, reply) }
+}
+
 pub fn Shop.record_reply(edit self, ticket: Ticket, reply: Reply, times: Times) -> List<Ticket> {
   // A new reply to an open job is accepted whatever the job's status, up to the limit.
   claim succeeds
@@ -361,6 +365,7 @@ pub fn Shop.record_reply(edit self, ticket: Ticket, reply: Reply, times: Times) 
 
 pub fn Shop.deliver(edit self, note: Note, parts: Parts, times: Times) -> List<Ticket> {
   claim if succeeds { @may_follow(old self, times.now) }
+  claim if succeeds { @has_same_replies(old self) }
   claim if succeeds { @shelf.adds_note(old @shelf, note) }
 
   // Just what was delivered is added, and the oldest job has the first choice of it.
@@ -419,6 +424,7 @@ pub fn Shop.put_back(
     }
   }
 
+  claim if succeeds { @has_same_replies(old self) }
   claim if succeeds { @has_only_woken_others(old self, ticket, times) }
   claim if succeeds and (old self).is_numbered() and (old self).is_settled() {
     @has_shared_out(old self, ticket, result, times)
@@ -470,6 +476,7 @@ pub fn Shop.cancel(edit self, ticket: Ticket, times: Times) -> List<Ticket> {
     }
   }
 
+  claim if succeeds { @has_same_replies(old self) }
   claim if succeeds { @has_only_woken_others(old self, ticket, times) }
   claim if succeeds and (old self).is_numbered() and (old self).is_settled() {
     @has_shared_out(old self, ticket, result, times)
