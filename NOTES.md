@@ -1,8 +1,6 @@
 # Notes
 
 ## Open questions
-- **May one approval wake a job twice?** The spec doesn't say. We chose no, since a customer who
-  approved one quote hasn't approved the next. A second question needs a reply with a new name.
 - **How long does an unused approval count?** Until it wakes the job, even if the customer has since
   declined or the job has been parked on another quote. Say a job waits for
   `(screen & @approved) | @declined`, gets both replies and wakes by the second. If it's then parked
@@ -14,19 +12,6 @@
 - **May a parked job keep parts from an earlier waking?** It does, since they may be fitted already.
   So two parked jobs can each hold what the other needs, and `RETURN` only works on a taken job. We
   could let a parked job's technician return its parts too.
-- **Is a "single purchase" one unit, or one kind of part?** We chose one kind of part, in the
-  quantity that wakes the most jobs. A caller can limit the quantity, down to one unit. So there's no
-  advice for a job that lacks both a screen and a battery.
-- **How strong is "preferably to the same technician"?** We keep a woken job for its technician for
-  a set time, and then anyone may take it.
-- **May a job that needs several parts be overtaken?** It can't hold some while it waits for the
-  rest, so a younger job that needs only one of them gets it. Nothing limits how often that happens.
-- **Can a customer take an approval back?** Not by another reply, since the server gives replies'
-  names no meaning. The job's line shows every reply, and the job can be canceled, or parked on a
-  reply with a new name.
-- **How long should closed jobs be kept?** They stay in memory for good, at about 450 MB for a
-  million. When it's nearly full, `ADD` gets `ERR not_saved`. We could move them to disk.
-- **Who may connect?** The spec has no accounts, so a technician's name is taken on trust.
 
 ## Rules that must always hold
 1. A job wakes only when its whole condition is met, and it takes all its parts or none.
@@ -38,21 +23,28 @@
 7. The purchase that it suggests wakes as many jobs as it says, and no other would wake more.
 
 ## Other rules
+- There's no sign-in, so a technician's name is taken on trust.
 - A technician has taken at most one job at a time. Asking again gives the same job, and renews its
   lease. A disconnection or a restart doesn't end a lease.
+- A woken job is kept for its technician for the keep time, and then anyone may take it.
 - After its lease or its keep has run out, a job is still its technician's until someone else takes
   it. Both go by the machine's clock.
 - `TAKE` gives the technician's current job, then the oldest that has woken for them, then the one
   whose hold ran out first, and then the oldest that's ready. A released job keeps its age.
 - When several technicians are waiting for a job that's open to all, any one of them may get it.
 - Parts that become free go to the oldest job that they complete, by when it was added.
+- A younger job may take a free part that an older one can't use yet. Nothing limits how often.
 - A job whose condition is already met wakes as it's parked, and has to be taken again.
 - A job keeps its reserved parts if it's released or parked again. A new condition asks for more.
 - A part that's named twice in one way of meeting a condition is needed twice.
+- A reply wakes a job only once. The server gives its name no meaning, so `declined` doesn't take back
+  `approved`.
 - A reply counts only for its own job, which has to be open. `PARK` refuses a condition that names a
   reply which has already woken that job.
 - A ticket or a note's reference can never be used again. Deliveries and withdrawals share one set of
   references.
+- Closed jobs stay in memory for good. README.md says what that costs.
+- `ADVISE` names one kind of part in each purchase.
 - Advice gives the smallest quantity that wakes the most jobs. Ties go to the smaller quantity, and
   then by name. A job that also lacks a reply or a second kind of part isn't counted.
 - A blank line gets no reply. A connection is closed after 12 idle hours, unless it's in `WAIT`, and
