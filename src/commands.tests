@@ -210,6 +210,43 @@ test "an approval of one quote doesn't count for the next, even if it's sent aga
   expect shop.send("desk", "REPLY t1 approved-2") == "OK 1\nt1 woken technician=ann"
 }
 
+test "an approval that was followed by a refusal doesn't count for the next quote" {
+  var shop = TestShop {}
+  shop.send_all("ann", ["DELIVER n1 board", "ADD r1 Pixel", "TAKE"])
+  shop.send_all("ann", ["PARK r1 (screen & @approved) | @declined", "REPLY r1 approved"])
+  expect shop.send("ann", "REPLY r1 declined") == "OK 1\nr1 woken technician=ann"
+  expect shop.send("ann", "TAKE")
+    == "OK 1\nr1 taken technician=ann used_replies=approved,declined -- Pixel"
+  expect shop.send("ann", "PARK r1 board & @approved") == "ERR reply_used"
+  expect shop.send("ann", "REPLY r1 approved") == "ERR duplicate"
+
+  expect shop.send("ann", "PARK r1 board & @approved-2")
+    == "OK 1\nr1 parked technician=ann used_replies=approved,declined needs=board&@approved-2"
+      + " missing=@approved-2 -- Pixel"
+  expect shop.send("ann", "STOCK") == "OK 1\nboard free=1 reserved=0"
+}
+
+test "a reply still counts if the condition didn't name it, or it came after the waking" {
+  var shop = TestShop {}
+  shop.send_all("ann", ["ADD r1 Pixel", "TAKE", "PARK r1 (screen & @approved) | @declined"])
+  shop.send_all("ann", ["REPLY r1 wipe-ok", "REPLY r1 declined"])
+  expect shop.send("ann", "TAKE")
+    == "OK 1\nr1 taken technician=ann replies=wipe-ok used_replies=declined -- Pixel"
+  expect shop.send("ann", "REPLY r1 approved") == "OK 0"
+  expect shop.send("ann", "PARK r1 @approved & @wipe-ok")
+    == "OK 1\nr1 woken technician=ann used_replies=declined,approved,wipe-ok -- Pixel"
+}
+
+test "changing a parked job's condition uses up no reply" {
+  var shop = TestShop {}
+  shop.send_all("ann", ["ADD r1 Pixel", "TAKE", "PARK r1 screen-a & @approved"])
+  shop.send_all("ann", ["REPLY r1 approved"])
+  expect shop.send("ann", "PARK r1 screen-b & @approved")
+    == "OK 1\nr1 parked technician=ann replies=approved needs=screen-b&@approved"
+      + " missing=screen-b -- Pixel"
+  expect shop.send("ann", "DELIVER n1 screen-b") == "OK 1\nr1 woken technician=ann"
+}
+
 test "a reply needs an open job that has room for it" {
   var shop = TestShop {}
   expect shop.send("desk", "REPLY t1 approved") == "ERR no_such_job"
