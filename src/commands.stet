@@ -33,6 +33,18 @@ pub fn run(edit shop: Shop, command: Command, times: Times) -> Text {
     }
   }
 
+  // A reply stops counting when its job wakes from a condition that names it, and only then.
+  claim if succeeds {
+    every ticket: Ticket, reply: Reply {
+      status = new_status(command, old shop, ticket, times) else (old shop).jobs.row(ticket)?.status
+      had_it = (old shop).counts_reply(ticket, reply) or sends_reply(command, ticket, reply)
+      is_answered = status is some(:parked(_, condition))
+        and condition.names(reply)
+        and shop.jobs.row(ticket)?.status is some(:woken(_))
+      shop.counts_reply(ticket, reply) == (had_it and not is_answered)
+    }
+  }
+
   // Parts arrive only by DELIVER, and leave only by WITHDRAW or DONE.
   claim if succeeds and (old shop).shelf.is_sound() {
     every part: Part {

@@ -55,6 +55,10 @@ pub fn Condition.parts(self) -> Set<Part> {
   Set.of(@ways.flat_map(way => way.parts.keys()))
 }
 
+pub spec fn Condition.names(self, reply: Reply) -> Bool {
+  any way in @ways { way.replies.has(reply) }
+}
+
 // ## Parsing
 
 // The ways of meeting some of a condition.

@@ -20,6 +20,8 @@ fn Tree.written(self) -> Text {
   }
 }
 
+fn Tree.names(self, reply: Str) -> Bool { @written().contains("@{reply}") }
+
 // Takes single units from `have` until all the goals are met, backtracking over the choices.
 // Returns what's left.
 fn meet(goals: [Tree], have: [Text], said: [Text]) -> List<Text>? {
@@ -33,7 +35,7 @@ fn meet(goals: [Tree], have: [Text], said: [Text]) -> List<Text>? {
     }
     :reply(name) => {
       if not said.has(name) { return none }
-      meet(rest, have.filter(unit => unit != "@{name}"), said)
+      meet(rest, have, said)
     }
     :all(trees) => meet(trees + rest, have, said)
     :any(trees) => trees.filter_map(tree => meet([tree] + rest, have, said)).first()
@@ -66,17 +68,17 @@ fn Model.settle(edit self) -> List<Text> {
   for i in 0..@jobs.size {
     edit job = @jobs[i]
     if job.status != "parked" { continue }
-    left = meet([job.condition], @shelf + job.said.map(name => "@{name}"), job.said) else continue
+    left = meet([job.condition], @shelf, job.said) else continue
 
     for name in part_names {
       job.parts.grow_by(copies(@shelf, name) - copies(left, name), name)
     }
 
-    job.used += job.said.filter(name => not left.has("@{name}"))
-    job.said.retain(name => left.has("@{name}"))
+    job.used += job.said.filter(name => job.condition.names(name))
+    job.said.retain(name => not job.used.has(name))
     job.status = "woken"
     job.until = @now + keep
-    @shelf = left.filter(unit => not unit.starts_with("@"))
+    @shelf = left
     woken.push(ticket(i))
   }
 
@@ -153,7 +155,7 @@ fn Model.apply(edit self, step: Step) -> Bool {
     }
     :park(name, i, condition) => {
       if not (@jobs[i].status is "taken" | "parked") or @jobs[i].technician != name { return false }
-      if @jobs[i].used.any(reply => condition.written().contains("@{reply}")) { return false }
+      if @jobs[i].used.any(reply => condition.names(reply)) { return false }
       @jobs[i] = ModelJob { ..@jobs[i], status: "parked", condition }
     }
     :put_back(name, i, part) => {

@@ -332,6 +332,11 @@ pub spec fn Shop.has_heard(self, ticket: Ticket, reply: Reply) -> Bool {
   @jobs.row(ticket) is some(job) and (job.replies.has(reply) or job.used_replies.has(reply))
 }
 
+// Whether the job has this reply, and could still be woken by it.
+pub spec fn Shop.counts_reply(self, ticket: Ticket, reply: Reply) -> Bool {
+  @jobs.row(ticket) is some(job) and job.replies.has(reply)
+}
+
 spec fn Shop.has_same_replies(self, was: Shop) -> Bool {
   every ticket: Ticket, reply: Reply { @has_heard(ticket, reply) == was.has_heard(ticket, reply) }
 }
