@@ -1,11 +1,9 @@
 # Notes
 
 ## Open questions
-- **How long does an unused approval count?** Until it wakes the job, even if the customer has since
-  declined or the job has been parked on another quote. Say a job waits for
-  `(screen & @approved) | @declined`, gets both replies and wakes by the second. If it's then parked
-  on `board & @approved`, the old approval counts. We could drop all of a job's replies as it wakes,
-  but that would lose an early approval of its next step.
+- **What about a job that woke under the first version of the server?** That used up only the replies
+  of the way that was met, and didn't keep the condition. So we can't tell a stale approval from an
+  early one, and the job's unused replies all still count. They show in its line as `replies`.
 - **What if a reference is reused for something else?** Two suppliers may both send a note 1001. The
   second gets `ERR duplicate`, just as a repeat does, and its parts aren't counted. The same goes for
   a ticket. We could save what each note held, and give a clash its own error.
@@ -21,6 +19,8 @@
 5. No two technicians have the same job, and a woken job goes first to the one who parked it.
 6. Nothing that the server has confirmed is lost, even in a power cut.
 7. The purchase that it suggests wakes as many jobs as it says, and no other would wake more.
+8. Once a job has woken, no reply that it had and that its condition named can wake it again. Its
+   other replies still count.
 
 ## Other rules
 - There's no sign-in, so a technician's name is taken on trust.
@@ -40,7 +40,7 @@
 - A reply wakes a job only once. The server gives its name no meaning, so `declined` doesn't take back
   `approved`.
 - A reply counts only for its own job, which has to be open. `PARK` refuses a condition that names a
-  reply which has already woken that job.
+  reply which that job has used up.
 - A ticket or a note's reference can never be used again. Deliveries and withdrawals share one set of
   references.
 - Closed jobs stay in memory for good. README.md says what that costs.

@@ -56,7 +56,17 @@ pub fn Condition.parts(self) -> Set<Part> {
 }
 
 pub spec fn Condition.names(self, reply: Reply) -> Bool {
+  opaque
   any way in @ways { way.replies.has(reply) }
+}
+
+// Those of these replies that it names, in any of its ways.
+pub fn Condition.named_among(self, replies: Set<Reply>) -> Set<Reply> {
+  claim every reply: Reply { result.has(reply) == (replies.has(reply) and @names(reply)) }
+
+  var named = Set<Reply>()
+  for way in @ways { named.add_all(way.replies.intersection(replies)) }
+  named
 }
 
 // ## Parsing

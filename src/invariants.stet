@@ -57,7 +57,7 @@ spec fn Shop.keeps_replies(self, was: Shop) -> Bool {
   }
 }
 
-// A reply that has woken a job isn't there to wake it again.
+// A reply that has been used up isn't there to wake its job again.
 spec fn Shop.uses_replies_once(self) -> Bool {
   every ticket: Ticket, reply: Reply {
     if @jobs.row(ticket) is some(job) {

@@ -31,8 +31,9 @@ pub type Job {
   pub readonly status: Status = :ready,
   pub readonly since: Moment,  // When its status or its technician last changed.
 
-  // A reply counts from when it arrives, whatever the job's status, until it has woken the job.
-  // It's then used up, so that an approval of one quote isn't taken for an approval of the next.
+  // A reply counts from when it arrives, whatever the job's status, until the job wakes from a
+  // condition that names it. It's then used up, even if the job woke in another way, so that an
+  // approval of one quote isn't taken for an approval of the next.
   pub readonly replies: Set<Reply> = Set(),
   pub readonly used_replies: Set<Reply> = Set(),
 }
@@ -155,15 +156,17 @@ pub spec fn Job.choice(self, free: pure fn(Part) -> Int) -> Way? {
   if @status is :parked(_, condition) { condition.choice(@replies, free) } else { none }
 }
 
-// Whether this is the parked job `was`, woken in that way. It has used up that way's replies and no
-// others, and is kept for the technician who parked it.
+// Whether this is the parked job `was`, woken in that way. It has used up just those of its replies
+// that its condition named, and is kept for the technician who parked it.
 pub spec fn Job.has_woken(self, was: Job, way: Way, times: Times) -> Bool {
-  was.status is :parked(technician, _)
+  was.status is :parked(technician, condition)
     and @status == :woken(Hold { technician, until: times.keep_ends })
     and @number == was.number
+    and (every reply in way.replies { was.replies.has(reply) })
     and every reply: Reply {
-      @replies.has(reply) == (was.replies.has(reply) and not way.replies.has(reply))
-        and @used_replies.has(reply) == (was.used_replies.has(reply) or way.replies.has(reply))
+      is_used_up = was.replies.has(reply) and condition.names(reply)
+      @replies.has(reply) == (was.replies.has(reply) and not is_used_up)
+        and @used_replies.has(reply) == (was.used_replies.has(reply) or is_used_up)
     }
 }
 
@@ -181,15 +184,16 @@ pub fn Job.wake(edit self, free: pure fn(Part) -> Int, times: Times) -> Parts? {
     }
   }
 
-  // That's the first way that's met, and it uses up just that way's replies.
+  // That's the first way that's met, and it uses up the replies that any of the ways names.
   claim if (old self).choice(free) is some(way) {
     result is some(parts) and identical(parts, way.parts) and @has_woken(old self, way, times)
   }
 
   :parked(technician, condition) = @status else return none
   way = copy try condition.first_met(@replies, free)
-  @replies = @replies.difference(way.replies)
-  @used_replies.add_all(way.replies)
+  used = condition.named_among(@replies)
+  @replies = @replies.difference(used)
+  @used_replies.add_all(used)
   @move_to(:woken(Hold { technician, until: times.keep_ends }), times.now)
   way.parts
 }
