@@ -1,5 +1,19 @@
 import ./helpers { TestShop, keep, lease }
 
+// ## Adding jobs
+
+test "a second device under a used ticket is a conflict, even once the job is closed" {
+  var shop = TestShop {}
+  expect shop.send("ann", "ADD r1 Pixel 8") == "OK"
+  status = each("ready", "canceled")
+  if status == "canceled" { shop.send_all("ann", ["CANCEL r1"]) }
+
+  expect shop.send("ann", "ADD R1 Pixel 8") == "ERR duplicate"
+  expect shop.send("ann", "ADD r1 pixel 8") == "ERR conflict"
+  expect shop.send("ann", "ADD r1 iPad") == "ERR conflict"
+  expect shop.send("ann", "SHOW r1") == "OK 1\nr1 {status} -- Pixel 8"
+}
+
 // ## Taking jobs
 
 test "jobs are handed out oldest first, and each to one technician" {

@@ -8,6 +8,11 @@ import ./helpers { TestShop, without_times }
 
 with scenarios
 
+const duplicate = "ERR duplicate that has already been recorded"
+
+const conflict =
+  "ERR conflict that wasn't recorded, and needs another reference, as this one is taken"
+
 fn with_server(scenario: fn()) {
   scenarios.run(main, settings: ["--listen", "127.0.0.1:8090"], scenario)
 }
@@ -39,6 +44,23 @@ test "a confirmed job survives a power cut, and its ticket can't be used again" 
     power_loss()
     start([])
     expect send("later", "add T1 no sound").starts_with("ERR duplicate ")
+  })
+}
+
+test "a repeated note is told from another with the same reference, even after a power cut" {
+  with_server(() => {
+    expect send("stores", "DELIVER 1001 screen 2*screw") == "OK 0"
+    power_loss()
+    start([])
+    expect send("later", "DELIVER 1001 SCREW screen screw") == duplicate
+    expect send("later", "DELIVER 1001 2*battery") == conflict
+    expect send("later", "DELIVER 1001 screen 3*screw") == conflict
+    expect send("later", "WITHDRAW 1001 screen 2*screw") == conflict
+
+    expect send("later", "WITHDRAW w1 screen") == "OK"
+    expect send("later", "WITHDRAW w1 screen") == duplicate
+    expect send("later", "WITHDRAW w1 5*screen") == conflict
+    expect send("later", "STOCK") == "OK 2\nscreen free=0 reserved=0\nscrew free=2 reserved=0"
   })
 }
 
