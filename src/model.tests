@@ -6,6 +6,7 @@ import ./helpers { TestShop, keep, lease }
 const part_names: List<Text> = ["a", "b", "c"]
 const reply_names: List<Text> = ["x", "y", "z"]
 const technicians: List<Text> = ["ann", "bob", "cy"]
+const descriptions: List<Text> = ["old phone", "Old phone", "old  phone"]
 
 // ## Conditions
 
@@ -45,6 +46,7 @@ fn meet(goals: [Tree], have: [Text], said: [Text]) -> List<Text>? {
 // ## The model
 
 data ModelJob {
+  description: Text,
   status: Text = "ready",
   technician: Text = "",
   until: Moment = Moment.epoch(),
@@ -54,11 +56,19 @@ data ModelJob {
   used: List<Text> = [],
 }
 
+fn ModelJob.is_open(self) -> Bool { not (@status is "done" | "canceled") }
+
 // Tickets count down, so that sorting by ticket can't pass for sorting by age.
 fn ticket(position: Int) -> Text { "t{999 - position}" }
 
-// `shelf` has an item for each free unit.
-data Model { jobs: List<ModelJob> = [], shelf: List<Text> = [], now: Moment = Moment.epoch() }
+data ModelNote { reference: Int, verb: Text, units: List<Text> }
+
+data Model {
+  jobs: List<ModelJob> = [],
+  shelf: List<Text> = [],  // an item for each free unit
+  notes: List<ModelNote> = [],
+  now: Moment = Moment.epoch(),
+}
 
 fn copies(units: [Text], name: Str) -> Int { units.count(unit => unit == name) }
 
@@ -113,7 +123,7 @@ fn Model.advice(self, limit: Int) -> List<Text> {
 }
 
 type Step =
-  | add
+  | add(Int, Text)
   | take_next(Text)
   | take_chosen(Text, Int)
   | release(Text, Int)
@@ -122,8 +132,7 @@ type Step =
   | complete(Text, Int)
   | cancel(Int)
   | reply(Int, Text)
-  | deliver(List<Text>)
-  | withdraw(Text)
+  | note(ModelNote)
 
 fn Model.has_taken(self, name: Str, i: Int) -> Bool {
   @jobs[i].status == "taken" and @jobs[i].technician == name
@@ -140,10 +149,26 @@ fn Model.give(edit self, name: Str, i: Int) {
   @jobs[i] = ModelJob { ..@jobs[i], status: "taken", technician: name, until: @now + lease }
 }
 
+// The error for a step that repeats an earlier one, or reuses its reference.
+fn Model.reuse_error(self, step: Step) -> Text? {
+  is_repeat = match step {
+    :add(i, description) => (try @jobs.get(i)).description == description
+    :note(note) => {
+      first = try @notes.first_where(it => it.reference == note.reference)
+      first.verb == note.verb and first.units.sorted() == note.units.sorted()
+    }
+    :reply(i, name) if @jobs[i].is_open() and (@jobs[i].said + @jobs[i].used).has(name) => true
+    else => return none
+  }
+
+  if is_repeat { "ERR duplicate" } else { "ERR conflict" }
+}
+
 // Returns whether the step is allowed.
 fn Model.apply(edit self, step: Step) -> Bool {
+  if @reuse_error(step) is not none { return false }
   match step {
-    :add => @jobs.push(ModelJob {})
+    :add(_, description) => @jobs.push(ModelJob { description })
     :take_next(name) => if @next_for(name) is some(i) { @give(name, i) }
     :take_chosen(name, i) => {
       if not @may_take(name, i) { return false }
@@ -168,17 +193,23 @@ fn Model.apply(edit self, step: Step) -> Bool {
       @jobs[i] = ModelJob { ..@jobs[i], status: "done", parts: [] }
     }
     :cancel(i) => {
-      if @jobs[i].status is "done" | "canceled" { return false }
+      if not @jobs[i].is_open() { return false }
       @shelf += @jobs[i].parts
       @jobs[i] = ModelJob { ..@jobs[i], status: "canceled", parts: [] }
     }
     :reply(i, name) => {
-      if @jobs[i].status is "done" | "canceled" { return false }
-      if (@jobs[i].said + @jobs[i].used).has(name) { return false }
+      if not @jobs[i].is_open() { return false }
       @jobs[i].said.push(name)
     }
-    :deliver(units) => @shelf += units
-    :withdraw(part) => _ = @shelf.remove(@shelf.find(part) else return false)
+    :note(note) => {
+      @shelf = if note.verb == "DELIVER" {
+        @shelf + note.units
+      } else {
+        meet(note.units.map(unit => Tree.part(unit, 1)), @shelf, []) else return false
+      }
+
+      @notes.push(note)
+    }
   }
 
   true
@@ -197,15 +228,34 @@ fn random_tree(edit rng: random.Rng, depth: Int) -> Tree {
   }
 }
 
+fn random_units(edit rng: random.Rng, most: Int) -> List<Text> {
+  List.filled_by(1 + rng.below(most), _ => pick(edit rng, part_names))
+}
+
+// The same note in another order, or one that differs from it just a little.
+fn random_echo(edit rng: random.Rng, take note: ModelNote) -> ModelNote {
+  rng.shuffle(edit note.units)
+  match rng.below(7) {
+    0 => note.verb = if note.verb == "DELIVER" { "WITHDRAW" } else { "DELIVER" }
+    1 => note.units.push(pick(edit rng, part_names))
+    2 => note.units[0] = pick(edit rng, part_names)
+    3 if note.units.size > 1 => _ = note.units.pop()
+    else => {}
+  }
+
+  note
+}
+
 // Most steps are about the job that the technician has, so that most are allowed.
 fn random_step(edit rng: random.Rng, model: Model) -> Step {
-  if model.jobs.is_empty() { return :add }
+  if model.jobs.is_empty() { return :add(0, pick(edit rng, descriptions)) }
   name = pick(edit rng, technicians)
   any_job = rng.below(model.jobs.size)
   own = model.jobs.find_where(job => job.status == "taken" and job.technician == name)
   i = if rng.below(8) == 0 { any_job } else { own else any_job }
-  match rng.below(35) {
-    0..=3 => :add
+  reference = model.notes.size
+  match rng.below(39) {
+    0..=3 => :add(model.jobs.size, pick(edit rng, descriptions))
     4..=11 => :take_next(name)
     12 => :release(name, i)
     13..=20 => :park(name, i, random_tree(edit rng, 3))
@@ -213,15 +263,20 @@ fn random_step(edit rng: random.Rng, model: Model) -> Step {
     23 => :complete(name, i)
     24 => :cancel(any_job)
     25..=27 => :reply(any_job, pick(edit rng, reply_names))
-    28..=30 => :deliver(List.filled_by(1 + rng.below(4), _ => pick(edit rng, part_names)))
-    31 => :withdraw(pick(edit rng, part_names))
+    28..=30 => :note(ModelNote { reference, verb: "DELIVER", units: random_units(edit rng, 4) })
+    31 => :note(ModelNote { reference, verb: "WITHDRAW", units: random_units(edit rng, 2) })
+    32..=34 if reference > 0 => {
+      earlier = model.notes[rng.below(reference)]
+      :note(random_echo(edit rng, earlier))
+    }
+    35 => :add(any_job, pick(edit rng, descriptions))
     else => :take_chosen(name, any_job)
   }
 }
 
-fn send_step(edit shop: TestShop, step: Step, number: Int) -> Text {
+fn send_step(edit shop: TestShop, step: Step) -> Text {
   match step {
-    :add => shop.send("desk", "ADD {ticket(shop.shop.jobs.size())} phone")
+    :add(i, description) => shop.send("desk", "ADD {ticket(i)} {description}")
     :take_next(name) => shop.send(name, "TAKE")
     :take_chosen(name, i) => shop.send(name, "TAKE {ticket(i)}")
     :release(name, i) => shop.send(name, "RELEASE {ticket(i)}")
@@ -230,8 +285,7 @@ fn send_step(edit shop: TestShop, step: Step, number: Int) -> Text {
     :complete(name, i) => shop.send(name, "DONE {ticket(i)}")
     :cancel(i) => shop.send("desk", "CANCEL {ticket(i)}")
     :reply(i, name) => shop.send("desk", "REPLY {ticket(i)} {name}")
-    :deliver(units) => shop.send("desk", "DELIVER n{number} {units.join(" ")}")
-    :withdraw(part) => shop.send("desk", "WITHDRAW n{number} {part}")
+    :note(note) => shop.send("desk", "{note.verb} n{note.reference} {note.units.join(" ")}")
   }
 }
 
@@ -256,12 +310,14 @@ fn expect_same(shop: TestShop, model: Model) {
 test "the shop agrees with a plain model" (seed: u64) {
   set_time_limit(120s)
   var rng = random.new(seed), shop = TestShop {}, model = Model {}
-  for number in 0..120 {
+  for number in 0..135 {
     shop.now += [0s, 0s, 0s, 5m, keep, 1h][rng.below(6)]
     model.now = shop.now
 
     step = random_step(edit rng, model)
-    reply = send_step(edit shop, step, number)
+    reply = send_step(edit shop, step)
+    reuse_error = if reply is "ERR duplicate" | "ERR conflict" { some(copy reply) } else { none }
+    expect reuse_error == model.reuse_error(step)
     expect reply.starts_with("OK") == model.apply(step)
     woken = model.settle()
     lines = reply.lines().filter(line => line.contains(" woken "))
