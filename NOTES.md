@@ -4,9 +4,6 @@
 - **What about a job that woke under the first version of the server?** That used up only the replies
   of the way that was met, and didn't keep the condition. So we can't tell a stale approval from an
   early one, and the job's unused replies all still count. They show in its line as `replies`.
-- **What if a reference is reused for something else?** Two suppliers may both send a note 1001. The
-  second gets `ERR duplicate`, just as a repeat does, and its parts aren't counted. The same goes for
-  a ticket. We could save what each note held, and give a clash its own error.
 - **May a parked job keep parts from an earlier waking?** It does, since they may be fitted already.
   So two parked jobs can each hold what the other needs, and `RETURN` only works on a taken job. We
   could let a parked job's technician return its parts too.
@@ -21,6 +18,8 @@
 7. The purchase that it suggests wakes as many jobs as it says, and no other would wake more.
 8. Once a job has woken, no reply that it had and that its condition named can wake it again. Its
    other replies still count.
+9. Apart from the first version's notes, `ERR duplicate` means that the very thing that was sent has
+   been recorded, once.
 
 ## Other rules
 - There's no sign-in, so a technician's name is taken on trust.

@@ -6,6 +6,7 @@ import ./job { Hold, Status, Times }
 import ./names { Note, Part, Reply, Ticket }
 import ./protocol { Command }
 import ./queries
+import ./shelf { Movement }
 import ./shop { Shop }
 
 pub fn run(edit shop: Shop, command: Command, times: Times) -> Text {
@@ -52,16 +53,29 @@ pub fn run(edit shop: Shop, command: Command, times: Times) -> Text {
     }
   }
 
-  // A note is never counted twice.
+  // A note is never counted twice. It's recorded just as it was sent, and stays that way.
   claim if succeeds {
-    every note: Note {
-      if uses_note(command, note) {
-        shop.shelf.has_note(note) and not (old shop).shelf.has_note(note)
+    match sent_note(command) {
+      some((note, movement)) => shop.shelf.adds_note((old shop).shelf, note, movement)
+      none => shop.shelf.keeps_notes((old shop).shelf)
+    }
+  }
+
+  // A job has the description that it was added with.
+  claim if succeeds {
+    every ticket: Ticket {
+      earlier = (old shop).jobs.row(ticket)?.description
+      if command is :add(added, description) and added == ticket {
+        earlier is none and shop.jobs.row(ticket)?.description == description
       } else {
-        shop.shelf.has_note(note) == (old shop).shelf.has_note(note)
+        shop.jobs.row(ticket)?.description == earlier
       }
     }
   }
+
+  // Just a repeat is called a duplicate, and any other use of its reference is a conflict.
+  claim (fails :duplicate) == is_repeat(command, old shop)
+  claim (fails :conflict) == is_conflict(command, old shop)
 
   match command {
     :add(ticket, description) => {

@@ -93,7 +93,8 @@ test "a withdrawal takes all that it names or nothing" {
   shop.send_all("desk", ["DELIVER n1 2*screen battery"])
   expect shop.send("desk", "WITHDRAW w1 screen 2*battery") == "ERR short"
   expect shop.send("desk", "WITHDRAW w1 screen battery") == "OK"
-  expect shop.send("desk", "WITHDRAW w1 screen") == "ERR duplicate"
+  expect shop.send("desk", "WITHDRAW w1 screen battery") == "ERR duplicate"
+  expect shop.send("desk", "WITHDRAW w1 screen") == "ERR conflict"
   expect shop.send("desk", "STOCK") == "OK 2\nbattery free=0 reserved=0\nscreen free=1 reserved=0"
 }
 

@@ -16,8 +16,30 @@ spec fn arrivals(command: Command, was: Shop, part: Part) -> Int {
   }
 }
 
-spec fn uses_note(command: Command, note: Note) -> Bool {
-  command is :deliver(used, _) | :withdraw(used, _) and used == note
+spec fn sent_note(command: Command) -> (Note, Movement)? {
+  match command {
+    :deliver(note, parts) => (note, :delivery(parts))
+    :withdraw(note, parts) => (note, :withdrawal(parts))
+    else => none
+  }
+}
+
+spec fn is_repeat(command: Command, was: Shop) -> Bool {
+  match command {
+    :add(ticket, description) => was.jobs.row(ticket)?.description == description
+    :reply(ticket, reply) =>
+      was.jobs.row(ticket) is some(job) and job.is_open() and was.has_heard(ticket, reply)
+    else => sent_note(command) is some((note, movement)) and was.shelf.is_repeat(note, movement)
+  }
+}
+
+// Whether something else has been recorded under the command's ticket or reference.
+spec fn is_conflict(command: Command, was: Shop) -> Bool {
+  match command {
+    :add(ticket, description) =>
+      was.jobs.row(ticket) is some(job) and job.description != description
+    else => sent_note(command) is some((note, movement)) and was.shelf.is_conflict(note, movement)
+  }
 }
 
 // The status that the command gives this job, if it gives it one.

@@ -162,6 +162,7 @@ pub spec fn Job.has_woken(self, was: Job, way: Way, times: Times) -> Bool {
   was.status is :parked(technician, condition)
     and @status == :woken(Hold { technician, until: times.keep_ends })
     and @number == was.number
+    and @description == was.description
     and (every reply in way.replies { was.replies.has(reply) })
     and every reply: Reply {
       is_used_up = was.replies.has(reply) and condition.names(reply)

@@ -2,7 +2,7 @@
 import tasks
 import server/scenarios {
   checkpoint, close, move_clock, wait, kill, power_loss, run_command, send_sigterm, set_disk_fault,
-  start, write_bytes,
+  start, write_bytes, write_file,
 }
 import ./helpers { TestShop, without_times }
 
@@ -43,7 +43,8 @@ test "a confirmed job survives a power cut, and its ticket can't be used again" 
     expect send("desk", "ADD t1 cracked screen") == "OK"
     power_loss()
     start([])
-    expect send("later", "add T1 no sound").starts_with("ERR duplicate ")
+    expect send("later", "add T1 cracked screen") == duplicate
+    expect send("later", "add T1 no sound") == conflict
   })
 }
 
@@ -64,10 +65,40 @@ test "a repeated note is told from another with the same reference, even after a
   })
 }
 
+// The first version of the server wrote this, and some of the journal's padding has been cut off.
+// Its notes were `DELIVER n1 3*screen` and `WITHDRAW w1 screen`.
+const first_version_data = embed "first_version_data/"
+
+test "the first version's data opens, and any reuse of its notes is taken for a repeat" {
+  scenarios.run(main, autostart: false, () => {
+    for (name, bytes) in first_version_data { write_file("data/{name}", bytes) }
+    restart_with([])
+    expect send("stores", "DELIVER n2 battery") == "OK 0"
+    power_loss()
+    restart_with([])
+
+    for request in [
+      "DELIVER n1 3*screen",
+      "DELIVER n1 fan",
+      "WITHDRAW n1 9*fan",
+      "DELIVER w1 fan",
+    ] {
+      expect send("desk", request) == duplicate
+    }
+
+    expect send("desk", "DELIVER n2 fan") == conflict
+    expect send("desk", "ADD t1 phone") == duplicate
+    expect send("desk", "ADD t1 laptop") == conflict
+    expect send("desk", "STOCK") == "OK 2\nbattery free=1 reserved=0\nscreen free=1 reserved=1"
+    expect send("desk", "JOBS")
+      == "OK 1\nt1 parked technician=ann parts=screen needs=fan missing=fan -- phone"
+  })
+}
+
 test "when two desks use the same ticket at once, only one succeeds" {
   with_server(() => {
     replies = simulate(only: [], () => tasks.map_index(2, i => send("desk-{i}", "ADD t1 phone")))
-    expect replies.sorted() == ["ERR duplicate that has already been recorded", "OK"]
+    expect replies.sorted() == [duplicate, "OK"]
   })
 }
 
@@ -135,6 +166,25 @@ test "whatever fails, a delivery wakes its job with all its parts or leaves no t
   })
 }
 
+test "whatever fails, notes that race for a reference are told the truth about which was recorded" {
+  with_server(() => {
+    parts = ["screen", "screen", "battery"]
+    replies = simulate(() => tasks.map_index(3, i => send("stores-{i}", "DELIVER n1 {parts[i]}")))
+    power_loss()
+    start([])
+
+    stock = send("later", "STOCK")
+    expect replies.count(reply => reply == "OK 0") <= 1
+    for i, reply in replies {
+      is_recorded_once = stock == "OK 1\n{parts[i]} free=1 reserved=0"
+      if reply == "OK 0" or reply == duplicate { expect is_recorded_once }
+      if reply == conflict {
+        expect stock.starts_with("OK 1\n") and not stock.contains(parts[i])
+      }
+    }
+  })
+}
+
 // Each kind of change, in an order in which all are accepted.
 const session: List<Text> = [
   "ADD t1 phone",
@@ -170,7 +220,8 @@ test "every kind of change survives a power cut, and the shop carries on from th
 
     expect send("last", "STOCK")
       == "OK 3\na free=0 reserved=0\nb free=0 reserved=0\nscrew free=2 reserved=0"
-    expect send("last", "DELIVER w1 a").starts_with("ERR duplicate ")
+    expect send("last", "WITHDRAW w1 b") == duplicate
+    expect send("last", "DELIVER w1 a") == conflict
   })
 }
 

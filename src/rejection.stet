@@ -5,6 +5,7 @@ pub table Rejection | message: Str {
   bad_name          | "a name has 1 to 64 letters, digits or any of -_./#"
   bad_description   | "a description has 1 to 500 bytes, and no control characters"
   duplicate         | "that has already been recorded"
+  conflict          | "that wasn't recorded, and needs another reference, as this one is taken"
   no_hello          | "say who you are first, with HELLO"
   no_such_job       | "no job has that ticket"
   closed            | "the job is closed"

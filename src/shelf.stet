@@ -11,13 +11,24 @@ pub data Stock { on_hand: Units = 0, reserved: Units = 0 } where reserved <= on_
 
 pub data Reservation { part: Part, count: Units }
 
+pub type Movement = delivery(Parts) | withdrawal(Parts)
+
+// When a note was recorded, and what it held. That's unknown for a note from the first version of
+// the saved data, which had only the time.
+data Entry { recorded: Moment, movement: Movement? }
+
+Entry is store.Row {
+  version = 2
+  fn upgrade(take recorded: Moment) -> Entry { Entry { recorded, movement: none } }
+}
+
 pub type Shelf {
   pub readonly stock: store.Table<Part, Stock> = store.Table(),
   pub readonly reservations: store.Table<(Ticket, Part), Reservation> = store.Table(),
 
-  // When each delivery or withdrawal was recorded, so that one that's sent again isn't counted
-  // twice.
-  notes: store.Table<Note, Moment> = store.Table(),
+  // Every delivery and withdrawal, so that one that's sent again isn't counted twice, and another
+  // under the same reference isn't taken for it.
+  notes: store.Table<Note, Entry> = store.Table(),
 }
 
 pub Shelf is store.Tables
@@ -80,17 +91,50 @@ pub spec fn Shelf.has_note(self, note: Note) -> Bool { @notes.row(note) is not n
 
 pub spec fn Shelf.keeps_notes(self, was: Shelf) -> Bool { identical(@notes, was.notes) }
 
-pub spec fn Shelf.adds_note(self, was: Shelf, note: Note) -> Bool {
-  not was.has_note(note) and every it: Note { @has_note(it) == (it == note or was.has_note(it)) }
+pub spec fn Shelf.adds_note(self, was: Shelf, note: Note, movement: Movement) -> Bool {
+  not was.has_note(note)
+    and identical(@notes.row(note)?.movement, some(movement))
+    and @notes.differs_only_at(was.notes, note)
 }
 
-fn Shelf.record_note(edit self, note: Note, now: Moment) {
-  if @notes.has(note) { fail Rejection.duplicate }
-  @notes.insert(note, now)
+// Whether they're the same command, with the same total of each part.
+spec fn Movement.is_same_as(self, other: Movement) -> Bool {
+  match (self, other) {
+    (:delivery(these), :delivery(those))
+      | (:withdrawal(these), :withdrawal(those)) => every part: Part {
+        these.get(part) == those.get(part)
+      }
+    else => false
+  }
+}
+
+// Whether the note is known to have held something else.
+pub spec fn Shelf.is_conflict(self, note: Note, movement: Movement) -> Bool {
+  @notes.row(note)?.movement is some(first) and not first.is_same_as(movement)
+}
+
+// Whether the note held just this, or is too old for us to tell.
+pub spec fn Shelf.is_repeat(self, note: Note, movement: Movement) -> Bool {
+  entry = @notes.row(note) else return false
+  if entry.movement is some(first) { first.is_same_as(movement) } else { true }
+}
+
+fn Shelf.record_note(edit self, note: Note, movement: Movement, now: Moment) {
+  claim (fails :duplicate) == (old self).is_repeat(note, movement)
+  claim (fails :conflict) == (old self).is_conflict(note, movement)
+
+  if @notes.get(note) is some(entry) {
+    if entry.movement is some(first) and first != movement { fail Rejection.conflict }
+    fail Rejection.duplicate
+  }
+
+  @notes.insert(note, Entry { recorded: now, movement })
 }
 
 pub fn Shelf.deliver(edit self, note: Note, parts: Parts, now: Moment) {
-  claim if succeeds { @adds_note(old self, note) }
+  claim if succeeds { @adds_note(old self, note, :delivery(parts)) }
+  claim (fails :duplicate) == (old self).is_repeat(note, :delivery(parts))
+  claim (fails :conflict) == (old self).is_conflict(note, :delivery(parts))
   claim if (old self).is_sound() { @is_sound() }
   claim if succeeds {
     every part: Part {
@@ -99,7 +143,7 @@ pub fn Shelf.deliver(edit self, note: Note, parts: Parts, now: Moment) {
     }
   }
 
-  @record_note(note, now)
+  @record_note(note, :delivery(parts), now)
   for part, count in parts {
     stock = @stock_of(part)
     on_hand = Units.of(stock.on_hand + count) else fail Rejection.too_many_parts
@@ -108,6 +152,9 @@ pub fn Shelf.deliver(edit self, note: Note, parts: Parts, now: Moment) {
 }
 
 pub fn Shelf.withdraw(edit self, note: Note, parts: Parts, now: Moment) {
+  claim if succeeds { @adds_note(old self, note, :withdrawal(parts)) }
+  claim (fails :duplicate) == (old self).is_repeat(note, :withdrawal(parts))
+  claim (fails :conflict) == (old self).is_conflict(note, :withdrawal(parts))
   claim if (old self).is_sound() { @is_sound() }
   claim if succeeds {
     every part: Part {
@@ -115,7 +162,7 @@ pub fn Shelf.withdraw(edit self, note: Note, parts: Parts, now: Moment) {
     }
   }
 
-  @record_note(note, now)
+  @record_note(note, :withdrawal(parts), now)
   for part, count in parts {
     if count > @free(part) { fail Rejection.short }
     stock = @stock_of(part)

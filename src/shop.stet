@@ -96,7 +96,11 @@ pub fn Shop.job(self, ticket: Ticket) -> Job { @jobs.get(ticket) else fail Rejec
 pub fn Shop.add(edit self, ticket: Ticket, description: Description, now: Moment) {
   claim if succeeds { @may_follow(old self, now) }
 
-  if @jobs.has(ticket) { fail Rejection.duplicate }
+  if @jobs.get(ticket) is some(job) {
+    if job.description != description { fail Rejection.conflict }
+    fail Rejection.duplicate
+  }
+
   if @jobs.all_by(it => it.open).count() >= max_open_jobs { fail Rejection.too_many_jobs }
   @jobs.insert(ticket, Job(@jobs.size() + 1, description, now))
 }
@@ -228,6 +232,7 @@ fn Shop.waiting_for(self, parts: [Part]) -> List<Ticket> {
   }
 
   claim if succeeds and @is_numbered() { @is_oldest_first(result) }
+  claim never fails :duplicate | :conflict
 
   var waiting = Set<Ticket>()
   for done, part in parts {
@@ -258,6 +263,7 @@ fn Shop.offer(edit self, parts: [Part], times: Times) -> List<Ticket> {
 
   claim if succeeds { @has_only_woken(old self, times) }
   claim @shelf.keeps_notes(old @shelf)
+  claim never fails :duplicate | :conflict
 
   // A change that frees parts and then offers them keeps all of the invariants.
   claim if succeeds {
@@ -297,6 +303,7 @@ fn Shop.offer(edit self, parts: [Part], times: Times) -> List<Ticket> {
 
     spec before = self
     has_woken = @wake(ticket, times)
+    proof trying_adds_no_overtaking(old self, before, self, ticket, has_woken, times)
     proof if is_orderly and (old @jobs).row(ticket) is some(job) {
       last = if done == 0 { 0 } else { (old self).number_of(waiting[done - 1]) }
       passes_over(old self, before, last, job.number - 1, woken, times)
@@ -371,7 +378,7 @@ pub fn Shop.record_reply(edit self, ticket: Ticket, reply: Reply, times: Times) 
 pub fn Shop.deliver(edit self, note: Note, parts: Parts, times: Times) -> List<Ticket> {
   claim if succeeds { @may_follow(old self, times.now) }
   claim if succeeds { @has_same_replies(old self) }
-  claim if succeeds { @shelf.adds_note(old @shelf, note) }
+  claim if succeeds { @shelf.adds_note(old @shelf, note, :delivery(parts)) }
 
   // Just what was delivered is added, and the oldest job has the first choice of it.
   claim if succeeds {
@@ -431,6 +438,7 @@ pub fn Shop.put_back(
 
   claim if succeeds { @has_same_replies(old self) }
   claim if succeeds { @has_only_woken_others(old self, ticket, times) }
+  claim never fails :duplicate | :conflict
   claim if succeeds and (old self).is_numbered() and (old self).is_settled() {
     @has_shared_out(old self, ticket, result, times)
   }
@@ -483,6 +491,7 @@ pub fn Shop.cancel(edit self, ticket: Ticket, times: Times) -> List<Ticket> {
 
   claim if succeeds { @has_same_replies(old self) }
   claim if succeeds { @has_only_woken_others(old self, ticket, times) }
+  claim never fails :duplicate | :conflict
   claim if succeeds and (old self).is_numbered() and (old self).is_settled() {
     @has_shared_out(old self, ticket, result, times)
   }

@@ -26,6 +26,21 @@ proof fn due_jobs_want_the_parts(was: Shop, partway: Shop, parts: [Part]) {
   }
 }
 
+// Trying a job doesn't add to the pairs in which one job would wake without the other's new parts.
+proof fn trying_adds_no_overtaking(
+  was: Shop,
+  before: Shop,
+  after: Shop,
+  ticket: Ticket,
+  has_woken: Bool,
+  times: Times,
+) {
+  require after.has_tried(before, ticket, has_woken, times)
+  claim every older: Ticket, younger: Ticket {
+    if after.is_overtaken(was, older, younger) { before.is_overtaken(was, older, younger) }
+  }
+}
+
 // A change to one job can wake no other, so it's enough to try that one.
 proof fn waking_one_is_enough(
   was: Shop,
