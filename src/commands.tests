@@ -173,6 +173,46 @@ test "a part that wasn't needed goes back, and wakes the next job" {
   expect shop.send("desk", "STOCK") == "OK 2\nscreen free=0 reserved=0\nscrew free=2 reserved=1"
 }
 
+test "when two parked jobs each hold what the other needs, their technician can move a part" {
+  var shop = TestShop {}
+  shop.send_all("ann", ["DELIVER n1 screen fan", "ADD a laptop", "ADD b laptop", "ADD c phone"])
+  shop.send_all("ann", ["TAKE a", "PARK a screen", "TAKE b", "PARK b fan"])
+  shop.send_all("ann", ["TAKE a", "PARK a fan", "TAKE b", "PARK b screen", "TAKE c"])
+  expect shop.send("bob", "RETURN a screen") == "ERR not_yours"
+  expect shop.send("ann", "RETURN a 2*screen") == "ERR short"
+  expect shop.send("ann", "RETURN a screen") == "OK 1\nb woken technician=ann"
+
+  expect shop.send("ann", "SHOW b") == "OK 1\nb woken technician=ann parts=fan,screen -- laptop"
+  expect shop.send("ann", "SHOW a")
+    == "OK 1\na parked technician=ann needs=fan missing=fan -- laptop"
+  expect shop.send("ann", "RETURN b fan") == "ERR not_yours"
+}
+
+test "a parked job that gives up a part has its turn like any other" {
+  var shop = TestShop {}
+  (older, younger) = each(("a", "b"), ("b", "a"))
+  shop.send_all("ann", ["DELIVER n1 screen", "ADD {older} phone", "ADD {younger} phone"])
+  shop.send_all("ann", ["TAKE a", "PARK a screen", "TAKE a", "PARK a screen"])
+  shop.send_all("ann", ["TAKE b", "PARK b screen"])
+  expect shop.send("ann", "RETURN a screen") == "OK 1\n{older} woken technician=ann"
+  expect shop.shop.job(younger).stage() == :parked
+  expect shop.send("ann", "STOCK") == "OK 1\nscreen free=0 reserved=1"
+}
+
+test "a parked job that gives up parts keeps everything else" {
+  var shop = TestShop {}
+  shop.park_new("ann", "t1", "3*screw & @approved")
+  shop.send_all("ann", ["DELIVER n1 3*screw", "REPLY t1 approved", "REPLY t1 wipe-ok", "TAKE"])
+  shop.send_all("ann", ["PARK t1 fan & @wipe-ok"])
+  parked = shop.shop.job("t1")
+
+  shop.now += lease * 2
+  expect shop.send("bob", "RETURN t1 2*screw") == "ERR not_yours"
+  expect shop.send("ann", "RETURN t1 2*screw") == "OK 0"
+  expect shop.shop.job("t1") == parked
+  expect shop.send("ann", "STOCK") == "OK 1\nscrew free=2 reserved=1"
+}
+
 test "a job can't go on gathering kinds of part forever" {
   var shop = TestShop {}
   shop.send_all("ann", ["ADD t1 phone", "TAKE"])
