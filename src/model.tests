@@ -138,6 +138,10 @@ fn Model.has_taken(self, name: Str, i: Int) -> Bool {
   @jobs[i].status == "taken" and @jobs[i].technician == name
 }
 
+fn Model.has_taken_or_parked(self, name: Str, i: Int) -> Bool {
+  @jobs[i].status is "taken" | "parked" and @jobs[i].technician == name
+}
+
 fn Model.may_take(self, name: Str, i: Int) -> Bool {
   job = @jobs[i]
   is_available = job.status == "ready"
@@ -179,12 +183,12 @@ fn Model.apply(edit self, step: Step) -> Bool {
       @jobs[i].status = "ready"
     }
     :park(name, i, condition) => {
-      if not (@jobs[i].status is "taken" | "parked") or @jobs[i].technician != name { return false }
+      if not @has_taken_or_parked(name, i) { return false }
       if @jobs[i].used.any(reply => condition.names(reply)) { return false }
       @jobs[i] = ModelJob { ..@jobs[i], status: "parked", condition }
     }
     :put_back(name, i, part) => {
-      if not @has_taken(name, i) { return false }
+      if not @has_taken_or_parked(name, i) { return false }
       at = @jobs[i].parts.find(part) else return false
       @shelf.push(@jobs[i].parts.remove(at))
     }
@@ -246,6 +250,16 @@ fn random_echo(edit rng: random.Rng, take note: ModelNote) -> ModelNote {
   note
 }
 
+// A RETURN of a part that some job holds. Usually that's a parked job, and its technician sends it.
+fn random_return(edit rng: random.Rng, model: Model, anyone: Str) -> Step? {
+  holders = List.filled_by(model.jobs.size, i => i).filter(i => not model.jobs[i].parts.is_empty())
+  parked = holders.filter(i => model.jobs[i].status == "parked")
+  candidates = if rng.below(3) == 0 { holders } else { parked }
+  i = try rng.choice(candidates)
+  name = if rng.below(4) == 0 { anyone } else { model.jobs[i].technician[..] }
+  :put_back(name, i, pick(edit rng, model.jobs[i].parts))
+}
+
 // Most steps are about the job that the technician has, so that most are allowed.
 fn random_step(edit rng: random.Rng, model: Model) -> Step {
   if model.jobs.is_empty() { return :add(0, pick(edit rng, descriptions)) }
@@ -254,7 +268,7 @@ fn random_step(edit rng: random.Rng, model: Model) -> Step {
   own = model.jobs.find_where(job => job.status == "taken" and job.technician == name)
   i = if rng.below(8) == 0 { any_job } else { own else any_job }
   reference = model.notes.size
-  match rng.below(39) {
+  match rng.below(46) {
     0..=3 => :add(model.jobs.size, pick(edit rng, descriptions))
     4..=11 => :take_next(name)
     12 => :release(name, i)
@@ -270,6 +284,8 @@ fn random_step(edit rng: random.Rng, model: Model) -> Step {
       :note(random_echo(edit rng, earlier))
     }
     35 => :add(any_job, pick(edit rng, descriptions))
+    36..=38 => random_return(edit rng, model, name) else :take_next(name)
+    39..=42 => :park(name, i, :part(pick(edit rng, part_names), 1))
     else => :take_chosen(name, any_job)
   }
 }
@@ -310,7 +326,7 @@ fn expect_same(shop: TestShop, model: Model) {
 test "the shop agrees with a plain model" (seed: u64) {
   set_time_limit(120s)
   var rng = random.new(seed), shop = TestShop {}, model = Model {}
-  for number in 0..135 {
+  for number in 0..150 {
     shop.now += [0s, 0s, 0s, 5m, keep, 1h][rng.below(6)]
     model.now = shop.now
 

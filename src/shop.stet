@@ -134,6 +134,10 @@ pub fn Shop.release(edit self, ticket: Ticket, technician: Technician, now: Mome
 // ## Parking and waking
 // Each change that could meet a condition wakes the jobs itself.
 
+pub spec fn Shop.is_parked_by(self, ticket: Ticket, technician: Technician) -> Bool {
+  @jobs.row(ticket)?.status is some(:parked(owner, _)) and owner == technician
+}
+
 // Whether the job is parked although it could be finished.
 spec fn Shop.is_due(self, ticket: Ticket) -> Bool {
   @jobs.row(ticket) is some(job)
@@ -425,7 +429,11 @@ pub fn Shop.put_back(
   times: Times,
 ) -> List<Ticket> {
   claim if succeeds { @may_follow(old self, times.now) }
-  claim if succeeds { (old self).is_on_bench(ticket, technician) }
+
+  // The technician who has a job, or who parked it, can return any of its parts. Nobody else can.
+  claim succeeds
+    == (((old self).is_on_bench(ticket, technician) or (old self).is_parked_by(ticket, technician))
+      and every part, count in parts { count <= (old @shelf).count_reserved(ticket, part) })
 
   // The job gives up just those parts, and they stay in the shop.
   claim if succeeds {
