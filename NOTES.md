@@ -4,9 +4,6 @@
 - **What about a job that woke under the first version of the server?** That used up only the replies
   of the way that was met, and didn't keep the condition. So we can't tell a stale approval from an
   early one, and the job's unused replies all still count. They show in its line as `replies`.
-- **May a parked job keep parts from an earlier waking?** It does, since they may be fitted already.
-  So two parked jobs can each hold what the other needs, and `RETURN` only works on a taken job. We
-  could let a parked job's technician return its parts too.
 
 ## Rules that must always hold
 1. A job wakes only when its whole condition is met, and it takes all its parts or none.
@@ -20,6 +17,7 @@
    other replies still count.
 9. Apart from the first version's notes, `ERR duplicate` means that the very thing that was sent has
    been recorded, once.
+10. A parked job loses parts only if it's canceled, or if the technician who parked it returns them.
 
 ## Other rules
 - There's no sign-in, so a technician's name is taken on trust.
@@ -35,6 +33,7 @@
 - A younger job may take a free part that an older one can't use yet. Nothing limits how often.
 - A job whose condition is already met wakes as it's parked, and has to be taken again.
 - A job keeps its reserved parts if it's released or parked again. A new condition asks for more.
+  So an older job that's parked on another screen takes back a screen that's returned from it.
 - A part that's named twice in one way of meeting a condition is needed twice.
 - A reply wakes a job only once. The server gives its name no meaning, so `declined` doesn't take back
   `approved`.

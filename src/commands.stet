@@ -3,7 +3,7 @@ part effects
 
 import ./condition { Way }
 import ./job { Hold, Status, Times }
-import ./names { Note, Part, Reply, Ticket }
+import ./names { Note, Part, Reply, Technician, Ticket }
 import ./protocol { Command }
 import ./queries
 import ./shelf { Movement }
@@ -22,8 +22,10 @@ pub fn run(edit shop: Shop, command: Command, times: Times) -> Text {
   claim if succeeds {
     every ticket: Ticket {
       status = new_status(command, old shop, ticket, times) else (old shop).jobs.row(ticket)?.status
-      is_left_as(shop, old shop, ticket, status, times)
+      is_left_as(shop, old shop, command, ticket, status, times)
     }
+  } by {
+    cases command
   }
 
   // No command but REPLY gives a job a reply, and that gives just the one that it names.
@@ -32,6 +34,8 @@ pub fn run(edit shop: Shop, command: Command, times: Times) -> Text {
       shop.has_heard(ticket, reply)
         == ((old shop).has_heard(ticket, reply) or sends_reply(command, ticket, reply))
     }
+  } by {
+    cases command
   }
 
   // A reply stops counting when its job wakes from a condition that names it, and only then.
@@ -51,6 +55,29 @@ pub fn run(edit shop: Shop, command: Command, times: Times) -> Text {
     every part: Part {
       shop.shelf.on_hand(part) == (old shop).shelf.on_hand(part) + arrivals(command, old shop, part)
     }
+  }
+
+  // RETURN takes just the parts that it names from its job.
+  claim if succeeds and command is :put_back(_, ticket, parts) {
+    shop.has_returned(old shop, ticket, parts, times)
+  }
+
+  // A parked job loses parts only if it's canceled, or if the technician who parked it returns
+  // them.
+  claim if succeeds {
+    every ticket: Ticket, owner: Technician, part: Part {
+      loss = (old shop).shelf.count_reserved(ticket, part) - shop.shelf.count_reserved(ticket, part)
+      if (old shop).is_parked_by(ticket, owner) and loss > 0 {
+        match command {
+          :cancel(canceled) => canceled == ticket
+          :put_back(sender, _, _) =>
+            sender == owner and loss <= count_returned(command, ticket, part)
+          else => false
+        }
+      }
+    }
+  } by {
+    cases command
   }
 
   // A note is never counted twice. It's recorded just as it was sent, and stays that way.
@@ -76,6 +103,15 @@ pub fn run(edit shop: Shop, command: Command, times: Times) -> Text {
   // Just a repeat is called a duplicate, and any other use of its reference is a conflict.
   claim (fails :duplicate) == is_repeat(command, old shop)
   claim (fails :conflict) == is_conflict(command, old shop)
+
+  // Together the shop's methods are too long for the prover to look inside unasked.
+  proof {
+    unfold Shop.add
+    unfold Shop.give
+    unfold Shop.release
+    unfold Shop.complete
+    unfold Shop.withdraw
+  }
 
   match command {
     :add(ticket, description) => {
@@ -124,6 +160,8 @@ pub fn run(edit shop: Shop, command: Command, times: Times) -> Text {
 
 // These lines are short, since one delivery may wake every job in the shop.
 fn list_woken(shop: Shop, tickets: [Ticket]) -> Text {
+  claim never fails :duplicate | :conflict
+
   queries.listing(tickets.map(ticket => {
     technician = shop.job(ticket).technician() else panic("a job wakes for a technician")
     "{ticket} woken technician={technician}"

@@ -56,18 +56,32 @@ spec fn new_status(command: Command, was: Shop, ticket: Ticket, times: Times) ->
   }
 }
 
+// How many of a part the command returns from this job.
+spec fn count_returned(command: Command, ticket: Ticket, part: Part) -> Int {
+  if command is :put_back(_, it, parts) and it == ticket { parts.get(part) else 0 } else { 0 }
+}
+
 // Whether the job has that status, or has woken from it with all that one of its ways needs.
-spec fn is_left_as(shop: Shop, was: Shop, ticket: Ticket, status: Status?, times: Times) -> Bool {
+spec fn is_left_as(
+  shop: Shop,
+  was: Shop,
+  command: Command,
+  ticket: Ticket,
+  status: Status?,
+  times: Times,
+) -> Bool {
   identical(shop.jobs.row(ticket)?.status, status)
     or (status is some(:parked(technician, condition))
       and shop.jobs.row(ticket)?.status is some(:woken(hold))
       and hold == Hold { technician, until: times.keep_ends }
-      and any way in condition.ways { has_gained(shop, was, ticket, way) })
+      and any way in condition.ways { has_gained(shop, was, command, ticket, way) })
 }
 
-spec fn has_gained(shop: Shop, was: Shop, ticket: Ticket, way: Way) -> Bool {
+spec fn has_gained(shop: Shop, was: Shop, command: Command, ticket: Ticket, way: Way) -> Bool {
   (every reply in way.replies { shop.has_heard(ticket, reply) }) and every part: Part {
     shop.shelf.count_reserved(ticket, part)
-      == was.shelf.count_reserved(ticket, part) + (way.parts.get(part) else 0)
+      == was.shelf.count_reserved(ticket, part)
+        - count_returned(command, ticket, part)
+        + (way.parts.get(part) else 0)
   }
 }

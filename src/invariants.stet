@@ -29,14 +29,17 @@ spec fn Shop.strands_no_parts(self) -> Bool {
   }
 }
 
-// A job gains parts only as it wakes. It loses them only as it's closed, or while it stays on its
-// technician's bench.
+// A job gains parts only as it wakes. It loses them only as it's closed, or while it's on a bench
+// or parked. `commands.run` claims who may make a parked job lose them.
 spec fn Shop.keeps_reservations(self, was: Shop) -> Bool {
   every ticket: Ticket, part: Part {
     gain = @shelf.count_reserved(ticket, part) - was.shelf.count_reserved(ticket, part)
     gain == 0 or match (was.jobs.row(ticket)?.status, @jobs.row(ticket)?.status) {
-      (some(:taken(_) | :parked(_, _)), some(:woken(_))) => gain > 0
+      (some(:taken(_)), some(:woken(_))) => gain > 0
+      (some(:parked(_, _)), some(:woken(_))) => true  // It may wake on some of what it returned.
       (some(:taken(before)), some(:taken(after))) => gain < 0 and after == before
+      (some(:parked(_, _)), some(:parked(_, _))) =>
+        gain < 0 and identical(@jobs.row(ticket), was.jobs.row(ticket))
       (_, some(:done | :canceled)) => gain < 0
       else => false
     }

@@ -95,9 +95,14 @@ fn Job.check_open(self) {
   if not @is_open() { fail Rejection.closed }
 }
 
-pub fn Job.check_taken_by(self, technician: Technician) {
+fn Job.check_taken_by(self, technician: Technician) {
   @check_open()
   if not @is_taken_by(technician) { fail Rejection.not_yours }
+}
+
+pub fn Job.check_taken_or_parked_by(self, technician: Technician) {
+  has_parked_it = @status is :parked(owner, _) and owner == technician
+  if not has_parked_it { @check_taken_by(technician) }
 }
 
 fn Job.move_to(edit self, take status: Status, now: Moment) {
@@ -136,14 +141,15 @@ pub fn Job.release(edit self, technician: Technician, now: Moment) {
 // A technician may also change the condition of a job that they've parked, as when a part turns out
 // to be unobtainable.
 pub fn Job.park(edit self, technician: Technician, take condition: Condition, now: Moment) {
-  has_parked_it = @status is :parked(owner, _) and owner == technician
-  if not has_parked_it { @check_taken_by(technician) }
+  @check_taken_or_parked_by(technician)
   if condition.ways.any(way => way.replies.has_any(@used_replies)) { fail Rejection.reply_used }
   @move_to(:parked(technician, condition), now)
 }
 
 pub fn Job.record_reply(edit self, reply: Reply) {
-  claim if succeeds { @replies.has(reply) }
+  claim if succeeds {
+    every it: Reply { @replies.has(it) == (it == reply or (old @replies).has(it)) }
+  }
 
   @check_open()
   if @replies.has(reply) or @used_replies.has(reply) { fail Rejection.duplicate }
@@ -156,19 +162,24 @@ pub spec fn Job.choice(self, free: pure fn(Part) -> Int) -> Way? {
   if @status is :parked(_, condition) { condition.choice(@replies, free) } else { none }
 }
 
-// Whether this is the parked job `was`, woken in that way. It has used up just those of its replies
-// that its condition named, and is kept for the technician who parked it.
+// Whether this is the parked job `was`, woken in that way and kept for the technician who parked
+// it.
 pub spec fn Job.has_woken(self, was: Job, way: Way, times: Times) -> Bool {
   was.status is :parked(technician, condition)
     and @status == :woken(Hold { technician, until: times.keep_ends })
     and @number == was.number
     and @description == was.description
     and (every reply in way.replies { was.replies.has(reply) })
-    and every reply: Reply {
-      is_used_up = was.replies.has(reply) and condition.names(reply)
-      @replies.has(reply) == (was.replies.has(reply) and not is_used_up)
-        and @used_replies.has(reply) == (was.used_replies.has(reply) or is_used_up)
-    }
+    and @has_used_up_replies(was, condition)
+}
+
+// Whether it has used up just those of `was`'s replies that the condition names.
+pub spec fn Job.has_used_up_replies(self, was: Job, condition: Condition) -> Bool {
+  every reply: Reply {
+    is_used_up = was.replies.has(reply) and condition.names(reply)
+    @replies.has(reply) == (was.replies.has(reply) and not is_used_up)
+      and @used_replies.has(reply) == (was.used_replies.has(reply) or is_used_up)
+  }
 }
 
 // Wakes the job if it's parked and its condition is met, and returns the parts that it takes.

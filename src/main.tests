@@ -146,6 +146,30 @@ test "when two jobs and a withdrawal want the last part at once, one of them get
   })
 }
 
+test "when a parked job's part is returned twice as it's canceled, just one job gets it" {
+  with_server(() => {
+    send_as("ann", ["DELIVER n1 screen", "ADD t1 phone", "TAKE", "PARK t1 screen"])
+    send_as("ann", ["TAKE", "PARK t1 fan"])
+    for ticket in ["t2", "t3"] {
+      send_as("bob", ["ADD {ticket} phone", "TAKE", "PARK {ticket} screen"])
+    }
+
+    start_waiting("bob")
+    expect send("ann-again", "HELLO ann") == "OK"
+
+    requests = [
+      ("ann", "RETURN t1 screen"),
+      ("ann-again", "RETURN t1 screen"),
+      ("desk", "CANCEL t1"),
+    ]
+    replies =
+      simulate(only: [], () => tasks.map(requests, ((name, request)) => send(name, request)))
+    expect replies.filter(reply => reply.contains("woken")) == ["OK 1\nt2 woken technician=bob"]
+    expect receive("bob") == "OK 1\nt2 taken technician=bob parts=screen -- phone"
+    expect send("desk", "STOCK") == "OK 1\nscreen free=0 reserved=1"
+  })
+}
+
 // This runs many times, with a crash, a power cut or a bad disk at each write in turn.
 test "whatever fails, a delivery wakes its job with all its parts or leaves no trace" {
   with_server(() => {
@@ -202,6 +226,9 @@ const session: List<Text> = [
   "REPLY t2 approved",
   "RELEASE t1",
   "CANCEL t2",
+  "TAKE",
+  "PARK t1 a",
+  "RETURN t1 a",
   "TAKE",
   "DONE t1",
 ]

@@ -42,6 +42,8 @@ fn page_of_stock(shop: Shop, after: Part?) -> List<Text> {
 
 // A job's line leaves out the fields that are empty. Only its description can have spaces.
 pub fn describe(shop: Shop, ticket: Ticket) -> Text {
+  claim never fails :duplicate | :conflict
+
   job = shop.job(ticket)
   var line = "{ticket} {job.stage().name} since={job.since}"
   if job.technician() is some(technician) { line.add(" technician={technician}") }

@@ -40,6 +40,10 @@ spec fn Shelf.promised(self, part: Part) -> Int {
 
 pub spec fn Shelf.on_hand(self, part: Part) -> Int { @stock.row(part)?.on_hand else 0 }
 
+pub spec fn Shelf.keeps_stock(self, was: Shelf) -> Bool {
+  every part: Part { @on_hand(part) == was.on_hand(part) }
+}
+
 // Each part's reserved count agrees with its reservations, and each of those is under the right
 // key.
 pub spec fn Shelf.is_sound(self) -> Bool {
@@ -248,6 +252,7 @@ pub spec fn Shelf.has_put_back(
 
 // Makes some of a job's parts free again.
 pub fn Shelf.put_back(edit self, ticket: Ticket, parts: Parts) {
+  claim succeeds == every part, count in parts { count <= (old self).count_reserved(ticket, part) }
   claim if (old self).is_sound() { @is_sound() }
   claim if succeeds {
     @has_put_back(old self, ticket, part => parts.get(part) else 0)

@@ -163,19 +163,27 @@ pub fn Shop.park(
 ) {
   claim if succeeds { @may_follow(old self, times.now) }
   claim if succeeds { (old @jobs).row(ticket)?.technician() == technician }
+  claim if succeeds { @shelf.keeps_stock(old @shelf) }
+  claim if succeeds { @has_same_replies(old self) }
+  claim if succeeds { @has_only_woken_others(old self, ticket, times) }
+  claim never fails :duplicate | :conflict
 
   // The replies that the job already has count, however recently they came. If they and the free
   // parts meet the condition then it wakes at once, and otherwise it keeps them.
   claim if succeeds {
     (old @jobs).row(ticket) is some(earlier)
       and @jobs.row(ticket) is some(job)
+      and job.description == earlier.description
       and if condition.choice(earlier.replies, part => (old @shelf).free(part)) is some(way) {
-        job.status is :woken(_) and every part: Part {
-          @shelf.count_reserved(ticket, part)
-            == (old @shelf).count_reserved(ticket, part) + (way.parts.get(part) else 0)
-        }
+        job.status == :woken(Hold { technician, until: times.keep_ends })
+          and job.has_used_up_replies(earlier, condition)
+          and every part: Part {
+            @shelf.count_reserved(ticket, part)
+              == (old @shelf).count_reserved(ticket, part) + (way.parts.get(part) else 0)
+          }
       } else {
-        identical(job.status, :parked(technician, condition)) and job.replies == earlier.replies
+        identical(job.status, :parked(technician, condition))
+          and identical(job.replies, earlier.replies)
       }
   }
 
@@ -193,6 +201,7 @@ pub fn Shop.park(
 
 // Wakes the job if it's parked and its condition is met, and returns whether it did.
 fn Shop.wake(edit self, ticket: Ticket, times: Times) -> Bool {
+  claim succeeds == ((old @jobs).row(ticket) is not none)
   claim if succeeds { result == (old self).is_due(ticket) and not @is_due(ticket) }
   claim every other: Ticket {
     if @is_due(other) { (old self).is_due(other) }
@@ -236,13 +245,15 @@ fn Shop.waiting_for(self, parts: [Part]) -> List<Ticket> {
   }
 
   claim if succeeds and @is_numbered() { @is_oldest_first(result) }
-  claim never fails :duplicate | :conflict
+  claim succeeds and every ticket in result { @jobs.row(ticket) is not none }
 
   var waiting = Set<Ticket>()
   for done, part in parts {
     invariant every ticket: Ticket {
       if @wants_any(ticket, parts[..done]) { waiting.has(ticket) }
     }
+
+    invariant every ticket in waiting { @jobs.row(ticket) is not none }
 
     waiting.extend(@jobs.all_with_key(it => it.wanted, part).keys())
   }
@@ -267,7 +278,7 @@ fn Shop.offer(edit self, parts: [Part], times: Times) -> List<Ticket> {
 
   claim if succeeds { @has_only_woken(old self, times) }
   claim @shelf.keeps_notes(old @shelf)
-  claim never fails :duplicate | :conflict
+  claim succeeds
 
   // A change that frees parts and then offers them keeps all of the invariants.
   claim if succeeds {
@@ -367,6 +378,14 @@ pub fn Shop.record_reply(edit self, ticket: Ticket, reply: Reply, times: Times) 
   }
 
   claim if succeeds { @may_follow(old self, times.now) }
+  claim if succeeds { @has_taken_reply(old self, ticket, reply, times) }
+  claim if succeeds { @has_only_woken_others(old self, ticket, times) }
+  claim if succeeds { @shelf.keeps_stock(old @shelf) }
+  claim (fails :duplicate)
+    == ((old @jobs).row(ticket) is some(job)
+      and job.is_open()
+      and (old self).has_heard(ticket, reply))
+  claim never fails :conflict
 
   var job = @job(ticket)
   job.record_reply(reply)
@@ -383,6 +402,9 @@ pub fn Shop.deliver(edit self, note: Note, parts: Parts, times: Times) -> List<T
   claim if succeeds { @may_follow(old self, times.now) }
   claim if succeeds { @has_same_replies(old self) }
   claim if succeeds { @shelf.adds_note(old @shelf, note, :delivery(parts)) }
+  claim if succeeds { @has_only_woken_others(old self, none, times) }
+  claim (fails :duplicate) == (old @shelf).is_repeat(note, :delivery(parts))
+  claim (fails :conflict) == (old @shelf).is_conflict(note, :delivery(parts))
 
   // Just what was delivered is added, and the oldest job has the first choice of it.
   claim if succeeds {
@@ -436,22 +458,17 @@ pub fn Shop.put_back(
       and every part, count in parts { count <= (old @shelf).count_reserved(ticket, part) })
 
   // The job gives up just those parts, and they stay in the shop.
-  claim if succeeds {
-    every part: Part {
-      @shelf.on_hand(part) == (old @shelf).on_hand(part)
-        and @shelf.count_reserved(ticket, part)
-          == (old @shelf).count_reserved(ticket, part) - (parts.get(part) else 0)
-    }
-  }
+  claim if succeeds { @has_returned(old self, ticket, parts, times) }
+  claim if succeeds { @shelf.keeps_stock(old @shelf) }
 
   claim if succeeds { @has_same_replies(old self) }
   claim if succeeds { @has_only_woken_others(old self, ticket, times) }
   claim never fails :duplicate | :conflict
   claim if succeeds and (old self).is_numbered() and (old self).is_settled() {
-    @has_shared_out(old self, ticket, result, times)
+    @has_shared_out(old self, ticket, part => parts.get(part) else 0, result, times)
   }
 
-  @job(ticket).check_taken_by(technician)
+  @job(ticket).check_taken_or_parked_by(technician)
   @shelf.put_back(ticket, parts)
   prove @is_safe_step(old self, times.now), @has_only_freed(old self, parts.keys())
   proof if (old self).is_settled() { due_jobs_want_the_parts(old self, self, parts.keys()) }
@@ -488,6 +505,13 @@ pub fn Shop.complete(edit self, ticket: Ticket, technician: Technician, now: Mom
 // Returns the jobs that its parts have woken.
 pub fn Shop.cancel(edit self, ticket: Ticket, times: Times) -> List<Ticket> {
   claim if succeeds { @may_follow(old self, times.now) }
+  claim if succeeds {
+    (old @jobs).row(ticket) is some(earlier)
+      and @jobs.row(ticket) is some(job)
+      and job.status is :canceled
+      and job.description == earlier.description
+      and identical(job.replies, earlier.replies)
+  }
 
   // The job gives up all its parts, and they stay in the shop.
   claim if succeeds and (old @shelf).is_sound() {
@@ -501,7 +525,13 @@ pub fn Shop.cancel(edit self, ticket: Ticket, times: Times) -> List<Ticket> {
   claim if succeeds { @has_only_woken_others(old self, ticket, times) }
   claim never fails :duplicate | :conflict
   claim if succeeds and (old self).is_numbered() and (old self).is_settled() {
-    @has_shared_out(old self, ticket, result, times)
+    @has_shared_out(
+      old self,
+      ticket,
+      part => (old @shelf).count_reserved(ticket, part) - @shelf.count_reserved(ticket, part),
+      result,
+      times,
+    )
   }
 
   var job = @job(ticket)
