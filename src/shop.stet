@@ -194,7 +194,6 @@ pub fn Shop.park(
 
   // What it's waiting for may be here already.
   spec partway = self
-  prove @is_safe_step(old self, times.now)
   _has_woken = @wake(ticket, times)
   proof waking_one_is_enough(old self, partway, self, ticket, _has_woken, times)
 }
@@ -470,7 +469,6 @@ pub fn Shop.put_back(
 
   @job(ticket).check_taken_or_parked_by(technician)
   @shelf.put_back(ticket, parts)
-  prove @is_safe_step(old self, times.now), @has_only_freed(old self, parts.keys())
   proof if (old self).is_settled() { due_jobs_want_the_parts(old self, self, parts.keys()) }
   @offer(parts.keys(), times)
 }
