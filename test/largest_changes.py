@@ -1,0 +1,52 @@
+#!/usr/bin/env python3
+"""Sends the built server the longest note that fits on a line, and a RETURN from a parked job that
+wakes a full shop. Each of those jobs has a 64-way condition that names as many replies as it can.
+"""
+import string
+from concurrent.futures import ThreadPoolExecutor
+
+from harness import Terminal, server, timed
+
+JOBS = 10_000
+TERMINALS = 50
+REPLIES = [f"reply{i}".ljust(64, "_") for i in range(15)]
+CHOICES = [f"(@{a} | @{b})" for a, b in zip(REPLIES[:6], REPLIES[6:12])]
+CONDITION = " & ".join(["screen", *CHOICES, *(f"@{reply}" for reply in REPLIES[12:])])
+SYMBOLS = string.ascii_lowercase + string.digits + "-"
+PARTS = [a + b for a in SYMBOLS for b in SYMBOLS]
+NOTE = PARTS[: (4_096 - len("DELIVER long")) // 3]
+
+
+def park_jobs(first):
+    terminal = Terminal(f"tech{first}")
+    for number in range(first, JOBS, TERMINALS):
+        terminal.ask(f"ADD t{number} phone", *(f"REPLY t{number} {reply}" for reply in REPLIES))
+        terminal.ask(f"TAKE t{number}", f"PARK t{number} {CONDITION}")
+
+
+def expect_error(terminal, request, code):
+    terminal.send(request)
+    reply = terminal.read_line()
+    assert reply.startswith(f"ERR {code} "), reply
+
+
+with server():
+    ann = Terminal("ann")
+    ann.ask("DELIVER long " + " ".join(NOTE))
+    ann.ask(f"DELIVER n1 {JOBS}*screen", "ADD holder wall", "TAKE", f"PARK holder {JOBS}*screen")
+    ann.ask("TAKE", "PARK holder frame")
+    with ThreadPoolExecutor(TERMINALS) as pool:
+        list(pool.map(park_jobs, range(1, TERMINALS + 1)))
+
+    with timed("a RETURN that wakes every other job"):
+        assert len(ann.ask(f"RETURN holder {JOBS}*screen")) == JOBS - 1
+
+with server():
+    ann = Terminal("ann")
+    [line] = ann.ask("SHOW t1")
+    fields = dict(word.split("=") for word in line.split() if "=" in word)
+    assert sorted(fields["used_replies"].split(",")) == sorted(REPLIES) and "replies" not in fields
+
+    with timed("reuse the longest note's reference"):
+        expect_error(ann, "DELIVER long " + " ".join(reversed(NOTE)), "duplicate")
+        expect_error(ann, "DELIVER long " + " ".join(NOTE[:-1] + PARTS[-1:]), "conflict")
