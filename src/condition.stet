@@ -65,7 +65,12 @@ pub fn Condition.named_among(self, replies: Set<Reply>) -> Set<Reply> {
   claim every reply: Reply { result.has(reply) == (replies.has(reply) and @names(reply)) }
 
   var named = Set<Reply>()
-  for way in @ways { named.add_all(way.replies.intersection(replies)) }
+  for way in @ways {
+    for reply in way.replies {
+      if replies.has(reply) { named.add(reply) }
+    }
+  }
+
   named
 }
 
