@@ -33,7 +33,8 @@
 - A younger job may take a free part that an older one can't use yet. Nothing limits how often.
 - A job whose condition is already met wakes as it's parked, and has to be taken again.
 - A job keeps its reserved parts if it's released or parked again. A new condition asks for more.
-  So an older job that's parked on another screen takes back a screen that's returned from it.
+- A returned part is free like any other. So a job that holds a screen and is parked on a second can
+  wake on the one that it returns.
 - A part that's named twice in one way of meeting a condition is needed twice.
 - A reply wakes a job only once. The server gives its name no meaning, so `declined` doesn't take back
   `approved`.
