@@ -1,9 +1,9 @@
 # Notes
 
 ## Open questions
-- **What about a job that woke under the first version of the server?** That used up only the replies
-  of the way that was met, and didn't keep the condition. So we can't tell a stale approval from an
-  early one, and the job's unused replies all still count. They show in its line as `replies`.
+- **What should `RECEIVE` get under one of the first version's notes?** Any `DELIVER` or `WITHDRAW`
+  under one gets `ERR duplicate`, since we can't tell what it held. But that version had no
+  `RECEIVE`, so this can't be a repeat. It gets `ERR conflict`, so that the parts aren't lost.
 
 ## Rules that must always hold
 1. A job wakes only when its whole condition is met, and it takes all its parts or none.
@@ -14,10 +14,15 @@
 6. Nothing that the server has confirmed is lost, even in a power cut.
 7. The purchase that it suggests wakes as many jobs as it says, and no other would wake more.
 8. Once a job has woken, no reply that it had and that its condition named can wake it again. Its
-   other replies still count.
+   other replies still count, as do any that it left unused if it woke under the first version.
 9. Apart from the first version's notes, `ERR duplicate` means that the very thing that was sent has
    been recorded, once.
 10. A parked job loses parts only if it's canceled, or if the technician who parked it returns them.
+11. If the shopping list and everything owed were delivered at once, only the unanswered jobs would
+    stay parked.
+12. If just what the shopping list says is ordered, and nothing else changes, it's then empty.
+13. A part that's only on order is never free or reserved. What an order is owed never grows, and
+    falls only by what's received against it or dropped from it.
 
 ## Other rules
 - There's no sign-in, so a technician's name is taken on trust.
@@ -40,16 +45,20 @@
   `approved`.
 - A reply counts only for its own job, which has to be open. `PARK` refuses a condition that names a
   reply which that job has used up.
-- A ticket or a note's reference can never be used again. Deliveries and withdrawals share one set of
-  references.
-- Closed jobs stay in memory for good. README.md says what that costs.
+- A ticket, or the reference of a note or an order, can never be used again. `DELIVER`, `RECEIVE` and
+  `WITHDRAW` share one set of references, and orders have their own.
+- Closed jobs and orders stay in memory for good. README.md says what that costs.
 - `ADVISE` names one kind of part in each purchase.
 - Advice gives the smallest quantity that wakes the most jobs. Ties go to the smaller quantity, and
   then by name. A job that also lacks a reply or a second kind of part isn't counted.
+- An order belongs to no job. Waking, `missing` and the purchases in `ADVISE` ignore orders.
+- Each page of `SHOPPING` is worked out afresh, so a change between two pages can alter either.
 - A blank line gets no reply. A connection is closed after 12 idle hours, unless it's in `WAIT`, and
-  an idle one may be closed sooner if the server is full. `ADVISE` gets `ERR busy` after a minute.
+  an idle one may be closed sooner if the server is full. `ADVISE` and `SHOPPING` get `ERR busy` after
+  a minute.
 - A connection is closed without a reply if a line takes over 30 seconds to arrive, or if its first
   line looks like an HTTP request, as `ADD r1 HTTP/1.1` does.
 - The shop holds 10,000 open jobs, and a billion of each part. A request names at most 10,000 of a
   part. A condition has at most 16 terms, 64 ways to be met and 31 levels of parentheses. A job has at
   most 100 replies and 500 bytes of description, and can't be parked once it holds 100 kinds of part.
+- At most 10,000 orders are open. Parts that are only on order don't count towards the billion.
