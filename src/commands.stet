@@ -155,6 +155,10 @@ pub fn run(edit shop: Shop, command: Command, times: Times) -> Text {
       shop.withdraw(note, parts, times.now)
       "OK"
     }
+    :order(name, parts) => {
+      shop.order(name, parts, times.now)
+      "OK"
+    }
   }
 }
 

@@ -95,6 +95,23 @@ test "the first version's data opens, and any reuse of its notes is taken for a 
   })
 }
 
+// The last version that had no orders wrote this, with the same notes.
+const second_version_data = embed "second_version_data/"
+
+test "the second version's data opens, and takes orders" {
+  scenarios.run(main, autostart: false, () => {
+    for (name, bytes) in second_version_data { write_file("data/{name}", bytes) }
+    restart_with([])
+    expect send("buyer", "ORDERS\nORDER n1 screen") == "OK 0\nOK"
+    power_loss()
+    restart_with([])
+
+    expect send("desk", "DELIVER n1 3*screen") == duplicate
+    expect send("desk", "DELIVER w1 screen") == conflict
+    expect send("desk", "STOCK") == "OK 1\nscreen free=2 reserved=0 ordered=1"
+  })
+}
+
 test "when two desks use the same ticket at once, only one succeeds" {
   with_server(() => {
     replies = simulate(only: [], () => tasks.map_index(2, i => send("desk-{i}", "ADD t1 phone")))

@@ -8,8 +8,9 @@ pub type Name = Text where is_name(it)
 pub type Ticket = Name  // The label on a device, which names its job.
 pub type Technician = Name
 pub type Part = Name
-pub type Reply = Name  // What a customer has said, such as "approved".
-pub type Note = Name   // The reference on a delivery note, or on a withdrawal.
+pub type Reply = Name      // What a customer has said, such as "approved".
+pub type Note = Name       // The reference on a delivery note, or on a withdrawal.
+pub type OrderName = Name  // The reference on an order.
 
 pub type Description = Text where is_description(it)
 

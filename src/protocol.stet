@@ -2,7 +2,8 @@
 import ./condition { Condition, parse_condition }
 import ./job { Stage }
 import ./names {
-  Description, Name, Note, Part, Reply, Technician, Ticket, parse_description, parse_name,
+  Description, Name, Note, OrderName, Part, Reply, Technician, Ticket, parse_description,
+  parse_name,
 }
 import ./parts { Count, Parts, max_count, parse_count, parse_parts }
 import ./rejection { Rejection }
@@ -15,6 +16,7 @@ pub type Query =
   | jobs(stage: Stage?, after: Ticket?)
   | stock(after: Part?)
   | advise(limit: Count)
+  | orders(after: OrderName?)
 
 // A request that changes the shop.
 pub type Command =
@@ -28,6 +30,7 @@ pub type Command =
   | reply(ticket: Ticket, reply: Reply)
   | deliver(note: Note, parts: Parts)
   | withdraw(note: Note, parts: Parts)
+  | order(name: OrderName, parts: Parts)
 
 // `caller` is the name that the connection has given, if any.
 pub fn parse(line: [u8], caller: Technician?) -> Request {
@@ -63,6 +66,11 @@ pub fn parse(line: [u8], caller: Technician?) -> Request {
       (note, parts) = name_and_text(rest)
       :command(:withdraw(note, parse_parts(parts)))
     }
+    "ORDER" => {
+      (name, parts) = name_and_text(rest)
+      :command(:order(name, parse_parts(parts)))
+    }
+    "ORDERS" => :query(:orders(optional_name(rest)))
     "STOCK" => :query(:stock(optional_name(rest)))
     "ADVISE" => :query(:advise(if rest.is_empty() { max_count } else { parse_count(rest) }))
     "SHOW" => :query(:show(one_name(rest)))

@@ -15,6 +15,7 @@ test "a command with too few arguments is rejected" {
     "DELIVER n1",
     "WITHDRAW w1",
     "SHOW",
+    "ORDER po1",
   )
   expect parse_as_ann(line) fails :bad_arguments
 }
@@ -32,6 +33,7 @@ test "a command with too many arguments is rejected" {
     "SHOW t1 t2",
     "JOBS open t1 t2",
     "STOCK a b",
+    "ORDERS po1 po2",
   )
   expect parse_as_ann(line) fails :bad_arguments
 }

@@ -2,7 +2,7 @@
 import ./advice { best_purchases }
 import ./condition { Way }
 import ./job { Job, Stage }
-import ./names { Part, Ticket }
+import ./names { OrderName, Part, Ticket }
 import ./parts { item_text }
 import ./protocol { Query }
 import ./shelf { Shelf }
@@ -18,7 +18,9 @@ pub fn run(shop: Shop, query: Query) -> Text {
     :stock(after) => page_of_stock(shop, after)
     :advise(limit) => best_purchases(shop, limit).first_items(purchases_listed).map(purchase => {
       "{purchase.part} quantity={purchase.quantity} wakes={purchase.wakes}"
+        + ordered_field(shop, purchase.part)
     })
+    :orders(after) => page_of_orders(shop, after)
   })
 }
 
@@ -37,7 +39,23 @@ fn page_of_jobs(shop: Shop, stage: Stage?, after: Ticket?) -> List<Ticket> {
 
 fn page_of_stock(shop: Shop, after: Part?) -> List<Text> {
   page = shop.shelf.stock.all().after(after else "").limit(lines_per_page).to_list()
-  page.map(((part, stock)) => "{part} free={shop.shelf.free(part)} reserved={stock.reserved}")
+  page.map(((part, stock)) => {
+    "{part} free={shop.shelf.free(part)} reserved={stock.reserved}{ordered_field(shop, part)}"
+  })
+}
+
+fn ordered_field(shop: Shop, part: Part) -> Text {
+  count = shop.book.on_order(part)
+  if count == 0 { "" } else { " ordered={count}" }
+}
+
+fn page_of_orders(shop: Shop, after: OrderName?) -> List<Text> {
+  last = if after is some(name) { shop.book.order(name).number } else { 0 }
+  page = shop.book.orders.all_by(it => it.open).after(last).limit(lines_per_page).to_list()
+  page.map(((name, order)) => {
+    owed = order.owed.keys().sorted().map(part => item_text(part, order.owed[part]))
+    "{name} since={order.since} owed={owed.join(",")}"
+  })
 }
 
 // A job's line leaves out the fields that are empty. Only its description can have spaces.

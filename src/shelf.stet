@@ -89,6 +89,13 @@ pub fn Shelf.count_reserved(self, ticket: Ticket, part: Part) -> Units {
   @reservations.get((ticket, part))?.count else 0
 }
 
+// Gives each of these parts a row, if it has none, so that it's listed.
+pub fn Shelf.list(edit self, parts: Parts) {
+  for part, _ in parts {
+    if not @stock.has(part) { @stock.put(part, Stock {}) }
+  }
+}
+
 // ## Deliveries and withdrawals
 
 pub spec fn Shelf.has_note(self, note: Note) -> Bool { @notes.row(note) is not none }

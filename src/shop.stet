@@ -6,7 +6,8 @@ import server/saved_state
 import server/store
 import ./condition { Condition, Way }
 import ./job { Hold, Job, Stage, Times }
-import ./names { Description, Note, Part, Reply, Technician, Ticket }
+import ./names { Description, Note, OrderName, Part, Reply, Technician, Ticket }
+import ./orders { OrderBook }
 import ./parts { Count, Parts }
 import ./rejection { Rejection }
 import ./shelf { Shelf }
@@ -52,6 +53,7 @@ pub type Shop {
   // A job stays here after it's closed, so that its ticket can't be used again.
   pub readonly jobs: store.Table<Ticket, Job, store.InMemory, JobIndexes> = store.Table(),
   pub readonly shelf: Shelf = Shelf(),
+  pub readonly book: OrderBook = OrderBook(),
 }
 
 pub Shop is store.Tables
@@ -477,6 +479,15 @@ pub fn Shop.withdraw(edit self, note: Note, parts: Parts, now: Moment) {
   claim if succeeds { @may_follow(old self, now) }
 
   @shelf.withdraw(note, parts, now)
+}
+
+// ## Orders
+
+pub fn Shop.order(edit self, name: OrderName, parts: Parts, now: Moment) {
+  claim if succeeds { @may_follow(old self, now) }
+
+  @book.place(name, parts, now)
+  @shelf.list(parts)
 }
 
 // ## Closing jobs

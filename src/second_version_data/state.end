@@ -1,0 +1,2 @@
+
+4169897601 2732 12 2 1986
