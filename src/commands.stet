@@ -159,6 +159,10 @@ pub fn run(edit shop: Shop, command: Command, times: Times) -> Text {
       shop.order(name, parts, times.now)
       "OK"
     }
+    :give_up(name, part) => {
+      shop.give_up(name, part)
+      "OK"
+    }
   }
 }
 

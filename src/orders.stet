@@ -60,3 +60,31 @@ pub fn OrderBook.place(edit self, name: OrderName, parts: Parts, now: Moment) {
 
   for part, count in parts { @totals.put(part, @on_order(part) + count) }
 }
+
+fn OrderBook.open_order(self, name: OrderName) -> Order {
+  order = @order(name)
+  if not order.is_open() { fail Rejection.order_closed }
+  order
+}
+
+// Takes these parts off what the order is owed. Any more than that are ignored.
+fn OrderBook.take_off(edit self, name: OrderName, parts: Parts) {
+  var order = @open_order(name)
+  for part, count in parts {
+    owed = order.owed.get(part) else continue
+    @totals.put(part, @on_order(part) - min(count, owed))
+    if count < owed { order.owed[part] = owed - count } else { order.owed.swap_remove(part) }
+  }
+
+  @orders.put(name, order)
+}
+
+// Gives up all that the order is owed of this part, or with none, of every part.
+pub fn OrderBook.give_up(edit self, name: OrderName, chosen: Part?) {
+  var parts = @open_order(name).owed
+  if chosen is some(part) {
+    parts = Map.of_pairs([(part, parts.get(part) else fail Rejection.short)])
+  }
+
+  @take_off(name, parts)
+}

@@ -50,3 +50,39 @@ test "a long list of orders comes in pages, oldest first" {
   expect shop.send("ann", "ORDERS po899") == "OK 0"
   expect shop.send("ann", "ORDERS po9") == "ERR no_such_order"
 }
+
+// ## Dropping
+
+test "an order can be dropped a part at a time, and its parts stay listed" {
+  var shop = TestShop {}
+  shop.send_all("ann", ["ORDER po1 fan cable"])
+  expect shop.send("ann", "DROP po1 fan") == "OK"
+  expect shop.send("ann", "DROP po1 fan") == "ERR short"
+  expect shop.send("ann", "ORDERS") == "OK 1\npo1 owed=cable"
+
+  rest = each("DROP po1", "DROP po1 cable")
+  expect shop.send("ann", rest) == "OK"
+  expect shop.send("ann", rest) == "ERR order_closed"
+  expect shop.send("ann", "DROP po9 fan") == "ERR no_such_order"
+  expect shop.send("ann", "ORDERS") == "OK 0"
+  expect shop.send("ann", "STOCK") == "OK 2\ncable free=0 reserved=0\nfan free=0 reserved=0"
+}
+
+test "dropping gives up every unit, and leaves other orders alone" {
+  var shop = TestShop {}
+  shop.send_all("ann", ["ORDER po1 3*fan 2*cable lens", "ORDER po2 fan", "DROP po1 fan"])
+  expect shop.send("ann", "ORDERS") == "OK 2\npo1 owed=2*cable,lens\npo2 owed=fan"
+  expect shop.send("ann", "DROP po1 1*cable") == "ERR bad_name"
+
+  shop.send_all("ann", ["DROP po1"])
+  expect shop.send("ann", "ORDERS po1") == "OK 1\npo2 owed=fan"
+  expect shop.send("ann", "STOCK")
+    == "OK 3\ncable free=0 reserved=0\nfan free=0 reserved=0 ordered=1\nlens free=0 reserved=0"
+}
+
+test "a repeat goes by what was first ordered, and not by what's still owed" {
+  var shop = TestShop {}
+  shop.send_all("ann", ["ORDER po1 fan cable", each("DROP po1 fan", "DROP po1")])
+  expect shop.send("ann", "ORDER po1 cable fan") == "ERR duplicate"
+  expect shop.send("ann", "ORDER po1 cable") == "ERR conflict"
+}

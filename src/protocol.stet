@@ -31,6 +31,7 @@ pub type Command =
   | deliver(note: Note, parts: Parts)
   | withdraw(note: Note, parts: Parts)
   | order(name: OrderName, parts: Parts)
+  | give_up(name: OrderName, part: Part?)
 
 // `caller` is the name that the connection has given, if any.
 pub fn parse(line: [u8], caller: Technician?) -> Request {
@@ -69,6 +70,10 @@ pub fn parse(line: [u8], caller: Technician?) -> Request {
     "ORDER" => {
       (name, parts) = name_and_text(rest)
       :command(:order(name, parse_parts(parts)))
+    }
+    "DROP" => {
+      (name, part) = cut_word(rest)
+      :command(:give_up(one_name(name), optional_name(part)))
     }
     "ORDERS" => :query(:orders(optional_name(rest)))
     "STOCK" => :query(:stock(optional_name(rest)))

@@ -16,6 +16,7 @@ test "a command with too few arguments is rejected" {
     "WITHDRAW w1",
     "SHOW",
     "ORDER po1",
+    "DROP",
   )
   expect parse_as_ann(line) fails :bad_arguments
 }
@@ -34,6 +35,7 @@ test "a command with too many arguments is rejected" {
     "JOBS open t1 t2",
     "STOCK a b",
     "ORDERS po1 po2",
+    "DROP po1 fan cable",
   )
   expect parse_as_ann(line) fails :bad_arguments
 }

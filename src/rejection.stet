@@ -24,6 +24,7 @@ pub table Rejection | message: Str {
   reply_used        | "that reply has already woken this job, so ask for one with a new name"
   too_many_replies  | "the job has as many replies as it can hold"
   no_such_order     | "no order has that reference"
+  order_closed      | "nothing is owed on that order"
   too_many_orders   | "the shop has as many open orders as it can hold"
   busy              | "the server couldn't answer in time"
 }

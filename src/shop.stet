@@ -490,6 +490,8 @@ pub fn Shop.order(edit self, name: OrderName, parts: Parts, now: Moment) {
   @shelf.list(parts)
 }
 
+pub fn Shop.give_up(edit self, name: OrderName, part: Part?) { @book.give_up(name, part) }
+
 // ## Closing jobs
 
 pub fn Shop.complete(edit self, ticket: Ticket, technician: Technician, now: Moment) {
