@@ -50,7 +50,7 @@ pub fn run(edit shop: Shop, command: Command, times: Times) -> Text {
     }
   }
 
-  // Parts arrive only by DELIVER, and leave only by WITHDRAW or DONE.
+  // Parts arrive only by DELIVER or RECEIVE, and leave only by WITHDRAW or DONE.
   claim if succeeds and (old shop).shelf.is_sound() {
     every part: Part {
       shop.shelf.on_hand(part) == (old shop).shelf.on_hand(part) + arrivals(command, old shop, part)
@@ -147,8 +147,8 @@ pub fn run(edit shop: Shop, command: Command, times: Times) -> Text {
       woken = shop.record_reply(ticket, reply, times)
       list_woken(shop, woken)
     }
-    :deliver(note, parts) => {
-      woken = shop.deliver(note, parts, times)
+    :deliver(note, order, parts) => {
+      woken = shop.deliver(note, order, parts, times)
       list_woken(shop, woken)
     }
     :withdraw(note, parts) => {

@@ -9,7 +9,7 @@ spec fn sends_reply(command: Command, ticket: Ticket, reply: Reply) -> Bool {
 // How many of a part the command brings into the shop, which is negative if they leave.
 spec fn arrivals(command: Command, was: Shop, part: Part) -> Int {
   match command {
-    :deliver(_, parts) => parts.get(part) else 0
+    :deliver(_, _, parts) => parts.get(part) else 0
     :withdraw(_, parts) => -(parts.get(part) else 0)
     :complete(_, ticket) => -was.shelf.count_reserved(ticket, part)
     else => 0
@@ -18,7 +18,7 @@ spec fn arrivals(command: Command, was: Shop, part: Part) -> Int {
 
 spec fn sent_note(command: Command) -> (Note, Movement)? {
   match command {
-    :deliver(note, parts) => (note, :delivery(parts))
+    :deliver(note, order, parts) => (note, Movement.arrival(order, parts))
     :withdraw(note, parts) => (note, :withdrawal(parts))
     else => none
   }

@@ -69,7 +69,7 @@ test "a repeated note is told from another with the same reference, even after a
 // Its notes were `DELIVER n1 3*screen` and `WITHDRAW w1 screen`.
 const first_version_data = embed "first_version_data/"
 
-test "the first version's data opens, and any reuse of its notes is taken for a repeat" {
+test "the first version's data opens, and whatever may be a repeat of its notes is taken for one" {
   scenarios.run(main, autostart: false, () => {
     for (name, bytes) in first_version_data { write_file("data/{name}", bytes) }
     restart_with([])
@@ -87,6 +87,7 @@ test "the first version's data opens, and any reuse of its notes is taken for a 
     }
 
     expect send("desk", "DELIVER n2 fan") == conflict
+    expect send("desk", "RECEIVE n1 po1 3*screen") == conflict  // That version had no RECEIVE.
     expect send("desk", "ADD t1 phone") == duplicate
     expect send("desk", "ADD t1 laptop") == conflict
     expect send("desk", "STOCK") == "OK 2\nbattery free=1 reserved=0\nscreen free=1 reserved=1"
@@ -109,6 +110,7 @@ test "the second version's data opens, and takes orders" {
     expect send("desk", "DELIVER n1 3*screen") == duplicate
     expect send("desk", "DELIVER w1 screen") == conflict
     expect send("desk", "STOCK") == "OK 1\nscreen free=2 reserved=0 ordered=1"
+    expect send("desk", "RECEIVE n2 n1 screen fan") == "OK 1\nt1 woken technician=ann"
   })
 }
 
@@ -236,8 +238,13 @@ const session: List<Text> = [
   "PARK t1 3*screw & (a | b) & @approved",
   "TAKE",
   "PARK t2 screw & @approved",
+  "ORDER po1 3*b screw a",
   "DELIVER n1 3*screw a b",
   "WITHDRAW w1 b",
+  "RECEIVE n2 po1 2*b",
+  "WITHDRAW w2 2*b",
+  "DROP po1 screw",
+  "DROP po1",
   "TAKE",
   "RETURN t1 2*screw",
   "REPLY t2 approved",
@@ -257,7 +264,7 @@ test "every kind of change survives a power cut, and the shop carries on from th
       expect send("ann-{i}", "HELLO ann\n{request}") == "OK\n{expected.send("ann", request)}"
       power_loss()
       start([])
-      for query in ["JOBS", "JOBS done", "JOBS canceled", "STOCK", "ADVISE"] {
+      for query in ["JOBS", "JOBS done", "JOBS canceled", "STOCK", "ADVISE", "ORDERS"] {
         expect send("desk-{i}", query) == expected.send("desk", query)
       }
     }
@@ -331,6 +338,74 @@ test "buying what's advised wakes the jobs" {
     send_as("ann", ["ADD t1 phone", "TAKE", "PARK t1 2*screw"])
     expect send("desk", "ADVISE") == "OK 1\nscrew quantity=2 wakes=1"
     expect send("desk", "DELIVER n1 2*screw\nADVISE") == "OK 1\nt1 woken technician=ann\nOK 0"
+  })
+}
+
+// ## Orders
+
+test "a receipt may bring only some, or extras, and what's owed survives a restart" {
+  with_server(() => {
+    send_as("ann", ["ORDER po2 3*screen fan", "ORDER po1 screen"])
+    send_as("ann", ["RECEIVE n1 po2 screen 2*fan cable", "DELIVER n2 screen"])
+    power_loss()
+    start([])
+    expect send("later", "ORDERS") == "OK 2\npo2 owed=2*screen\npo1 owed=screen"
+    expect send("later", "STOCK")
+      == "OK 3\ncable free=1 reserved=0\nfan free=2 reserved=0\nscreen free=2 reserved=0 ordered=3"
+
+    expect send("later", "RECEIVE n3 po2 5*screen") == "OK 0"
+    expect send("later", "ORDERS") == "OK 1\npo1 owed=screen"
+    expect send("later", "ORDERS po2") == "OK 1\npo1 owed=screen"
+    expect send("later", "ORDERS po9").starts_with("ERR no_such_order ")
+  })
+}
+
+test "a closed order and its receipt are still told from others after a restart" {
+  with_server(() => {
+    expect send("ann", "ORDER 1001 2*screw") == "OK"
+    expect send("ann", "RECEIVE 1001 1001 2*screw") == "OK 0"
+    power_loss()
+    start([])
+    expect send("later", "ORDER 1001 SCREW screw") == duplicate
+    expect send("later", "RECEIVE 1001 1001 screw screw") == duplicate
+    for request in ["ORDER 1001 screw", "RECEIVE 1001 po9 2*screw", "DELIVER 1001 2*screw"] {
+      expect send("later", request) == conflict
+    }
+
+    expect send("later", "RECEIVE n2 1001 screw").starts_with("ERR order_closed ")
+    expect send("later", "RECEIVE n2 po9 screw").starts_with("ERR no_such_order ")
+    expect send("later", "DELIVER n2 screw") == "OK 0"
+    expect send("later", "STOCK") == "OK 1\nscrew free=3 reserved=0"
+  })
+}
+
+test "when two receipts and a drop race to close an order, just one does" {
+  with_server(() => {
+    send_as("ann", ["ORDER po1 screen"])
+    requests = ["RECEIVE n1 po1 screen", "RECEIVE n2 po1 screen", "DROP po1"]
+    replies = simulate(only: [], () => tasks.map_index(3, i => send("desk-{i}", requests[i])))
+    expect replies.count(reply => reply.starts_with("ERR order_closed ")) == 2
+    received = replies.count(reply => reply == "OK 0")
+    expect send("ann", "STOCK\nORDERS") == "OK 1\nscreen free={received} reserved=0\nOK 0"
+  })
+}
+
+test "whatever fails, an order and its receipt each count once, in full or not at all" {
+  with_server(() => {
+    requests = "ORDER po1 3*screen\nRECEIVE n1 po1 screen"
+    reply = simulate(() => send("stores", requests))
+
+    seen = send("reader", "ORDERS\nSTOCK")
+    ordered = "OK 1\npo1 owed=3*screen\nOK 1\nscreen free=0 reserved=0 ordered=3"
+    received = "OK 1\npo1 owed=2*screen\nOK 1\nscreen free=1 reserved=0 ordered=2"
+    expect seen == received
+      or (seen == ordered and not reply.ends_with("OK 0"))
+      or (seen == "OK 0\nOK 0" and not reply.starts_with("OK"))
+
+    _ = send("retry", requests)
+    power_loss()
+    start([])
+    expect send("later", "ORDERS\nSTOCK") == received
   })
 }
 

@@ -68,7 +68,7 @@ fn OrderBook.open_order(self, name: OrderName) -> Order {
 }
 
 // Takes these parts off what the order is owed. Any more than that are ignored.
-fn OrderBook.take_off(edit self, name: OrderName, parts: Parts) {
+pub fn OrderBook.take_off(edit self, name: OrderName, parts: Parts) {
   var order = @open_order(name)
   for part, count in parts {
     owed = order.owed.get(part) else continue

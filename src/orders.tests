@@ -86,3 +86,34 @@ test "a repeat goes by what was first ordered, and not by what's still owed" {
   expect shop.send("ann", "ORDER po1 cable fan") == "ERR duplicate"
   expect shop.send("ann", "ORDER po1 cable") == "ERR conflict"
 }
+
+// ## Receiving
+
+test "parts that are received wake jobs, and close their order once all have come" {
+  var shop = TestShop {}
+  shop.park_new("ann", "r1", "screen & (bat-a | bat-b)")
+  shop.send_all("ann", ["ORDER po1 screen bat-b"])
+  expect shop.send("ann", "RECEIVE n1 po1 screen") == "OK 0"
+  expect shop.send("ann", "ORDERS") == "OK 1\npo1 owed=bat-b"
+  expect shop.send("ann", "RECEIVE n2 po1 bat-b") == "OK 1\nr1 woken technician=ann"
+  expect shop.send("ann", "ORDERS") == "OK 0"
+  expect shop.send("ann", "DROP po1") == "ERR order_closed"
+}
+
+test "a receipt is a repeat only of the same command, order and totals" {
+  var shop = TestShop {}
+  shop.send_all("ann", ["ORDER po1 9*fan", "ORDER po2 9*fan"])
+  shop.send_all("ann", ["RECEIVE n1 po1 2*fan", "DELIVER n2 2*fan", "WITHDRAW w1 2*fan"])
+  expect shop.send("ann", "RECEIVE N1 PO1 fan fan") == "ERR duplicate"
+  for line in [
+    "RECEIVE n1 po2 2*fan",
+    "RECEIVE n1 po1 fan",
+    "RECEIVE n2 po1 2*fan",
+    "RECEIVE w1 po1 2*fan",
+    "WITHDRAW n1 2*fan",
+  ] {
+    expect shop.send("ann", line) == "ERR conflict"
+  }
+
+  expect shop.send("ann", "ORDERS") == "OK 2\npo1 owed=7*fan\npo2 owed=9*fan"
+}

@@ -28,7 +28,7 @@ pub type Command =
   | complete(technician: Technician, ticket: Ticket)
   | cancel(ticket: Ticket)
   | reply(ticket: Ticket, reply: Reply)
-  | deliver(note: Note, parts: Parts)
+  | deliver(note: Note, order: OrderName?, parts: Parts)  // With an order, it's RECEIVE.
   | withdraw(note: Note, parts: Parts)
   | order(name: OrderName, parts: Parts)
   | give_up(name: OrderName, part: Part?)
@@ -61,7 +61,12 @@ pub fn parse(line: [u8], caller: Technician?) -> Request {
     }
     "DELIVER" => {
       (note, parts) = name_and_text(rest)
-      :command(:deliver(note, parse_parts(parts)))
+      :command(:deliver(note, none, parse_parts(parts)))
+    }
+    "RECEIVE" => {
+      (note, arguments) = name_and_text(rest)
+      (order, parts) = name_and_text(arguments)
+      :command(:deliver(note, order, parse_parts(parts)))
     }
     "WITHDRAW" => {
       (note, parts) = name_and_text(rest)

@@ -17,6 +17,8 @@ test "a command with too few arguments is rejected" {
     "SHOW",
     "ORDER po1",
     "DROP",
+    "RECEIVE n1",
+    "RECEIVE n1 po1",
   )
   expect parse_as_ann(line) fails :bad_arguments
 }
@@ -44,6 +46,10 @@ test "a technician's commands need HELLO first" {
   line = each("TAKE", "WAIT", "RELEASE t1", "PARK t1 a", "RETURN t1 a", "DONE t1")
   expect parse(line, none) fails :no_hello
   expect parse_as_ann(line) succeeds
+}
+
+test "anyone may deal with orders" {
+  expect parse(each("ORDER po1 a", "RECEIVE n1 po1 a", "DROP po1", "ORDERS"), none) succeeds
 }
 
 expect parse("ADD t1 caf".bytes + [0xe9], none) fails :unknown_command

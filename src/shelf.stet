@@ -1,6 +1,6 @@
 // The parts that the shop has. Other modules can't write its tables.
 import server/store
-import ./names { Note, Part, Ticket }
+import ./names { Note, OrderName, Part, Ticket }
 import ./parts { Parts }
 import ./rejection { Rejection }
 
@@ -11,7 +11,12 @@ pub data Stock { on_hand: Units = 0, reserved: Units = 0 } where reserved <= on_
 
 pub data Reservation { part: Part, count: Units }
 
-pub type Movement = delivery(Parts) | withdrawal(Parts)
+pub type Movement = delivery(Parts) | withdrawal(Parts) | receipt(order: OrderName, parts: Parts)
+
+// Parts that arrive, against an order or not.
+pub fn Movement.arrival(order: OrderName?, parts: Parts) -> Movement {
+  if order is some(name) { :receipt(name, parts) } else { :delivery(parts) }
+}
 
 // When a note was recorded, and what it held. That's unknown for a note from the first version of
 // the saved data, which had only the time.
@@ -108,26 +113,37 @@ pub spec fn Shelf.adds_note(self, was: Shelf, note: Note, movement: Movement) ->
     and @notes.differs_only_at(was.notes, note)
 }
 
-// Whether they're the same command, with the same total of each part.
+// Whether they're the same command, with the same order if any, and the same total of each part.
 spec fn Movement.is_same_as(self, other: Movement) -> Bool {
   match (self, other) {
     (:delivery(these), :delivery(those))
       | (:withdrawal(these), :withdrawal(those)) => every part: Part {
         these.get(part) == those.get(part)
       }
+    (:receipt(one, these), :receipt(another, those)) => one == another
+      and every part: Part { these.get(part) == those.get(part) }
     else => false
   }
 }
 
-// Whether the note is known to have held something else.
+// Whether the note is known to have held something else. The first version had no receipts.
 pub spec fn Shelf.is_conflict(self, note: Note, movement: Movement) -> Bool {
-  @notes.row(note)?.movement is some(first) and not first.is_same_as(movement)
+  entry = @notes.row(note) else return false
+  if entry.movement is some(first) {
+    not first.is_same_as(movement)
+  } else {
+    movement is :receipt(_, _)
+  }
 }
 
 // Whether the note held just this, or is too old for us to tell.
 pub spec fn Shelf.is_repeat(self, note: Note, movement: Movement) -> Bool {
   entry = @notes.row(note) else return false
-  if entry.movement is some(first) { first.is_same_as(movement) } else { true }
+  if entry.movement is some(first) {
+    first.is_same_as(movement)
+  } else {
+    movement is not :receipt(_, _)
+  }
 }
 
 fn Shelf.record_note(edit self, note: Note, movement: Movement, now: Moment) {
@@ -136,16 +152,19 @@ fn Shelf.record_note(edit self, note: Note, movement: Movement, now: Moment) {
 
   if @notes.get(note) is some(entry) {
     if entry.movement is some(first) and first != movement { fail Rejection.conflict }
+
+    // The first version had no orders, so a receipt can't be a repeat of one of its notes.
+    if entry.movement is none and movement is :receipt(_, _) { fail Rejection.conflict }
     fail Rejection.duplicate
   }
 
   @notes.insert(note, Entry { recorded: now, movement })
 }
 
-pub fn Shelf.deliver(edit self, note: Note, parts: Parts, now: Moment) {
-  claim if succeeds { @adds_note(old self, note, :delivery(parts)) }
-  claim (fails :duplicate) == (old self).is_repeat(note, :delivery(parts))
-  claim (fails :conflict) == (old self).is_conflict(note, :delivery(parts))
+pub fn Shelf.deliver(edit self, note: Note, order: OrderName?, parts: Parts, now: Moment) {
+  claim if succeeds { @adds_note(old self, note, Movement.arrival(order, parts)) }
+  claim (fails :duplicate) == (old self).is_repeat(note, Movement.arrival(order, parts))
+  claim (fails :conflict) == (old self).is_conflict(note, Movement.arrival(order, parts))
   claim if (old self).is_sound() { @is_sound() }
   claim if succeeds {
     every part: Part {
@@ -154,7 +173,7 @@ pub fn Shelf.deliver(edit self, note: Note, parts: Parts, now: Moment) {
     }
   }
 
-  @record_note(note, :delivery(parts), now)
+  @record_note(note, Movement.arrival(order, parts), now)
   for part, count in parts {
     stock = @stock_of(part)
     on_hand = Units.of(stock.on_hand + count) else fail Rejection.too_many_parts

@@ -10,7 +10,7 @@ import ./names { Description, Note, OrderName, Part, Reply, Technician, Ticket }
 import ./orders { OrderBook }
 import ./parts { Count, Parts }
 import ./rejection { Rejection }
-import ./shelf { Shelf }
+import ./shelf { Movement, Shelf }
 
 const max_open_jobs = 10_000
 const max_kinds_of_part = 100  // A job that holds this many can't be parked again.
@@ -399,13 +399,23 @@ pub fn Shop.record_reply(edit self, ticket: Ticket, reply: Reply, times: Times) 
   if has_woken { [ticket] } else { [] }
 }
 
-pub fn Shop.deliver(edit self, note: Note, parts: Parts, times: Times) -> List<Ticket> {
+// If the parts came against an order, they're also taken off what that's owed.
+pub fn Shop.deliver(
+  edit self,
+  note: Note,
+  order: OrderName?,
+  parts: Parts,
+  times: Times,
+) -> List<Ticket> {
   claim if succeeds { @may_follow(old self, times.now) }
   claim if succeeds { @has_same_replies(old self) }
-  claim if succeeds { @shelf.adds_note(old @shelf, note, :delivery(parts)) }
+  claim if succeeds {
+    @shelf.adds_note(old @shelf, note, Movement.arrival(order, parts))
+  }
+
   claim if succeeds { @has_only_woken_others(old self, none, times) }
-  claim (fails :duplicate) == (old @shelf).is_repeat(note, :delivery(parts))
-  claim (fails :conflict) == (old @shelf).is_conflict(note, :delivery(parts))
+  claim (fails :duplicate) == (old @shelf).is_repeat(note, Movement.arrival(order, parts))
+  claim (fails :conflict) == (old @shelf).is_conflict(note, Movement.arrival(order, parts))
 
   // Just what was delivered is added, and the oldest job has the first choice of it.
   claim if succeeds {
@@ -423,7 +433,10 @@ pub fn Shop.deliver(edit self, note: Note, parts: Parts, times: Times) -> List<T
     every part, quantity in parts { result.size == (old self).would_wake(part, quantity) }
   }
 
-  @shelf.deliver(note, parts, times.now)
+  // This comes first, so that a repeat is called one even if it closed its order.
+  @shelf.deliver(note, order, parts, times.now)
+  if order is some(name) { @book.take_off(name, parts) }
+
   spec stocked = self
   prove @is_safe_step(old self, times.now), @has_only_freed(old self, parts.keys())
   woken = @offer(parts.keys(), times)
