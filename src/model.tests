@@ -61,12 +61,17 @@ fn ModelJob.is_open(self) -> Bool { not (@status is "done" | "canceled") }
 // Tickets count down, so that sorting by ticket can't pass for sorting by age.
 fn ticket(position: Int) -> Text { "t{999 - position}" }
 
-data ModelNote { reference: Int, verb: Text, units: List<Text> }
+data ModelNote { reference: Int, verb: Text, order: Int? = none, units: List<Text> }
+
+data ModelOrder { ordered: List<Text>, owed: List<Text> }
+
+fn order_name(position: Int) -> Text { "po{999 - position}" }
 
 data Model {
   jobs: List<ModelJob> = [],
   shelf: List<Text> = [],  // an item for each free unit
   notes: List<ModelNote> = [],
+  orders: List<ModelOrder> = [],
   now: Moment = Moment.epoch(),
 }
 
@@ -106,6 +111,8 @@ fn Model.next_for(self, name: Str) -> Int? {
     else @jobs.find_where(job => job.status == "ready")
 }
 
+fn Model.owed(self) -> List<Text> { @orders.flat_map(order => copy order.owed) }
+
 // Tries every quantity of every part.
 fn Model.advice(self, limit: Int) -> List<Text> {
   var best = List<(Int, Int, Text)>()
@@ -119,7 +126,10 @@ fn Model.advice(self, limit: Int) -> List<Text> {
     if outcomes.sorted()[0].0 < 0 { best.push(outcomes.sorted()[0]) }
   }
 
-  best.sorted().map(((wakes, quantity, name)) => "{name} quantity={quantity} wakes={-wakes}")
+  best.sorted().map(((wakes, quantity, name)) => {
+    owed = copies(@owed(), name)
+    "{name} quantity={quantity} wakes={-wakes}" + if owed > 0 { " ordered={owed}" } else { "" }
+  })
 }
 
 type Step =
@@ -133,6 +143,8 @@ type Step =
   | cancel(Int)
   | reply(Int, Text)
   | note(ModelNote)
+  | order(Int, List<Text>)
+  | give_up(Int, Text?)
 
 fn Model.has_taken(self, name: Str, i: Int) -> Bool {
   @jobs[i].status == "taken" and @jobs[i].technician == name
@@ -159,8 +171,11 @@ fn Model.reuse_error(self, step: Step) -> Text? {
     :add(i, description) => (try @jobs.get(i)).description == description
     :note(note) => {
       first = try @notes.first_where(it => it.reference == note.reference)
-      first.verb == note.verb and first.units.sorted() == note.units.sorted()
+      first.verb == note.verb
+        and first.order == note.order
+        and first.units.sorted() == note.units.sorted()
     }
+    :order(i, units) => (try @orders.get(i)).ordered.sorted() == units.sorted()
     :reply(i, name) if @jobs[i].is_open() and (@jobs[i].said + @jobs[i].used).has(name) => true
     else => return none
   }
@@ -206,13 +221,27 @@ fn Model.apply(edit self, step: Step) -> Bool {
       @jobs[i].said.push(name)
     }
     :note(note) => {
-      @shelf = if note.verb == "DELIVER" {
+      if note.order is some(i) {
+        if i >= @orders.size or @orders[i].owed.is_empty() { return false }
+        for unit in note.units {
+          if @orders[i].owed.find(unit) is some(at) { _ = @orders[i].owed.remove(at) }
+        }
+      }
+
+      @shelf = if note.verb is "DELIVER" | "RECEIVE" {
         @shelf + note.units
       } else {
         meet(note.units.map(unit => Tree.part(unit, 1)), @shelf, []) else return false
       }
 
       @notes.push(note)
+    }
+    :order(_, units) => @orders.push(ModelOrder { ordered: units, owed: units })
+    :give_up(i, part) => {
+      if i >= @orders.size { return false }
+      kept = @orders[i].owed.filter(unit => part is some(name) and unit != name)
+      if kept == @orders[i].owed { return false }
+      @orders[i].owed = kept
     }
   }
 
@@ -239,11 +268,15 @@ fn random_units(edit rng: random.Rng, most: Int) -> List<Text> {
 // The same note in another order, or one that differs from it just a little.
 fn random_echo(edit rng: random.Rng, take note: ModelNote) -> ModelNote {
   rng.shuffle(edit note.units)
-  match rng.below(7) {
-    0 => note.verb = if note.verb == "DELIVER" { "WITHDRAW" } else { "DELIVER" }
+  match rng.below(8) {
+    0 => {
+      note.verb = if note.verb == "DELIVER" { "WITHDRAW" } else { "DELIVER" }
+      note.order = none
+    }
     1 => note.units.push(pick(edit rng, part_names))
     2 => note.units[0] = pick(edit rng, part_names)
     3 if note.units.size > 1 => _ = note.units.pop()
+    4 => note = ModelNote { ..note, verb: "RECEIVE", order: rng.below(3) }
     else => {}
   }
 
@@ -260,6 +293,20 @@ fn random_return(edit rng: random.Rng, model: Model, anyone: Str) -> Step? {
   :put_back(name, i, pick(edit rng, model.jobs[i].parts))
 }
 
+// Usually this is about one of the latest orders, and sometimes about one that hasn't been placed.
+fn random_order_step(edit rng: random.Rng, model: Model) -> Step {
+  i = max(model.orders.size - rng.below(4), 0)
+  units = random_units(edit rng, 4)
+  match rng.below(12) {
+    0..=2 => :order(model.orders.size, units)
+    3 => :order(i, units)
+    4 => :order(i, model.orders.get(i)?.ordered.reversed() else units)
+    5 => :give_up(i, none)
+    6 | 7 => :give_up(i, units[0])
+    else => :note(ModelNote { reference: model.notes.size, verb: "RECEIVE", order: i, units })
+  }
+}
+
 // Most steps are about the job that the technician has, so that most are allowed.
 fn random_step(edit rng: random.Rng, model: Model) -> Step {
   if model.jobs.is_empty() { return :add(0, pick(edit rng, descriptions)) }
@@ -268,7 +315,7 @@ fn random_step(edit rng: random.Rng, model: Model) -> Step {
   own = model.jobs.find_where(job => job.status == "taken" and job.technician == name)
   i = if rng.below(8) == 0 { any_job } else { own else any_job }
   reference = model.notes.size
-  match rng.below(46) {
+  match rng.below(55) {
     0..=3 => :add(model.jobs.size, pick(edit rng, descriptions))
     4..=11 => :take_next(name)
     12 => :release(name, i)
@@ -286,6 +333,7 @@ fn random_step(edit rng: random.Rng, model: Model) -> Step {
     35 => :add(any_job, pick(edit rng, descriptions))
     36..=38 => random_return(edit rng, model, name) else :take_next(name)
     39..=42 => :park(name, i, :part(pick(edit rng, part_names), 1))
+    43..=51 => random_order_step(edit rng, model)
     else => :take_chosen(name, any_job)
   }
 }
@@ -301,7 +349,12 @@ fn send_step(edit shop: TestShop, step: Step) -> Text {
     :complete(name, i) => shop.send(name, "DONE {ticket(i)}")
     :cancel(i) => shop.send("desk", "CANCEL {ticket(i)}")
     :reply(i, name) => shop.send("desk", "REPLY {ticket(i)} {name}")
-    :note(note) => shop.send("desk", "{note.verb} n{note.reference} {note.units.join(" ")}")
+    :note(note) => {
+      order = note.order.map(i => order_name(i)) else ""
+      shop.send("desk", "{note.verb} n{note.reference} {order} {note.units.join(" ")}")
+    }
+    :order(i, units) => shop.send("desk", "ORDER {order_name(i)} {units.join(" ")}")
+    :give_up(i, part) => shop.send("desk", "DROP {order_name(i)} {part else ""}")
   }
 }
 
@@ -323,10 +376,28 @@ fn expect_same(shop: TestShop, model: Model) {
   }
 }
 
+fn expect_same_orders(edit shop: TestShop, model: Model) {
+  for name in part_names {
+    expect shop.shop.book.on_order(name) == copies(model.owed(), name)
+  }
+
+  var lines = List<Text>()
+  for i, order in model.orders {
+    items = part_names.filter(name => order.owed.has(name)).map(name => {
+      count = copies(order.owed, name)
+      if count == 1 { copy name } else { "{count}*{name}" }
+    })
+
+    if not items.is_empty() { lines.push("{order_name(i)} owed={items.join(",")}") }
+  }
+
+  expect shop.send("desk", "ORDERS").lines()[1..].join("\n") == lines.join("\n")
+}
+
 test "the shop agrees with a plain model" (seed: u64) {
   set_time_limit(120s)
   var rng = random.new(seed), shop = TestShop {}, model = Model {}
-  for number in 0..150 {
+  for number in 0..180 {
     shop.now += [0s, 0s, 0s, 5m, keep, 1h][rng.below(6)]
     model.now = shop.now
 
@@ -340,6 +411,7 @@ test "the shop agrees with a plain model" (seed: u64) {
     expect lines.map(line => copy line.cut(' ').0) == woken
 
     expect_same(shop, model)
+    expect_same_orders(edit shop, model)
     if number % 15 == 14 {
       limit = 1 + rng.below(20)
       expect shop.send("desk", "ADVISE {limit}").lines()[1..].join("\n")
