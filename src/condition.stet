@@ -29,6 +29,13 @@ pub spec fn Way.is_covered(self, replies: Set<Reply>, free: pure fn(Part) -> Int
     and (every part, count in @parts { count <= free(part) })
 }
 
+// Whether the customer has sent each of its replies, so that only parts can be lacking.
+pub fn Way.is_answered(self, replies: Set<Reply>) -> Bool {
+  claim result == every reply in @replies { replies.has(reply) }
+
+  replies.has_all(@replies)
+}
+
 // `free` says how many of a part may be taken.
 pub fn Way.is_met(self, replies: Set<Reply>, free: pure fn(Part) -> Int) -> Bool {
   claim result == @is_covered(replies, free)

@@ -87,6 +87,11 @@ pub spec fn Job.wants(self, part: Part) -> Bool {
   @status is :parked(_, condition) and any way in condition.ways { way.parts.has(part) }
 }
 
+// Whether it's parked, and no parts could wake it until its customer replies.
+pub fn Job.is_unanswered(self) -> Bool {
+  @status is :parked(_, condition) and not condition.ways.any(way => way.is_answered(@replies))
+}
+
 pub fn Job.is_taken_by(self, technician: Technician) -> Bool {
   @status is :taken(hold) and hold.technician == technician
 }

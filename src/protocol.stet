@@ -14,6 +14,7 @@ pub type Request = hello(Technician) | wait(Technician) | query(Query) | command
 pub type Query =
   | show(ticket: Ticket)
   | jobs(stage: Stage?, after: Ticket?)
+  | unanswered_jobs(after: Ticket?)
   | stock(after: Part?)
   | advise(limit: Count)
   | orders(after: OrderName?)
@@ -86,6 +87,10 @@ pub fn parse(line: [u8], caller: Technician?) -> Request {
     "SHOW" => :query(:show(one_name(rest)))
     "JOBS" => {
       (stage, after) = cut_word(rest)
+      if stage.equals_no_case_ascii("unanswered") {
+        return :query(:unanswered_jobs(optional_name(after)))
+      }
+
       :query(:jobs(parse_stage(stage), optional_name(after)))
     }
     else => fail Rejection.unknown_command

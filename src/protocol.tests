@@ -35,6 +35,7 @@ test "a command with too many arguments is rejected" {
     "REPLY t1 not approved",
     "SHOW t1 t2",
     "JOBS open t1 t2",
+    "JOBS unanswered t1 t2",
     "STOCK a b",
     "ORDERS po1 po2",
     "DROP po1 fan cable",

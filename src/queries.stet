@@ -15,6 +15,7 @@ pub fn run(shop: Shop, query: Query) -> Text {
   listing(match query {
     :show(ticket) => [describe(shop, ticket)]
     :jobs(stage, after) => page_of_jobs(shop, stage, after).map(ticket => describe(shop, ticket))
+    :unanswered_jobs(after) => page_of_unanswered(shop, after).map(ticket => describe(shop, ticket))
     :stock(after) => page_of_stock(shop, after)
     :advise(limit) => best_purchases(shop, limit).first_items(purchases_listed).map(purchase => {
       "{purchase.part} quantity={purchase.quantity} wakes={purchase.wakes}"
@@ -30,11 +31,20 @@ pub fn listing(lines: [Text]) -> Text {
   reply
 }
 
+// The number of the job that a page comes after.
+fn last_listed(shop: Shop, after: Ticket?) -> Int {
+  if after is some(ticket) { shop.job(ticket).number } else { 0 }
+}
+
 fn page_of_jobs(shop: Shop, stage: Stage?, after: Ticket?) -> List<Ticket> {
-  last = if after is some(ticket) { shop.job(ticket).number } else { 0 }
+  last = last_listed(shop, after)
   name =
     stage?.name else return shop.jobs.all_by(it => it.open).after(last).limit(lines_per_page).keys()
   shop.jobs.all_by(it => it.stage).under(name).after((name, last)).limit(lines_per_page).keys()
+}
+
+fn page_of_unanswered(shop: Shop, after: Ticket?) -> List<Ticket> {
+  shop.jobs.all_by(it => it.unanswered).after(last_listed(shop, after)).limit(lines_per_page).keys()
 }
 
 fn page_of_stock(shop: Shop, after: Part?) -> List<Text> {

@@ -31,6 +31,33 @@ test "a long list of jobs comes in pages" {
   expect shop.send("desk", "JOBS {status} t100") == "OK 1\nt101 ready -- phone"
 }
 
+test "a parked job is unanswered until it has every reply of one of its ways" {
+  var shop = TestShop {}
+  shop.park_new("ann", "z", "(fan & @x & @y) | (lens & @z)")
+  shop.park_new("ann", "y", "fan | @x")
+  shop.park_new("ann", "x", "@x")
+  shop.send_all("ann", ["ADD w phone", "REPLY z x"])
+  z = shop.send("desk", "SHOW z").trim_prefix("OK 1\n")
+  x = "x parked technician=ann needs=@x missing=@x -- phone"
+  expect shop.send("desk", "JOBS Unanswered") == "OK 2\n{z}\n{x}"
+  expect shop.send("desk", "JOBS unanswered y") == "OK 1\n{x}"
+  expect shop.send("desk", "JOBS unanswered v") == "ERR no_such_job"
+
+  shop.send_all("ann", [each("REPLY z y", "REPLY z z", "PARK z fan & @x", "CANCEL z")])
+  expect shop.send("desk", "JOBS unanswered") == "OK 1\n{x}"
+}
+
+test "a page of unanswered jobs is full, however many others lie between them" {
+  var shop = TestShop {}
+  for i in 1..=202 {
+    shop.park_new("ann", "t{i}", if i % 2 == 0 { "@approved" } else { "fan" })
+  }
+
+  first = shop.send("desk", "JOBS unanswered").lines()
+  expect first[0] == "OK 100" and first[1].starts_with("t2 ") and first[100].starts_with("t200 ")
+  expect shop.send("desk", "JOBS unanswered t200").starts_with("OK 1\nt202 ")
+}
+
 test "a parked job shows the fewest things that would wake it" {
   var shop = TestShop {}
   shop.park_new("ann", "t1", "4*screw & (a | b) & @ok")

@@ -21,7 +21,8 @@ pub data JobIndexes {
   bench: store.Index<Technician>,            // who has taken it
   kept_for: store.Index<(Technician, Int)>,  // who it has woken for, and its number
   hold_end: store.Index<(Moment, Int)>,
-  wanted: store.Index<Part>,  // each part that its condition names
+  wanted: store.Index<Part>,     // each part that its condition names
+  unanswered: store.Index<Int>,  // the job's number
 }
 
 pub JobIndexes is store.Indexes<Ticket, Job> {
@@ -31,6 +32,7 @@ pub JobIndexes is store.Indexes<Ticket, Job> {
     }
 
     if job.is_open() { @open.add(job.number) }
+    if job.is_unanswered() { @unanswered.add(job.number) }
     @stage.add((job.stage().name, job.number))
     if job.hold() is some(hold) { @hold_end.add((hold.until, job.number)) }
     match job.status {
