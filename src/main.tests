@@ -264,7 +264,10 @@ test "every kind of change survives a power cut, and the shop carries on from th
       expect send("ann-{i}", "HELLO ann\n{request}") == "OK\n{expected.send("ann", request)}"
       power_loss()
       start([])
-      for query in ["JOBS", "JOBS done", "JOBS canceled", "STOCK", "ADVISE", "ORDERS"] {
+      for query in [
+        "JOBS", "JOBS done", "JOBS canceled", "STOCK", "ADVISE", "ORDERS", "SHOPPING",
+        "JOBS unanswered",
+      ] {
         expect send("desk-{i}", query) == expected.send("desk", query)
       }
     }

@@ -18,6 +18,7 @@ pub type Query =
   | stock(after: Part?)
   | advise(limit: Count)
   | orders(after: OrderName?)
+  | shopping(after: Part?)
 
 // A request that changes the shop.
 pub type Command =
@@ -84,6 +85,7 @@ pub fn parse(line: [u8], caller: Technician?) -> Request {
     "ORDERS" => :query(:orders(optional_name(rest)))
     "STOCK" => :query(:stock(optional_name(rest)))
     "ADVISE" => :query(:advise(if rest.is_empty() { max_count } else { parse_count(rest) }))
+    "SHOPPING" => :query(:shopping(optional_name(rest)))
     "SHOW" => :query(:show(one_name(rest)))
     "JOBS" => {
       (stage, after) = cut_word(rest)

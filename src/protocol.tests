@@ -38,6 +38,7 @@ test "a command with too many arguments is rejected" {
     "JOBS unanswered t1 t2",
     "STOCK a b",
     "ORDERS po1 po2",
+    "SHOPPING a b",
     "DROP po1 fan cable",
   )
   expect parse_as_ann(line) fails :bad_arguments
@@ -50,7 +51,10 @@ test "a technician's commands need HELLO first" {
 }
 
 test "anyone may deal with orders" {
-  expect parse(each("ORDER po1 a", "RECEIVE n1 po1 a", "DROP po1", "ORDERS"), none) succeeds
+  expect parse(
+    each("ORDER po1 a", "RECEIVE n1 po1 a", "DROP po1", "ORDERS", "SHOPPING"),
+    none,
+  ) succeeds
 }
 
 expect parse("ADD t1 caf".bytes + [0xe9], none) fails :unknown_command

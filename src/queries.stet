@@ -7,6 +7,7 @@ import ./parts { item_text }
 import ./protocol { Query }
 import ./shelf { Shelf }
 import ./shop { Shop }
+import ./shopping { shopping_list }
 
 const lines_per_page = 100
 const purchases_listed = 10
@@ -22,6 +23,7 @@ pub fn run(shop: Shop, query: Query) -> Text {
         + ordered_field(shop, purchase.part)
     })
     :orders(after) => page_of_orders(shop, after)
+    :shopping(after) => page_of_shopping(shop, after)
   })
 }
 
@@ -66,6 +68,12 @@ fn page_of_orders(shop: Shop, after: OrderName?) -> List<Text> {
     owed = order.owed.keys().sorted().map(part => item_text(part, order.owed[part]))
     "{name} since={order.since} owed={owed.join(",")}"
   })
+}
+
+fn page_of_shopping(shop: Shop, after: Part?) -> List<Text> {
+  list = shopping_list(shop)
+  parts = list.keys().filter(part => part > (after else "")).sorted()
+  parts.first_items(lines_per_page).map(part => "{part} quantity={list[part]}")
 }
 
 // A job's line leaves out the fields that are empty. Only its description can have spaces.

@@ -84,10 +84,10 @@ fn respond(
   }
 }
 
-// Advice for a full shop can take seconds, so it waits for a helper thread while other clients are
-// served. The other queries read one page at most, and mustn't wait in that line.
+// Advice or a shopping list for a full shop can take seconds, so it waits for a helper thread while
+// other clients are served. The other queries read one page at most, and mustn't wait in that line.
 fn answer(edit connection: listener.Connection, query: Query) -> Text {
-  if query is not :advise(_) { return queries.run(database.state(), query) }
+  if query is not (:advise(_) | :shopping(_)) { return queries.run(database.state(), query) }
 
   connection.flush()  // Nor must the replies to this client's earlier requests.
   shop = database.state()
