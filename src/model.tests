@@ -43,6 +43,20 @@ fn meet(goals: [Tree], have: [Text], said: [Text]) -> List<Text>? {
   }
 }
 
+// The units that each answered way needs, in the order that the ways were written.
+fn Tree.answered_ways(self, said: [Text]) -> List<List<Text>> {
+  match self {
+    :part(name, count) => [List.filled(count, name)]
+    :reply(name) => if said.has(name) { [[]] } else { [] }
+    :any(trees) => trees.flat_map(tree => tree.answered_ways(said))
+    :all(trees) => {
+      first = trees.first() else return [[]]
+      endings = Tree.all(trees[1..]).answered_ways(said)
+      first.answered_ways(said).flat_map(way => endings.map(ending => way + ending))
+    }
+  }
+}
+
 // ## The model
 
 data ModelJob {
@@ -130,6 +144,46 @@ fn Model.advice(self, limit: Int) -> List<Text> {
     owed = copies(@owed(), name)
     "{name} quantity={quantity} wakes={-wakes}" + if owed > 0 { " ordered={owed}" } else { "" }
   })
+}
+
+// Takes what it can of these units from `have`, and returns the rest.
+fn take_units(edit have: List<Text>, units: [Text]) -> List<Text> {
+  var lacking = List<Text>()
+  for unit in units {
+    if have.find(unit) is some(at) { _ = have.swap_remove(at) } else { lacking.push(unit) }
+  }
+
+  lacking
+}
+
+// Follows README.md's three steps, and returns an item for each unit to buy.
+fn Model.shopping(self) -> List<Text> {
+  var list = List<Text>()
+  loop {
+    size_before = list.size
+    var have = @shelf + @owed() + list
+    for job in @jobs {
+      if job.status != "parked" { continue }
+      ways = job.condition.answered_ways(job.said)
+      lacks =
+        ways.map(way => part_names.sum(name => max(copies(way, name) - copies(have, name), 0)))
+      fewest = lacks.min() else continue
+      list += take_units(edit have, ways[lacks.find(fewest) else panic("it's one of them")])
+    }
+
+    if list.size == size_before { return list }
+  }
+}
+
+fn Model.unanswered(self) -> List<Text> {
+  var tickets = List<Text>()
+  for i, job in @jobs {
+    if job.status == "parked" and job.condition.answered_ways(job.said).is_empty() {
+      tickets.push(ticket(i))
+    }
+  }
+
+  tickets
 }
 
 type Step =
@@ -394,6 +448,23 @@ fn expect_same_orders(edit shop: TestShop, model: Model) {
   expect shop.send("desk", "ORDERS").lines()[1..].join("\n") == lines.join("\n")
 }
 
+fn tickets_in(reply: Str) -> List<Text> { reply.lines()[1..].map(line => copy line.cut(' ').0) }
+
+fn expect_same_shopping(edit shop: TestShop, model: Model) {
+  list = model.shopping()
+  lines =
+    part_names.filter(name => list.has(name)).map(name => "{name} quantity={copies(list, name)}")
+  expect shop.send("desk", "SHOPPING").lines()[1..].join("\n") == lines.join("\n")
+  expect tickets_in(shop.send("desk", "JOBS unanswered")) == model.unanswered()
+
+  // No job needs a spare. It's there because a request has to name some part.
+  var delivered = copy shop, ordered = copy shop
+  delivered.send_all("desk", ["DELIVER all spare {(list + model.owed()).join(" ")}"])
+  expect tickets_in(delivered.send("desk", "JOBS parked")) == model.unanswered()
+  ordered.send_all("desk", ["ORDER all spare {list.join(" ")}"])
+  expect ordered.send("desk", "SHOPPING") == "OK 0"
+}
+
 test "the shop agrees with a plain model" (seed: u64) {
   set_time_limit(120s)
   var rng = random.new(seed), shop = TestShop {}, model = Model {}
@@ -413,9 +484,31 @@ test "the shop agrees with a plain model" (seed: u64) {
     expect_same(shop, model)
     expect_same_orders(edit shop, model)
     if number % 15 == 14 {
+      expect_same_shopping(edit shop, model)
       limit = 1 + rng.below(20)
       expect shop.send("desk", "ADVISE {limit}").lines()[1..].join("\n")
         == model.advice(limit).join("\n")
     }
   }
+}
+
+// The older jobs can make do with `b`, but prefer the `a` that's bought for the youngest.
+test "a shopping list that takes many rounds agrees with the model" (seed: u64) {
+  set_time_limit(120s)
+  var rng = random.new(seed), shop = TestShop {}, model = Model {}
+  jobs = 1 + rng.below(80)
+  var steps: List<Step> = [:order(0, List.filled(1 + rng.below(3 * jobs), "b"))]
+  for i in 0..jobs {
+    choice = Tree.any([:part("a", 1 + rng.below(2)), :part("b", 1 + rng.below(2))])
+    is_odd = i >= jobs - 2 or rng.below(20) == 0
+    condition = if is_odd { random_tree(edit rng, 2) } else { :all([:part("c", 1), choice]) }
+    steps += [:add(i, "phone"), :take_chosen("ann", i), :park("ann", i, condition)]
+  }
+
+  for step in steps {
+    expect send_step(edit shop, step).starts_with("OK") and model.apply(step)
+    _ = model.settle()
+  }
+
+  expect_same_shopping(edit shop, model)
 }
