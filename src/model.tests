@@ -2,6 +2,7 @@
 // none of the shop's code. It keeps a condition as a tree, and looks at every job after every step.
 import random
 import ./helpers { TestShop, keep, lease }
+import ./shopping { shopping_list }
 
 const part_names: List<Text> = ["a", "b", "c"]
 const reply_names: List<Text> = ["x", "y", "z"]
@@ -456,6 +457,10 @@ fn expect_same_shopping(edit shop: TestShop, model: Model) {
     part_names.filter(name => list.has(name)).map(name => "{name} quantity={copies(list, name)}")
   expect shop.send("desk", "SHOPPING").lines()[1..].join("\n") == lines.join("\n")
   expect tickets_in(shop.send("desk", "JOBS unanswered")) == model.unanswered()
+  for batch_size in [1, 2, 7] {
+    found = shopping_list(shop.shop, batch_size)
+    for name in part_names { expect (found.get(name) else 0) == copies(list, name) }
+  }
 
   // No job needs a spare. It's there because a request has to name some part.
   var delivered = copy shop, ordered = copy shop
