@@ -72,6 +72,10 @@ with server():
 
     with timed("advise"):
         assert desk.ask("ADVISE") == [f"{SCREEN} quantity={JOBS} wakes={JOBS}"]
+    with timed("the shopping list"):
+        assert desk.ask("SHOPPING") == [f"{SCREEN} quantity={JOBS}"]
+    with timed("look for unanswered jobs"):
+        assert desk.ask("JOBS unanswered") == []
     with timed("a delivery that every job names, and that wakes none"):
         assert desk.ask(f"DELIVER n2 {GLUE}") == []
     with timed("a delivery that wakes every job"):

@@ -31,6 +31,11 @@ class Terminal:
         self.send(*requests)
         return [self.read_reply() for _ in requests][-1]
 
+    def expect_error(self, request, code):
+        self.send(request)
+        reply = self.read_line()
+        assert reply.startswith(f"ERR {code} "), reply
+
 
 @contextmanager
 def server():

@@ -24,12 +24,6 @@ def park_jobs(first):
         terminal.ask(f"TAKE t{number}", f"PARK t{number} {CONDITION}")
 
 
-def expect_error(terminal, request, code):
-    terminal.send(request)
-    reply = terminal.read_line()
-    assert reply.startswith(f"ERR {code} "), reply
-
-
 with server():
     ann = Terminal("ann")
     ann.ask("DELIVER long " + " ".join(NOTE))
@@ -48,5 +42,5 @@ with server():
     assert sorted(fields["used_replies"].split(",")) == sorted(REPLIES) and "replies" not in fields
 
     with timed("reuse the longest note's reference"):
-        expect_error(ann, "DELIVER long " + " ".join(reversed(NOTE)), "duplicate")
-        expect_error(ann, "DELIVER long " + " ".join(NOTE[:-1] + PARTS[-1:]), "conflict")
+        ann.expect_error("DELIVER long " + " ".join(reversed(NOTE)), "duplicate")
+        ann.expect_error("DELIVER long " + " ".join(NOTE[:-1] + PARTS[-1:]), "conflict")
