@@ -3,7 +3,7 @@ part effects
 
 import ./condition { Way }
 import ./job { Hold, Status, Times }
-import ./names { Note, Part, Reply, Technician, Ticket }
+import ./names { Note, OrderName, Part, Reply, Technician, Ticket }
 import ./protocol { Command }
 import ./queries
 import ./shelf { Movement }
@@ -19,36 +19,13 @@ pub fn run(edit shop: Shop, command: Command, times: Times) -> Text {
   }
 
   // A command moves just the job that it's about, and other jobs can only wake.
-  claim if succeeds {
-    every ticket: Ticket {
-      status = new_status(command, old shop, ticket, times) else (old shop).jobs.row(ticket)?.status
-      is_left_as(shop, old shop, command, ticket, status, times)
-    }
-  } by {
-    cases command
-  }
+  claim if succeeds { moves_just_its_job(shop, old shop, command, times) }
 
   // No command but REPLY gives a job a reply, and that gives just the one that it names.
-  claim if succeeds {
-    every ticket: Ticket, reply: Reply {
-      shop.has_heard(ticket, reply)
-        == ((old shop).has_heard(ticket, reply) or sends_reply(command, ticket, reply))
-    }
-  } by {
-    cases command
-  }
+  claim if succeeds { gives_just_its_reply(shop, old shop, command) }
 
   // A reply stops counting when its job wakes from a condition that names it, and only then.
-  claim if succeeds {
-    every ticket: Ticket, reply: Reply {
-      status = new_status(command, old shop, ticket, times) else (old shop).jobs.row(ticket)?.status
-      had_it = (old shop).counts_reply(ticket, reply) or sends_reply(command, ticket, reply)
-      is_answered = status is some(:parked(_, condition))
-        and condition.names(reply)
-        and shop.jobs.row(ticket)?.status is some(:woken(_))
-      shop.counts_reply(ticket, reply) == (had_it and not is_answered)
-    }
-  }
+  claim if succeeds { uses_up_just_named_replies(shop, old shop, command, times) }
 
   // Parts arrive only by DELIVER or RECEIVE, and leave only by WITHDRAW or DONE.
   claim if succeeds and (old shop).shelf.is_sound() {
@@ -64,27 +41,48 @@ pub fn run(edit shop: Shop, command: Command, times: Times) -> Text {
 
   // A parked job loses parts only if it's canceled, or if the technician who parked it returns
   // them.
-  claim if succeeds {
-    every ticket: Ticket, owner: Technician, part: Part {
-      loss = (old shop).shelf.count_reserved(ticket, part) - shop.shelf.count_reserved(ticket, part)
-      if (old shop).is_parked_by(ticket, owner) and loss > 0 {
-        match command {
-          :cancel(canceled) => canceled == ticket
-          :put_back(sender, _, _) =>
-            sender == owner and loss <= count_returned(command, ticket, part)
-          else => false
-        }
-      }
-    }
-  } by {
-    cases command
-  }
+  claim if succeeds { spares_parked_jobs_parts(shop, old shop, command) }
 
   // A note is never counted twice. It's recorded just as it was sent, and stays that way.
   claim if succeeds {
     match sent_note(command) {
       some((note, movement)) => shop.shelf.adds_note((old shop).shelf, note, movement)
       none => shop.shelf.keeps_notes((old shop).shelf)
+    }
+  }
+
+  // An order is recorded just as it was sent, under a new reference, and stays that way.
+  claim if succeeds {
+    every name: OrderName {
+      earlier = (old shop).book.orders.row(name)?.ordered
+      if command is :order(placed, parts) and placed == name {
+        earlier is none and identical(shop.book.orders.row(name)?.ordered, some(parts))
+      } else {
+        identical(shop.book.orders.row(name)?.ordered, earlier)
+      }
+    }
+  } by {
+    cases command
+  }
+
+  // What it's owed never grows, and falls only by what's received against it or dropped from it.
+  claim if succeeds {
+    every name: OrderName, part: Part {
+      shop.book.owed(name, part) == still_owed(command, old shop, name, part)
+    }
+  } by {
+    cases command
+  }
+
+  // A part that's only on order is never free or reserved.
+  claim if succeeds and command is :order(_, _) | :give_up(_, _) {
+    shop.keeps_jobs_and_parts(old shop)
+  }
+
+  // The totals that the shopping list goes by gain just what's ordered.
+  claim if succeeds and command is :order(_, parts) {
+    every part: Part {
+      shop.book.on_order(part) == (old shop).book.on_order(part) + (parts.get(part) else 0)
     }
   }
 
@@ -116,51 +114,63 @@ pub fn run(edit shop: Shop, command: Command, times: Times) -> Text {
   match command {
     :add(ticket, description) => {
       shop.add(ticket, description, times.now)
+      prove treats_jobs_rightly(shop, old shop, command, times)
       "OK"
     }
     :take_job(technician, chosen) => {
       ticket = chosen else shop.next_for(technician, times.now) else return queries.listing([])
       shop.give(ticket, technician, times)
+      prove treats_jobs_rightly(shop, old shop, command, times)
       queries.listing([queries.describe(shop, ticket)])
     }
     :release(technician, ticket) => {
       shop.release(ticket, technician, times.now)
+      prove treats_jobs_rightly(shop, old shop, command, times)
       "OK"
     }
     :park(technician, ticket, condition) => {
       shop.park(ticket, technician, condition, times)
+      prove treats_jobs_rightly(shop, old shop, command, times)
       queries.listing([queries.describe(shop, ticket)])
     }
     :put_back(technician, ticket, parts) => {
       woken = shop.put_back(ticket, technician, parts, times)
+      prove treats_jobs_rightly(shop, old shop, command, times)
       list_woken(shop, woken)
     }
     :complete(technician, ticket) => {
       shop.complete(ticket, technician, times.now)
+      prove treats_jobs_rightly(shop, old shop, command, times)
       "OK"
     }
     :cancel(ticket) => {
       woken = shop.cancel(ticket, times)
+      prove treats_jobs_rightly(shop, old shop, command, times)
       list_woken(shop, woken)
     }
     :reply(ticket, reply) => {
       woken = shop.record_reply(ticket, reply, times)
+      prove treats_jobs_rightly(shop, old shop, command, times)
       list_woken(shop, woken)
     }
     :deliver(note, order, parts) => {
       woken = shop.deliver(note, order, parts, times)
+      prove treats_jobs_rightly(shop, old shop, command, times)
       list_woken(shop, woken)
     }
     :withdraw(note, parts) => {
       shop.withdraw(note, parts, times.now)
+      prove treats_jobs_rightly(shop, old shop, command, times)
       "OK"
     }
     :order(name, parts) => {
       shop.order(name, parts, times.now)
+      prove treats_jobs_rightly(shop, old shop, command, times)
       "OK"
     }
     :give_up(name, part) => {
       shop.give_up(name, part)
+      prove treats_jobs_rightly(shop, old shop, command, times)
       "OK"
     }
   }

@@ -16,9 +16,21 @@ spec fn arrivals(command: Command, was: Shop, part: Part) -> Int {
   }
 }
 
+// How many of a part the order should be owed after the command.
+spec fn still_owed(command: Command, was: Shop, name: OrderName, part: Part) -> Int {
+  owed = was.book.owed(name, part)
+  match command {
+    :order(it, parts) if it == name => parts.get(part) else 0
+    :deliver(_, order, parts) if order == name => max(owed - (parts.get(part) else 0), 0)
+    :give_up(it, chosen) if it == name and (chosen is none or chosen == part) => 0
+    else => owed
+  }
+}
+
 spec fn sent_note(command: Command) -> (Note, Movement)? {
   match command {
-    :deliver(note, order, parts) => (note, Movement.arrival(order, parts))
+    :deliver(note, none, parts) => (note, :delivery(parts))
+    :deliver(note, some(order), parts) => (note, :receipt(order, parts))
     :withdraw(note, parts) => (note, :withdrawal(parts))
     else => none
   }
@@ -29,6 +41,7 @@ spec fn is_repeat(command: Command, was: Shop) -> Bool {
     :add(ticket, description) => was.jobs.row(ticket)?.description == description
     :reply(ticket, reply) =>
       was.jobs.row(ticket) is some(job) and job.is_open() and was.has_heard(ticket, reply)
+    :order(name, parts) => was.book.is_repeat(name, parts)
     else => sent_note(command) is some((note, movement)) and was.shelf.is_repeat(note, movement)
   }
 }
@@ -38,6 +51,7 @@ spec fn is_conflict(command: Command, was: Shop) -> Bool {
   match command {
     :add(ticket, description) =>
       was.jobs.row(ticket) is some(job) and job.description != description
+    :order(name, parts) => was.book.is_conflict(name, parts)
     else => sent_note(command) is some((note, movement)) and was.shelf.is_conflict(note, movement)
   }
 }
@@ -84,4 +98,58 @@ spec fn has_gained(shop: Shop, was: Shop, command: Command, ticket: Ticket, way:
         - count_returned(command, ticket, part)
         + (way.parts.get(part) else 0)
   }
+}
+
+// ## What a command does to jobs
+// `run` claims each of these, and says what it means.
+
+spec fn moves_just_its_job(shop: Shop, was: Shop, command: Command, times: Times) -> Bool {
+  opaque
+  every ticket: Ticket {
+    status = new_status(command, was, ticket, times) else was.jobs.row(ticket)?.status
+    is_left_as(shop, was, command, ticket, status, times)
+  }
+}
+
+spec fn gives_just_its_reply(shop: Shop, was: Shop, command: Command) -> Bool {
+  opaque
+  every ticket: Ticket, reply: Reply {
+    shop.has_heard(ticket, reply)
+      == (was.has_heard(ticket, reply) or sends_reply(command, ticket, reply))
+  }
+}
+
+spec fn uses_up_just_named_replies(shop: Shop, was: Shop, command: Command, times: Times) -> Bool {
+  opaque
+  every ticket: Ticket, reply: Reply {
+    status = new_status(command, was, ticket, times) else was.jobs.row(ticket)?.status
+    had_it = was.counts_reply(ticket, reply) or sends_reply(command, ticket, reply)
+    is_answered = status is some(:parked(_, condition))
+      and condition.names(reply)
+      and shop.jobs.row(ticket)?.status is some(:woken(_))
+    shop.counts_reply(ticket, reply) == (had_it and not is_answered)
+  }
+}
+
+spec fn spares_parked_jobs_parts(shop: Shop, was: Shop, command: Command) -> Bool {
+  opaque
+  every ticket: Ticket, owner: Technician, part: Part {
+    loss = was.shelf.count_reserved(ticket, part) - shop.shelf.count_reserved(ticket, part)
+    if was.is_parked_by(ticket, owner) and loss > 0 {
+      match command {
+        :cancel(canceled) => canceled == ticket
+        :put_back(sender, _, _) => sender == owner and loss <= count_returned(command, ticket, part)
+        else => false
+      }
+    }
+  }
+}
+
+// The search for these is too long if it covers every command at once, so `run` proves this for
+// each.
+spec fn treats_jobs_rightly(shop: Shop, was: Shop, command: Command, times: Times) -> Bool {
+  moves_just_its_job(shop, was, command, times)
+    and gives_just_its_reply(shop, was, command)
+    and uses_up_just_named_replies(shop, was, command, times)
+    and spares_parked_jobs_parts(shop, was, command)
 }

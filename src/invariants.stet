@@ -13,6 +13,7 @@ spec fn Shop.may_follow(self, was: Shop, now: Moment) -> Bool {
 spec fn Shop.is_safe_step(self, was: Shop, now: Moment) -> Bool {
   opaque
   (if was.shelf.is_sound() { @shelf.is_sound() })
+    and (if was.book.is_sound() { @book.is_sound() })
     and (if was.shelf.is_sound() and was.strands_no_parts() { @strands_no_parts() })
     and (if was.uses_replies_once() { @uses_replies_once() })
     and (if was.has_one_job_each() { @has_one_job_each() })

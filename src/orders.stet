@@ -36,7 +36,25 @@ pub type OrderBook {
 
 pub OrderBook is store.Tables
 
-pub fn OrderBook.new() -> OrderBook { OrderBook {} }
+pub spec fn OrderBook.owed(self, name: OrderName, part: Part) -> Int {
+  @orders.row(name)?.owed.get(part) else 0
+}
+
+// How many of a part are owed, counting order by order.
+spec fn OrderBook.all_owed(self, part: Part) -> Int {
+  @orders.sum(order => order.owed.get(part) else 0)
+}
+
+// Each part's total agrees with the orders.
+pub spec fn OrderBook.is_sound(self) -> Bool {
+  every part: Part { @on_order(part) == @all_owed(part) }
+}
+
+pub fn OrderBook.new() -> OrderBook {
+  claim result.is_sound()
+
+  OrderBook {}
+}
 
 pub fn OrderBook.order(self, name: OrderName) -> Order {
   @orders.get(name) else fail Rejection.no_such_order
@@ -44,7 +62,34 @@ pub fn OrderBook.order(self, name: OrderName) -> Order {
 
 pub fn OrderBook.on_order(self, part: Part) -> Size { @totals.get(part) else 0 }
 
+// Whether the order was placed with just these totals.
+pub spec fn OrderBook.is_repeat(self, name: OrderName, parts: Parts) -> Bool {
+  @orders.row(name) is some(order)
+    and every part: Part { order.ordered.get(part) == parts.get(part) }
+}
+
+pub spec fn OrderBook.is_conflict(self, name: OrderName, parts: Parts) -> Bool {
+  @orders.row(name) is not none and not @is_repeat(name, parts)
+}
+
+// Whether the only change is that this order is new, and is owed just these parts.
+pub spec fn OrderBook.has_placed(self, was: OrderBook, name: OrderName, parts: Parts) -> Bool {
+  was.orders.row(name) is none
+    and @orders.differs_only_at(was.orders, name)
+    and @orders.row(name) is some(order)
+    and identical(order.ordered, parts)
+    and identical(order.owed, parts)
+    and every part: Part {
+      @on_order(part) == was.on_order(part) + (parts.get(part) else 0)
+    }
+}
+
 pub fn OrderBook.place(edit self, name: OrderName, parts: Parts, now: Moment) {
+  claim (fails :duplicate) == (old self).is_repeat(name, parts)
+  claim (fails :conflict) == (old self).is_conflict(name, parts)
+  claim if succeeds { @has_placed(old self, name, parts) }
+  claim if (old self).is_sound() { @is_sound() }
+
   if @orders.get(name) is some(order) {
     if order.ordered != parts { fail Rejection.conflict }
     fail Rejection.duplicate
@@ -58,7 +103,14 @@ pub fn OrderBook.place(edit self, name: OrderName, parts: Parts, now: Moment) {
     owed: parts,
   })
 
-  for part, count in parts { @totals.put(part, @on_order(part) + count) }
+  for part, count in parts {
+    invariant every it: Part {
+      @on_order(it)
+        == (old self).on_order(it) + if _rest.has(it) { 0 } else { parts.get(it) else 0 }
+    }
+
+    @totals.put(part, @on_order(part) + count)
+  }
 }
 
 fn OrderBook.open_order(self, name: OrderName) -> Order {
@@ -67,10 +119,38 @@ fn OrderBook.open_order(self, name: OrderName) -> Order {
   order
 }
 
+// Whether the only change to the orders is that this one is owed that many fewer, down to none.
+pub spec fn OrderBook.has_taken_off(
+  self,
+  was: OrderBook,
+  name: OrderName,
+  count: pure fn(Part) -> Int,
+) -> Bool {
+  @orders.differs_only_at(was.orders, name)
+    and identical(@orders.row(name)?.ordered, was.orders.row(name)?.ordered)
+    and every part: Part {
+      @owed(name, part) == max(was.owed(name, part) - count(part), 0)
+    }
+}
+
 // Takes these parts off what the order is owed. Any more than that are ignored.
 pub fn OrderBook.take_off(edit self, name: OrderName, parts: Parts) {
+  claim if (old self).is_sound() { @is_sound() }
+  claim if succeeds {
+    @has_taken_off(old self, name, part => parts.get(part) else 0)
+  }
+
+  claim never fails :duplicate | :conflict
+
   var order = @open_order(name)
   for part, count in parts {
+    invariant every it: Part {
+      was_owed = (old self).owed(name, it)
+      taken = if _rest.has(it) { 0 } else { min(parts.get(it) else 0, was_owed) }
+      (order.owed.get(it) else 0) == was_owed - taken
+        and @on_order(it) == (old self).on_order(it) - taken
+    }
+
     owed = order.owed.get(part) else continue
     @totals.put(part, @on_order(part) - min(count, owed))
     if count < owed { order.owed[part] = owed - count } else { order.owed.swap_remove(part) }
@@ -79,8 +159,18 @@ pub fn OrderBook.take_off(edit self, name: OrderName, parts: Parts) {
   @orders.put(name, order)
 }
 
+pub spec fn OrderBook.has_given_up(self, was: OrderBook, name: OrderName, chosen: Part?) -> Bool {
+  @has_taken_off(was, name, part => {
+    if chosen is none or chosen == part { was.owed(name, part) } else { 0 }
+  })
+}
+
 // Gives up all that the order is owed of this part, or with none, of every part.
 pub fn OrderBook.give_up(edit self, name: OrderName, chosen: Part?) {
+  claim if (old self).is_sound() { @is_sound() }
+  claim if succeeds { @has_given_up(old self, name, chosen) }
+  claim never fails :duplicate | :conflict
+
   var parts = @open_order(name).owed
   if chosen is some(part) {
     parts = Map.of_pairs([(part, parts.get(part) else fail Rejection.short)])

@@ -96,6 +96,9 @@ pub fn Shelf.count_reserved(self, ticket: Ticket, part: Part) -> Units {
 
 // Gives each of these parts a row, if it has none, so that it's listed.
 pub fn Shelf.list(edit self, parts: Parts) {
+  claim if (old self).is_sound() { @is_sound() }
+  claim @keeps_stock(old self) and every part: Part { @free(part) == (old self).free(part) }
+
   for part, _ in parts {
     if not @stock.has(part) { @stock.put(part, Stock {}) }
   }

@@ -91,6 +91,7 @@ pub Shop is saved_state.Stored {
 pub fn Shop.new() -> Shop {
   claim result.shelf.is_sound() and result.is_settled() and result.strands_no_parts()
   claim result.uses_replies_once() and result.is_numbered() and result.has_one_job_each()
+  claim result.book.is_sound()
 
   Shop {}
 }
@@ -170,6 +171,7 @@ pub fn Shop.park(
   claim if succeeds { @shelf.keeps_stock(old @shelf) }
   claim if succeeds { @has_same_replies(old self) }
   claim if succeeds { @has_only_woken_others(old self, ticket, times) }
+  claim if succeeds { identical(@book, old @book) }
   claim never fails :duplicate | :conflict
 
   // The replies that the job already has count, however recently they came. If they and the free
@@ -383,6 +385,7 @@ pub fn Shop.record_reply(edit self, ticket: Ticket, reply: Reply, times: Times) 
   claim if succeeds { @may_follow(old self, times.now) }
   claim if succeeds { @has_taken_reply(old self, ticket, reply, times) }
   claim if succeeds { @has_only_woken_others(old self, ticket, times) }
+  claim if succeeds { identical(@book, old @book) }
   claim if succeeds { @shelf.keeps_stock(old @shelf) }
   claim (fails :duplicate)
     == ((old @jobs).row(ticket) is some(job)
@@ -418,6 +421,13 @@ pub fn Shop.deliver(
   claim if succeeds { @has_only_woken_others(old self, none, times) }
   claim (fails :duplicate) == (old @shelf).is_repeat(note, Movement.arrival(order, parts))
   claim (fails :conflict) == (old @shelf).is_conflict(note, Movement.arrival(order, parts))
+
+  claim if succeeds {
+    match order {
+      some(name) => @book.has_taken_off(old @book, name, part => parts.get(part) else 0)
+      none => identical(@book, old @book)
+    }
+  }
 
   // Just what was delivered is added, and the oldest job has the first choice of it.
   claim if succeeds {
@@ -479,6 +489,7 @@ pub fn Shop.put_back(
 
   claim if succeeds { @has_same_replies(old self) }
   claim if succeeds { @has_only_woken_others(old self, ticket, times) }
+  claim if succeeds { identical(@book, old @book) }
   claim never fails :duplicate | :conflict
   claim if succeeds and (old self).is_numbered() and (old self).is_settled() {
     @has_shared_out(old self, ticket, part => parts.get(part) else 0, result, times)
@@ -498,14 +509,36 @@ pub fn Shop.withdraw(edit self, note: Note, parts: Parts, now: Moment) {
 
 // ## Orders
 
+pub spec fn Shop.keeps_jobs_and_parts(self, was: Shop) -> Bool {
+  identical(@jobs, was.jobs)
+    and identical(@shelf.reservations, was.shelf.reservations)
+    and @shelf.keeps_notes(was.shelf)
+    and @shelf.keeps_stock(was.shelf)
+    and every part: Part { @shelf.free(part) == was.shelf.free(part) }
+}
+
 pub fn Shop.order(edit self, name: OrderName, parts: Parts, now: Moment) {
   claim if succeeds { @may_follow(old self, now) }
+  claim @keeps_jobs_and_parts(old self)
+  claim if succeeds { @book.has_placed(old @book, name, parts) }
+  claim (fails :duplicate) == (old @book).is_repeat(name, parts)
+  claim (fails :conflict) == (old @book).is_conflict(name, parts)
 
   @book.place(name, parts, now)
   @shelf.list(parts)
 }
 
-pub fn Shop.give_up(edit self, name: OrderName, part: Part?) { @book.give_up(name, part) }
+pub fn Shop.give_up(edit self, name: OrderName, part: Part?) {
+  claim if succeeds {
+    every now: Moment { @may_follow(old self, now) }
+  }
+
+  claim @keeps_jobs_and_parts(old self)
+  claim if succeeds { @book.has_given_up(old @book, name, part) }
+  claim never fails :duplicate | :conflict
+
+  @book.give_up(name, part)
+}
 
 // ## Closing jobs
 
@@ -549,6 +582,7 @@ pub fn Shop.cancel(edit self, ticket: Ticket, times: Times) -> List<Ticket> {
 
   claim if succeeds { @has_same_replies(old self) }
   claim if succeeds { @has_only_woken_others(old self, ticket, times) }
+  claim if succeeds { identical(@book, old @book) }
   claim never fails :duplicate | :conflict
   claim if succeeds and (old self).is_numbered() and (old self).is_settled() {
     @has_shared_out(

@@ -75,6 +75,7 @@ spec fn Shop.has_tried(self, was: Shop, ticket: Ticket, has_woken: Bool, times: 
 // of its ways that was met.
 spec fn Shop.has_only_woken(self, was: Shop, times: Times) -> Bool {
   @jobs.size() == was.jobs.size()
+    and identical(@book, was.book)
     and (if was.shelf.is_sound() { @shelf.is_sound() })
     and (every part: Part {
       @shelf.on_hand(part) == was.shelf.on_hand(part) and @shelf.free(part) <= was.shelf.free(part)
