@@ -49,11 +49,7 @@ fn answered_needs(
   for done, way in condition.ways {
     spec kept = answered(condition.ways[..done], job.replies)
 
-    invariant slots.fits_demands(demands)
-      and slots.extends(old slots)
-      and have_grown(demands, old demands)
     invariant stand_for_ways(ways, kept) and every needs in ways { slots.fits_needs(needs) }
-    invariant every it in kept { is_within(it, demands) }
 
     if way.is_answered(job.replies) { ways.push(needs_of(way, edit demands, edit slots)) }
   }

@@ -61,8 +61,6 @@ pub fn run(edit shop: Shop, command: Command, times: Times) -> Text {
         identical(shop.book.orders.row(name)?.ordered, earlier)
       }
     }
-  } by {
-    cases command
   }
 
   // What it's owed never grows, and falls only by what's received against it or dropped from it.
@@ -70,8 +68,6 @@ pub fn run(edit shop: Shop, command: Command, times: Times) -> Text {
     every name: OrderName, part: Part {
       shop.book.owed(name, part) == still_owed(command, old shop, name, part)
     }
-  } by {
-    cases command
   }
 
   // A part that's only on order is never free or reserved.
@@ -114,18 +110,15 @@ pub fn run(edit shop: Shop, command: Command, times: Times) -> Text {
   match command {
     :add(ticket, description) => {
       shop.add(ticket, description, times.now)
-      prove treats_jobs_rightly(shop, old shop, command, times)
       "OK"
     }
     :take_job(technician, chosen) => {
       ticket = chosen else shop.next_for(technician, times.now) else return queries.listing([])
       shop.give(ticket, technician, times)
-      prove treats_jobs_rightly(shop, old shop, command, times)
       queries.listing([queries.describe(shop, ticket)])
     }
     :release(technician, ticket) => {
       shop.release(ticket, technician, times.now)
-      prove treats_jobs_rightly(shop, old shop, command, times)
       "OK"
     }
     :park(technician, ticket, condition) => {
@@ -140,7 +133,6 @@ pub fn run(edit shop: Shop, command: Command, times: Times) -> Text {
     }
     :complete(technician, ticket) => {
       shop.complete(ticket, technician, times.now)
-      prove treats_jobs_rightly(shop, old shop, command, times)
       "OK"
     }
     :cancel(ticket) => {
@@ -160,17 +152,14 @@ pub fn run(edit shop: Shop, command: Command, times: Times) -> Text {
     }
     :withdraw(note, parts) => {
       shop.withdraw(note, parts, times.now)
-      prove treats_jobs_rightly(shop, old shop, command, times)
       "OK"
     }
     :order(name, parts) => {
       shop.order(name, parts, times.now)
-      prove treats_jobs_rightly(shop, old shop, command, times)
       "OK"
     }
     :give_up(name, part) => {
       shop.give_up(name, part)
-      prove treats_jobs_rightly(shop, old shop, command, times)
       "OK"
     }
   }

@@ -145,8 +145,8 @@ spec fn spares_parked_jobs_parts(shop: Shop, was: Shop, command: Command) -> Boo
   }
 }
 
-// The search for these is too long if it covers every command at once, so `run` proves this for
-// each.
+// The search for these is too long if it covers every command at once, so `run` first proves this
+// for each command that can wake a job.
 spec fn treats_jobs_rightly(shop: Shop, was: Shop, command: Command, times: Times) -> Bool {
   moves_just_its_job(shop, was, command, times)
     and gives_just_its_reply(shop, was, command)

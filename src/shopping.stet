@@ -21,7 +21,6 @@ pub fn shopping_list(shop: Shop, batch_size: Int = 32) -> Map<Part, Int> {
   var supply = slots.parts.map(part => free_or_owed(shop, part))
   var rounds = 0  // Only the proof reads this, but it has to fit in an Int.
   loop {
-    invariant rounds >= 0 and supply.size == slots.parts.size
     invariant identical(all_ways(batches), jobs) and every batch in batches { slots.fits(batch) }
     invariant every part: Part {
       supply_after(shop, jobs, rounds, part)
@@ -119,34 +118,22 @@ fn play_round(edit batches: List<Batch>, edit supply: List<Int>, slots: ProofOnl
   for done in 0..batches.size {
     spec older = all_ways((old batches)[..done])
 
-    invariant batches.size == (old batches).size and every i in 0..batches.size {
-      slots.fits(batches[i]) and identical(batches[i].ways, (old batches)[i].ways)
-    }
-
     invariant left.size == supply.size and every part, slot in slots.numbers {
       left[slot] == supply[slot] - used(taken(older, it => slots.count(old supply, it)), part)
     }
 
     spec before = left
     spec younger = batches[done].ways
-    proof takes_within_demands(batches[done])
     proof carries_on(
       older,
       younger,
       it => slots.count(old supply, it),
       it => slots.count(before, it),
     )
-    prove identical(all_ways((old batches)[..done + 1]), older + younger)
     batches[done].serve(edit left, slots)
   }
 
   for slot, count in left {
-    invariant supply.size == left.size and every i in 0..supply.size {
-      supply[i] == (old supply)[i] - if i < slot { min(left[i], 0) } else { 0 }
-    }
-
-    invariant has_added or supply == old supply
-
     if count < 0 {
       supply[slot] -= count
       has_added = true

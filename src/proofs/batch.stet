@@ -82,6 +82,7 @@ proof fn takes_within_demands(batch: Batch) {
   claim every part: Part {
     most_taken(batch.ways, part) <= largest_in(batch.demands, part) * batch.jobs.size
   } by {
+    // A batch claims that none of its ways needs more than `largest`.
     each_takes_at_most(batch.ways, part, largest_in(batch.demands, part))
   }
 }

@@ -73,12 +73,8 @@ proof fn carries_on(
   rest = younger[..younger.size - 1]
   carries_on(older, rest, supply, left)
   takes_at_most(rest, left)
-  prove identical((older + younger)[..older.size + rest.size], older + rest)
   from_start = taken(older + rest, supply)
   from_left = taken(rest, left)
-  prove every part: Part {
-    used(from_start, part) == used(taken(older, supply), part) + used(from_left, part)
-  }
 
   same_nearest(
     younger[rest.size],
@@ -107,5 +103,4 @@ proof fn next_round(shop: Shop, jobs: [List<Way>], rounds: Int, supply: pure fn(
 
   earlier = first_rounds(shop, jobs, rounds)
   same_taken(jobs, supply, part => topped_up(shop, earlier, part))
-  prove identical(first_rounds(shop, jobs, rounds + 1), earlier + [taken(jobs, supply)])
 }

@@ -24,7 +24,6 @@ pub proof fn delivering_the_list_is_enough(shop: Shop, list: Map<Part, Int>, sto
     next_round(shop, jobs, rounds, it => stocked.shelf.free(it))
   }
 
-  prove identical(ways_of(stocked, shop.parked()), jobs)
   wakes_as_listed(stocked, shop.parked(), shop.jobs.size())
 }
 
@@ -45,8 +44,6 @@ pub proof fn ordering_the_list_empties_it(
   claim next.is_empty()
 
   jobs = ways_of(shop, shop.parked())
-  prove ordered.parked() == shop.parked()
-  prove identical(ways_of(ordered, ordered.parked()), jobs)
   prove every rounds: Int, more: Int {
     if is_list_after(list, shop, jobs, rounds) and is_list_after(next, ordered, jobs, more) {
       every part: Part { not next.has(part) }
@@ -54,9 +51,6 @@ pub proof fn ordering_the_list_empties_it(
   } by {
     adds_nothing(shop, ordered, jobs, rounds, more)
   }
-
-  prove every part: Part { not next.has(part) }
-  if next.size > 0 { prove next.has(next.entry_list()[0].key) }
 }
 
 // If `ordered` starts with the supply on which the shop's rounds ended, its own never add to that.
