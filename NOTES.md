@@ -53,6 +53,7 @@
   then by name. A job that also lacks a reply or a second kind of part isn't counted.
 - An order belongs to no job. Waking, `missing` and the purchases in `ADVISE` ignore orders.
 - Each page of `SHOPPING` is worked out afresh, so a change between two pages can alter either.
+- `ADVISE` and `SHOPPING` share a few threads, so when many are sent at once they wait for each other.
 - A blank line gets no reply. A connection is closed after 12 idle hours, unless it's in `WAIT`, and
   an idle one may be closed sooner if the server is full. `ADVISE` and `SHOPPING` get `ERR busy` after
   a minute.
