@@ -1,9 +1,11 @@
 # Notes
 
 ## Open questions
-- **What should `RECEIVE` get under one of the first version's notes?** Any `DELIVER` or `WITHDRAW`
-  under one gets `ERR duplicate`, since we can't tell what it held. But that version had no
-  `RECEIVE`, so this can't be a repeat. It gets `ERR conflict`, so that the parts aren't lost.
+- **Should `SCRAP` work on a parked job?** Its ticket lets anyone scrap any open job's parts, but
+  rule 10 forbids that for a parked job, and the ticket doesn't name that rule. So the rule stands. A
+  `SCRAP` that would take parts from a parked job gets `ERR parked`, even from the technician who
+  parked it, and every other error comes first. It can be sent again once the job has woken. To allow
+  it, rule 10 has to change, and say who may send it.
 
 ## Rules that must always hold
 1. A job wakes only when its whole condition is met, and it takes all its parts or none.
@@ -23,6 +25,8 @@
 12. If just what the shopping list says is ordered, and nothing else changes, it's then empty.
 13. A part that's only on order is never free or reserved. What an order is owed never grows, and
     falls only by what's received against it or dropped from it.
+14. A part that's scrapped is gone from the shop. It never becomes free, or goes to another job.
+15. However often the same `SCRAP` is sent, its parts are written off only once.
 
 ## Other rules
 - There's no sign-in, so a technician's name is taken on trust.
@@ -40,13 +44,14 @@
 - A job keeps its reserved parts if it's released or parked again. A new condition asks for more.
 - A returned part is free like any other. So a job that holds a screen and is parked on a second can
   wake on the one that it returns.
+- A woken job stays woken if its parts are scrapped, even those that it woke on.
 - A part that's named twice in one way of meeting a condition is needed twice.
 - A reply wakes a job only once. The server gives its name no meaning, so `declined` doesn't take back
   `approved`.
 - A reply counts only for its own job, which has to be open. `PARK` refuses a condition that names a
   reply which that job has used up.
-- A ticket, or the reference of a note or an order, can never be used again. `DELIVER`, `RECEIVE` and
-  `WITHDRAW` share one set of references, and orders have their own.
+- A ticket, or the reference of a note or an order, can never be used again. `DELIVER`, `RECEIVE`,
+  `WITHDRAW` and `SCRAP` share one set of references, and orders have their own.
 - Closed jobs and orders stay in memory for good. README.md says what that costs.
 - `ADVISE` names one kind of part in each purchase.
 - Advice gives the smallest quantity that wakes the most jobs. Ties go to the smaller quantity, and
