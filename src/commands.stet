@@ -154,6 +154,10 @@ pub fn run(edit shop: Shop, command: Command, times: Times) -> Text {
       shop.withdraw(note, parts, times.now)
       "OK"
     }
+    :scrap(note, ticket, parts) => {
+      shop.scrap(note, ticket, parts, times.now)
+      "OK"
+    }
     :order(name, parts) => {
       shop.order(name, parts, times.now)
       "OK"

@@ -223,6 +223,77 @@ test "a job can't go on gathering kinds of part forever" {
   expect shop.send("ann", "PARK t1 another") == "ERR too_many_parts"
 }
 
+// ## Scrapping parts
+
+// Leaves job "a" on ann's bench, holding those parts, which have to be in stock.
+fn TestShop.start_with(edit self, parts: Str) {
+  @park_new("ann", "a", parts)
+  @send_all("ann", ["TAKE a"])
+}
+
+test "a scrapped part wakes nobody, and is bought again once its job is parked on another" {
+  var shop = TestShop {}
+  shop.send_all("ann", ["DELIVER n1 screen bat"])
+  shop.start_with("screen & bat")
+  shop.park_new("bob", "b", "screen")
+  expect shop.send("ann", "SCRAP s1 a screen") == "OK"
+  expect shop.send("ann", "JOBS")
+    == "OK 2\na taken technician=ann parts=bat -- phone\n"
+      + "b parked technician=bob needs=screen missing=screen -- phone"
+  expect shop.send("ann", "STOCK") == "OK 2\nbat free=0 reserved=1\nscreen free=0 reserved=0"
+
+  shop.send_all("ann", ["PARK a screen"])
+  expect shop.send("ann", "SHOPPING") == "OK 1\nscreen quantity=2"
+  expect shop.send("ann", "DELIVER n2 screen") == "OK 1\na woken technician=ann"
+  expect shop.send("ann", "SHOW a") == "OK 1\na woken technician=ann parts=bat,screen -- phone"
+}
+
+test "a write-off needs an open job that holds all the parts, whatever is free" {
+  var shop = TestShop {}
+  shop.send_all("ann", ["DELIVER n1 2*screen fan"])
+  shop.start_with("screen")
+  expect shop.send("ann", "SCRAP s1 a 2*screen") == "ERR short"
+  expect shop.send("ann", "SCRAP s1 a screen fan") == "ERR short"
+  expect shop.send("ann", "SCRAP s1 zz screen") == "ERR no_such_job"
+  expect shop.send("ann", "STOCK") == "OK 2\nfan free=1 reserved=0\nscreen free=1 reserved=1"
+
+  expect shop.send("ann", "SCRAP s1 a screen") == "OK"
+  shop.send_all("ann", [each("DONE a", "CANCEL a")])
+  expect shop.send("ann", "SCRAP s2 a screen") == "ERR closed"
+}
+
+test "a scrapped part isn't owed again, or put back when its job is canceled" {
+  var shop = TestShop {}
+  shop.send_all("ann", ["ORDER po1 2*screen", "RECEIVE n1 po1 screen"])
+  shop.start_with("screen")
+  shop.send_all("ann", ["RELEASE a"])
+  expect shop.send("bob", "SCRAP s1 a screen") == "OK"
+  expect shop.send("ann", "SHOW a") == "OK 1\na ready -- phone"
+  expect shop.send("ann", "ORDERS") == "OK 1\npo1 owed=screen"
+  expect shop.send("ann", "CANCEL a") == "OK 0"
+  expect shop.send("ann", "STOCK") == "OK 1\nscreen free=0 reserved=0 ordered=1"
+}
+
+test "a parked job's parts can't be scrapped until it wakes, and then it keeps everything else" {
+  var shop = TestShop {}
+  shop.send_all("ann", ["DELIVER n1 2*screen"])
+  shop.start_with("2*screen")
+  shop.send_all("ann", ["SCRAP s1 a screen", "PARK a @cracked"])
+  sender = each("ann", "bob")
+  expect shop.send(sender, "SCRAP s1 a screen") == "ERR duplicate"
+  expect shop.send(sender, "SCRAP n1 a screen") == "ERR conflict"
+  expect shop.send(sender, "SCRAP s2 a 2*screen") == "ERR short"
+  expect shop.send(sender, "SCRAP s2 a screen") == "ERR parked"
+  expect shop.send(sender, "STOCK") == "OK 1\nscreen free=0 reserved=1"
+
+  expect shop.send(sender, "REPLY a cracked") == "OK 1\na woken technician=ann"
+  woken = shop.shop.job("a")
+  shop.now += 1m
+  expect shop.send(sender, "SCRAP s2 a screen") == "OK"
+  expect shop.shop.job("a") == woken
+  expect shop.send(sender, "STOCK") == "OK 1\nscreen free=0 reserved=0"
+}
+
 // ## Replies
 
 test "a job waits for its own customer's approval, and holds no parts meanwhile" {

@@ -96,7 +96,7 @@ pub fn Job.is_taken_by(self, technician: Technician) -> Bool {
   @status is :taken(hold) and hold.technician == technician
 }
 
-fn Job.check_open(self) {
+pub fn Job.check_open(self) {
   if not @is_open() { fail Rejection.closed }
 }
 

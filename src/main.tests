@@ -88,6 +88,7 @@ test "the first version's data opens, and whatever may be a repeat of its notes 
 
     expect send("desk", "DELIVER n2 fan") == conflict
     expect send("desk", "RECEIVE n1 po1 3*screen") == conflict  // That version had no RECEIVE.
+    expect send("desk", "SCRAP w1 t1 screen") == conflict       // Nor had it SCRAP.
     expect send("desk", "ADD t1 phone") == duplicate
     expect send("desk", "ADD t1 laptop") == conflict
     expect send("desk", "STOCK") == "OK 2\nbattery free=1 reserved=0\nscreen free=1 reserved=1"
@@ -409,6 +410,47 @@ test "whatever fails, an order and its receipt each count once, in full or not a
     power_loss()
     start([])
     expect send("later", "ORDERS\nSTOCK") == received
+  })
+}
+
+// ## Scrapping parts
+
+// Delivers the parts, and leaves job "a" on ann's bench with those that it needs.
+fn start_job(delivered: Str, needed: Str) {
+  send_as("ann", ["DELIVER n1 {delivered}", "ADD a phone", "TAKE a", "PARK a {needed}", "TAKE a"])
+}
+
+test "anyone may scrap a job's parts, and they're still gone after a power cut" {
+  with_server(() => {
+    start_job("6*screw", "4*screw")
+    expect send("stranger", "SCRAP s1 a screw SCREW") == "OK"
+    power_loss()
+    start([])
+    expect send("later", "SHOW a") == "OK 1\na taken technician=ann parts=2*screw -- phone"
+    expect send("later", "STOCK") == "OK 1\nscrew free=2 reserved=2"
+    expect send("later", "HELLO ann\nDONE a") == "OK\nOK"
+    expect send("later", "STOCK") == "OK 1\nscrew free=2 reserved=0"
+  })
+}
+
+test "a repeated write-off is told from other notes, even once its job is closed" {
+  with_server(() => {
+    start_job("5*clip", "5*clip")
+    expect send("ann", "SCRAP s1 a 2*clip") == "OK"
+    expect send("ann", "SCRAP s1 a 2*clip") == duplicate
+    expect send("ann", "SHOW a") == "OK 1\na taken technician=ann parts=3*clip -- phone"
+    expect send("ann", "DONE a") == "OK"
+    power_loss()
+    start([])
+    expect send("later", "SCRAP S1 a clip clip") == duplicate
+    for request in [
+      "SCRAP s1 a clip",
+      "SCRAP s1 zz 2*clip",
+      "SCRAP n1 a 5*clip",
+      "WITHDRAW s1 2*clip",
+    ] {
+      expect send("later", request) == conflict
+    }
   })
 }
 

@@ -32,6 +32,7 @@ pub type Command =
   | reply(ticket: Ticket, reply: Reply)
   | deliver(note: Note, order: OrderName?, parts: Parts)  // With an order, it's RECEIVE.
   | withdraw(note: Note, parts: Parts)
+  | scrap(note: Note, ticket: Ticket, parts: Parts)
   | order(name: OrderName, parts: Parts)
   | give_up(name: OrderName, part: Part?)
 
@@ -73,6 +74,11 @@ pub fn parse(line: [u8], caller: Technician?) -> Request {
     "WITHDRAW" => {
       (note, parts) = name_and_text(rest)
       :command(:withdraw(note, parse_parts(parts)))
+    }
+    "SCRAP" => {
+      (note, arguments) = name_and_text(rest)
+      (ticket, parts) = name_and_text(arguments)
+      :command(:scrap(note, ticket, parse_parts(parts)))
     }
     "ORDER" => {
       (name, parts) = name_and_text(rest)

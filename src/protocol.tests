@@ -19,6 +19,8 @@ test "a command with too few arguments is rejected" {
     "DROP",
     "RECEIVE n1",
     "RECEIVE n1 po1",
+    "SCRAP s1",
+    "SCRAP s1 t1",
   )
   expect parse_as_ann(line) fails :bad_arguments
 }

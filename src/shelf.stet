@@ -11,12 +11,19 @@ pub data Stock { on_hand: Units = 0, reserved: Units = 0 } where reserved <= on_
 
 pub data Reservation { part: Part, count: Units }
 
-pub type Movement = delivery(Parts) | withdrawal(Parts) | receipt(order: OrderName, parts: Parts)
+pub type Movement =
+  | delivery(Parts)
+  | withdrawal(Parts)
+  | receipt(order: OrderName, parts: Parts)
+  | write_off(ticket: Ticket, parts: Parts)
 
 // Parts that arrive, against an order or not.
 pub fn Movement.arrival(order: OrderName?, parts: Parts) -> Movement {
   if order is some(name) { :receipt(name, parts) } else { :delivery(parts) }
 }
+
+// The first version had no receipts or write-offs, so those can't be repeats of its notes.
+fn Movement.was_in_first_version(self) -> Bool { self is :delivery(_) | :withdrawal(_) }
 
 // When a note was recorded, and what it held. That's unknown for a note from the first version of
 // the saved data, which had only the time.
@@ -31,8 +38,8 @@ pub type Shelf {
   pub readonly stock: store.Table<Part, Stock> = store.Table(),
   pub readonly reservations: store.Table<(Ticket, Part), Reservation> = store.Table(),
 
-  // Every delivery and withdrawal, so that one that's sent again isn't counted twice, and another
-  // under the same reference isn't taken for it.
+  // Every delivery, withdrawal and write-off, so that one that's sent again isn't counted twice,
+  // and another under the same reference isn't taken for it.
   notes: store.Table<Note, Entry> = store.Table(),
 }
 
@@ -149,15 +156,13 @@ pub spec fn Shelf.is_repeat(self, note: Note, movement: Movement) -> Bool {
   }
 }
 
-fn Shelf.record_note(edit self, note: Note, movement: Movement, now: Moment) {
+pub fn Shelf.record_note(edit self, note: Note, movement: Movement, now: Moment) {
   claim (fails :duplicate) == (old self).is_repeat(note, movement)
   claim (fails :conflict) == (old self).is_conflict(note, movement)
 
   if @notes.get(note) is some(entry) {
     if entry.movement is some(first) and first != movement { fail Rejection.conflict }
-
-    // The first version had no orders, so a receipt can't be a repeat of one of its notes.
-    if entry.movement is none and movement is :receipt(_, _) { fail Rejection.conflict }
+    if entry.movement is none and not movement.was_in_first_version() { fail Rejection.conflict }
     fail Rejection.duplicate
   }
 
@@ -325,6 +330,14 @@ pub fn Shelf.put_back_all(edit self, ticket: Ticket) -> List<Part> {
   parts
 }
 
+// Some of a job's parts leave the shop, and are never free on the way.
+pub fn Shelf.write_off(edit self, ticket: Ticket, parts: Parts) {
+  for part, count in parts {
+    if count > @count_reserved(ticket, part) { fail Rejection.short }
+    @remove_reserved(ticket, part, count)
+  }
+}
+
 // A job's parts leave the shop in its device.
 pub fn Shelf.use_up(edit self, ticket: Ticket) {
   claim if (old self).is_sound() { @is_sound() }
@@ -348,9 +361,12 @@ pub fn Shelf.use_up(edit self, ticket: Ticket) {
   for done, Reservation { part, .. } in reservations {
     invariant every i in 0..done { @count_reserved(ticket, reservations[i].part) == 0 }
 
-    count = @count_reserved(ticket, part)
-    @set_reserved(ticket, part, 0)
-    stock = @stock_of(part)
-    @stock.put(part, Stock { ..stock, on_hand: stock.on_hand - count })
+    @remove_reserved(ticket, part, @count_reserved(ticket, part))
   }
+}
+
+fn Shelf.remove_reserved(edit self, ticket: Ticket, part: Part, count: Units) {
+  @set_reserved(ticket, part, @count_reserved(ticket, part) - count)
+  stock = @stock_of(part)
+  @stock.put(part, Stock { ..stock, on_hand: stock.on_hand - count })
 }

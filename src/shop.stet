@@ -507,6 +507,20 @@ pub fn Shop.withdraw(edit self, note: Note, parts: Parts, now: Moment) {
   @shelf.withdraw(note, parts, now)
 }
 
+pub fn Shop.scrap(edit self, note: Note, ticket: Ticket, parts: Parts, now: Moment) {
+  claim if succeeds { @may_follow(old self, now) }
+
+  // This comes first, so that a repeat is called one whatever has since happened to its job.
+  @shelf.record_note(note, :write_off(ticket, parts), now)
+  job = @job(ticket)
+  job.check_open()
+  @shelf.write_off(ticket, parts)
+
+  // A parked job loses parts only by CANCEL or RETURN (NOTES.md, rule 10). This comes last, so that
+  // it refuses only what would break that rule.
+  if job.status is :parked(_, _) { fail Rejection.parked }
+}
+
 // ## Orders
 
 pub spec fn Shop.keeps_jobs_and_parts(self, was: Shop) -> Bool {
