@@ -76,7 +76,13 @@ fn ModelJob.is_open(self) -> Bool { not (@status is "done" | "canceled") }
 // Tickets count down, so that sorting by ticket can't pass for sorting by age.
 fn ticket(position: Int) -> Text { "t{999 - position}" }
 
-data ModelNote { reference: Int, verb: Text, order: Int? = none, units: List<Text> }
+data ModelNote {
+  reference: Int,
+  verb: Text,
+  order: Int? = none,  // for RECEIVE
+  job: Int? = none,    // for SCRAP
+  units: List<Text>,
+}
 
 data ModelOrder { ordered: List<Text>, owed: List<Text> }
 
@@ -228,6 +234,7 @@ fn Model.reuse_error(self, step: Step) -> Text? {
       first = try @notes.first_where(it => it.reference == note.reference)
       first.verb == note.verb
         and first.order == note.order
+        and first.job == note.job
         and first.units.sorted() == note.units.sorted()
     }
     :order(i, units) => (try @orders.get(i)).ordered.sorted() == units.sorted()
@@ -274,6 +281,13 @@ fn Model.apply(edit self, step: Step) -> Bool {
     :reply(i, name) => {
       if not @jobs[i].is_open() { return false }
       @jobs[i].said.push(name)
+    }
+    :note(note) if note.job is some(i) => {
+      if i >= @jobs.size or @jobs[i].status is not ("ready" | "taken" | "woken") { return false }
+      var kept = copy @jobs[i].parts
+      if not take_units(edit kept, note.units).is_empty() { return false }
+      @jobs[i].parts = kept
+      @notes.push(note)
     }
     :note(note) => {
       if note.order is some(i) {
@@ -323,29 +337,45 @@ fn random_units(edit rng: random.Rng, most: Int) -> List<Text> {
 // The same note in another order, or one that differs from it just a little.
 fn random_echo(edit rng: random.Rng, take note: ModelNote) -> ModelNote {
   rng.shuffle(edit note.units)
-  match rng.below(8) {
+  match rng.below(9) {
     0 => {
       note.verb = if note.verb == "DELIVER" { "WITHDRAW" } else { "DELIVER" }
       note.order = none
+      note.job = none
     }
     1 => note.units.push(pick(edit rng, part_names))
     2 => note.units[0] = pick(edit rng, part_names)
     3 if note.units.size > 1 => _ = note.units.pop()
-    4 => note = ModelNote { ..note, verb: "RECEIVE", order: rng.below(3) }
+    4 => note = ModelNote { ..note, verb: "RECEIVE", order: rng.below(3), job: none }
+    5 => note = ModelNote { ..note, verb: "SCRAP", order: none, job: rng.below(3) }
     else => {}
   }
 
   note
 }
 
+fn Model.holders(self) -> List<Int> {
+  List.filled_by(@jobs.size, i => i).filter(i => not @jobs[i].parts.is_empty())
+}
+
 // A RETURN of a part that some job holds. Usually that's a parked job, and its technician sends it.
 fn random_return(edit rng: random.Rng, model: Model, anyone: Str) -> Step? {
-  holders = List.filled_by(model.jobs.size, i => i).filter(i => not model.jobs[i].parts.is_empty())
+  holders = model.holders()
   parked = holders.filter(i => model.jobs[i].status == "parked")
   candidates = if rng.below(3) == 0 { holders } else { parked }
   i = try rng.choice(candidates)
   name = if rng.below(4) == 0 { anyone } else { model.jobs[i].technician[..] }
   :put_back(name, i, pick(edit rng, model.jobs[i].parts))
+}
+
+// Usually this names a job that holds parts, and some of those parts, though maybe too many.
+fn random_scrap(edit rng: random.Rng, model: Model) -> Step {
+  any_job = rng.below(model.jobs.size + 1)
+  i = if rng.below(6) == 0 { any_job } else { rng.choice(model.holders()) else any_job }
+  held = model.jobs.get(i)?.parts else []
+  names = if held.is_empty() or rng.below(6) == 0 { part_names } else { held }
+  units = List.filled_by(1 + rng.below(2), _ => pick(edit rng, names))
+  :note(ModelNote { reference: model.notes.size, verb: "SCRAP", job: i, units })
 }
 
 // Usually this is about one of the latest orders, and sometimes about one that hasn't been placed.
@@ -370,7 +400,7 @@ fn random_step(edit rng: random.Rng, model: Model) -> Step {
   own = model.jobs.find_where(job => job.status == "taken" and job.technician == name)
   i = if rng.below(8) == 0 { any_job } else { own else any_job }
   reference = model.notes.size
-  match rng.below(55) {
+  match rng.below(58) {
     0..=3 => :add(model.jobs.size, pick(edit rng, descriptions))
     4..=11 => :take_next(name)
     12 => :release(name, i)
@@ -389,6 +419,7 @@ fn random_step(edit rng: random.Rng, model: Model) -> Step {
     36..=38 => random_return(edit rng, model, name) else :take_next(name)
     39..=42 => :park(name, i, :part(pick(edit rng, part_names), 1))
     43..=51 => random_order_step(edit rng, model)
+    52..=54 => random_scrap(edit rng, model)
     else => :take_chosen(name, any_job)
   }
 }
@@ -405,8 +436,8 @@ fn send_step(edit shop: TestShop, step: Step) -> Text {
     :cancel(i) => shop.send("desk", "CANCEL {ticket(i)}")
     :reply(i, name) => shop.send("desk", "REPLY {ticket(i)} {name}")
     :note(note) => {
-      order = note.order.map(i => order_name(i)) else ""
-      shop.send("desk", "{note.verb} n{note.reference} {order} {note.units.join(" ")}")
+      subject = note.order.map(i => order_name(i)) else note.job.map(i => ticket(i)) else ""
+      shop.send("desk", "{note.verb} n{note.reference} {subject} {note.units.join(" ")}")
     }
     :order(i, units) => shop.send("desk", "ORDER {order_name(i)} {units.join(" ")}")
     :give_up(i, part) => shop.send("desk", "DROP {order_name(i)} {part else ""}")
@@ -473,7 +504,7 @@ fn expect_same_shopping(edit shop: TestShop, model: Model) {
 test "the shop agrees with a plain model" (seed: u64) {
   set_time_limit(120s)
   var rng = random.new(seed), shop = TestShop {}, model = Model {}
-  for number in 0..180 {
+  for number in 0..195 {
     shop.now += [0s, 0s, 0s, 5m, keep, 1h][rng.below(6)]
     model.now = shop.now
 
