@@ -115,6 +115,26 @@ test "the second version's data opens, and takes orders" {
   })
 }
 
+// The last version that had no SCRAP wrote this, with those notes and `RECEIVE n2 po1 fan`.
+const third_version_data = embed "third_version_data/"
+
+test "the third version's data opens, and its jobs' parts can be scrapped" {
+  scenarios.run(main, autostart: false, () => {
+    for (name, bytes) in third_version_data { write_file("data/{name}", bytes) }
+    restart_with([])
+    expect send("stores", "SCRAP s1 t1 fan") == "OK"
+    power_loss()
+    restart_with([])
+
+    expect send("desk", "SCRAP s1 t1 fan") == duplicate
+    expect send("desk", "RECEIVE n2 po1 fan") == duplicate
+    expect send("desk", "SCRAP w1 t1 screen") == conflict
+    expect send("desk", "JOBS") == "OK 1\nt1 woken technician=ann parts=screen -- phone"
+    expect send("desk", "STOCK")
+      == "OK 2\nfan free=0 reserved=0 ordered=1\nscreen free=1 reserved=1"
+  })
+}
+
 test "when two desks use the same ticket at once, only one succeeds" {
   with_server(() => {
     replies = simulate(only: [], () => tasks.map_index(2, i => send("desk-{i}", "ADD t1 phone")))
@@ -250,6 +270,7 @@ const session: List<Text> = [
   "RETURN t1 2*screw",
   "REPLY t2 approved",
   "RELEASE t1",
+  "SCRAP s1 t1 screw",
   "CANCEL t2",
   "TAKE",
   "PARK t1 a",
@@ -451,6 +472,42 @@ test "a repeated write-off is told from other notes, even once its job is closed
     ] {
       expect send("later", request) == conflict
     }
+  })
+}
+
+test "a part that's scrapped as it's returned or its job is canceled goes just one way" {
+  rival = each("RETURN a screen", "CANCEL a")
+  with_server(() => {
+    start_job("screen", "screen")
+    send_as("bob", ["ADD b phone", "TAKE b", "PARK b screen"])
+    requests = [("desk", "SCRAP s1 a screen"), ("stores", "SCRAP s2 a screen"), ("ann", rival)]
+    replies =
+      simulate(only: [], () => tasks.map(requests, ((name, request)) => send(name, request)))
+
+    scrapped = replies.count(reply => reply == "OK")
+    passed_on = replies.count(reply => reply == "OK 1\nb woken technician=bob")
+    expect scrapped + passed_on == 1
+    expect send("desk", "STOCK") == "OK 1\nscreen free=0 reserved={passed_on}"
+  })
+}
+
+test "whatever fails, a write-off that's sent from two desks at once counts once" {
+  with_server(() => {
+    start_job("5*clip 2*fan", "5*clip & 2*fan")
+    request = "SCRAP s1 a 2*clip fan"
+    replies = simulate(() => tasks.map_index(2, i => send("desk-{i}", request)))
+    power_loss()
+    start([])
+
+    before = "OK 2\nclip free=0 reserved=5\nfan free=0 reserved=2"
+    after = "OK 2\nclip free=0 reserved=3\nfan free=0 reserved=1"
+    seen = send("reader", "STOCK")
+    expect replies.count(reply => reply == "OK") <= 1
+    expect seen == after
+      or (seen == before and not replies.has("OK") and not replies.has(duplicate))
+
+    expect send("retry", request) == if seen == after { duplicate } else { "OK" }
+    expect send("retry", "STOCK") == after
   })
 }
 
