@@ -13,10 +13,10 @@ CONDITIONS = [f"screen & {CHOICES} & glue"] * 5_000 + [f"{2**i}*screen" for i in
 
 # Every command but ADVISE and SHOPPING, in an order in which all are accepted.
 REQUESTS = [
-    "HELLO bob", "ADD new phone", "REPLY new approved", "TAKE", "PARK new lens & @approved",
-    "DELIVER n1 2*lens", "WITHDRAW w1 lens", "WAIT", "RETURN new lens", "RELEASE new", "TAKE new",
-    "DONE new", "CANCEL t2", "STOCK", "JOBS", "SHOW t1", "ORDER po1 2*lens", "RECEIVE n2 po1 lens",
-    "ORDERS", "DROP po1", "JOBS unanswered",
+    "HELLO bob", "ADD new phone", "REPLY new approved", "TAKE", "PARK new 2*lens & @approved",
+    "DELIVER n1 3*lens", "WITHDRAW w1 lens", "WAIT", "RETURN new lens", "RELEASE new", "TAKE new",
+    "SCRAP s1 new lens", "DONE new", "CANCEL t2", "STOCK", "JOBS", "SHOW t1", "ORDER po1 2*lens",
+    "RECEIVE n2 po1 lens", "ORDERS", "DROP po1", "JOBS unanswered",
 ]
 
 with server():

@@ -1,6 +1,7 @@
 #!/usr/bin/env python3
 """Sends the built server the longest note that fits on a line, and a RETURN from a parked job that
 wakes a full shop. Each of those jobs has a 64-way condition that names as many replies as it can.
+It then scraps as many parts as one request can.
 """
 import string
 from concurrent.futures import ThreadPoolExecutor
@@ -15,6 +16,9 @@ CONDITION = " & ".join(["screen", *CHOICES, *(f"@{reply}" for reply in REPLIES[1
 SYMBOLS = string.ascii_lowercase + string.digits + "-"
 PARTS = [a + b for a in SYMBOLS for b in SYMBOLS]
 NOTE = PARTS[: (4_096 - len("DELIVER long")) // 3]
+
+# A job can be parked while it holds 99 kinds of part, and may then wake with 16 more.
+HELD = [f"10000*{part}" for part in PARTS[:115]]
 
 
 def park_jobs(first):
@@ -44,3 +48,14 @@ with server():
     with timed("reuse the longest note's reference"):
         ann.expect_error("DELIVER long " + " ".join(reversed(NOTE)), "duplicate")
         ann.expect_error("DELIVER long " + " ".join(NOTE[:-1] + PARTS[-1:]), "conflict")
+
+    ann.ask("DELIVER n2 " + " ".join(HELD))
+    for items in [HELD[at : at + 11] for at in range(0, 99, 11)] + [HELD[99:]]:
+        ann.ask("PARK holder " + " & ".join(items), "TAKE holder")
+
+    with timed("the longest SCRAP, which is refused, and the largest that isn't"):
+        ann.expect_error("SCRAP s holder " + " ".join(NOTE[:-1]), "short")
+        ann.ask("SCRAP s holder " + " ".join(HELD))
+
+    ann.expect_error("SCRAP s holder " + " ".join(reversed(HELD)), "duplicate")
+    assert " parts=" not in ann.ask("SHOW holder")[0]
