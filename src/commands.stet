@@ -27,7 +27,7 @@ pub fn run(edit shop: Shop, command: Command, times: Times) -> Text {
   // A reply stops counting when its job wakes from a condition that names it, and only then.
   claim if succeeds { uses_up_just_named_replies(shop, old shop, command, times) }
 
-  // Parts arrive only by DELIVER or RECEIVE, and leave only by WITHDRAW or DONE.
+  // Parts arrive only by DELIVER or RECEIVE, and leave only by WITHDRAW, SCRAP or DONE.
   claim if succeeds and (old shop).shelf.is_sound() {
     every part: Part {
       shop.shelf.on_hand(part) == (old shop).shelf.on_hand(part) + arrivals(command, old shop, part)
@@ -42,6 +42,14 @@ pub fn run(edit shop: Shop, command: Command, times: Times) -> Text {
   // A parked job loses parts only if it's canceled, or if the technician who parked it returns
   // them.
   claim if succeeds { spares_parked_jobs_parts(shop, old shop, command) }
+
+  // A job that's ready or woken loses parts only if it's canceled, or if they're scrapped.
+  claim if succeeds { spares_queued_jobs_parts(shop, old shop, command) }
+
+  // Scrapped parts are gone. None becomes free or goes to another job, and no job or order changes.
+  claim if succeeds and command is :scrap(_, ticket, parts) {
+    shop.has_scrapped(old shop, ticket, parts)
+  }
 
   // A note is never counted twice. It's recorded just as it was sent, and stays that way.
   claim if succeeds {

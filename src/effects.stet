@@ -10,7 +10,7 @@ spec fn sends_reply(command: Command, ticket: Ticket, reply: Reply) -> Bool {
 spec fn arrivals(command: Command, was: Shop, part: Part) -> Int {
   match command {
     :deliver(_, _, parts) => parts.get(part) else 0
-    :withdraw(_, parts) => -(parts.get(part) else 0)
+    :withdraw(_, parts) | :scrap(_, _, parts) => -(parts.get(part) else 0)
     :complete(_, ticket) => -was.shelf.count_reserved(ticket, part)
     else => 0
   }
@@ -32,6 +32,7 @@ spec fn sent_note(command: Command) -> (Note, Movement)? {
     :deliver(note, none, parts) => (note, :delivery(parts))
     :deliver(note, some(order), parts) => (note, :receipt(order, parts))
     :withdraw(note, parts) => (note, :withdrawal(parts))
+    :scrap(note, ticket, parts) => (note, :write_off(ticket, parts))
     else => none
   }
 }
@@ -145,6 +146,16 @@ spec fn spares_parked_jobs_parts(shop: Shop, was: Shop, command: Command) -> Boo
   }
 }
 
+spec fn spares_queued_jobs_parts(shop: Shop, was: Shop, command: Command) -> Bool {
+  opaque
+  every ticket: Ticket, part: Part {
+    loss = was.shelf.count_reserved(ticket, part) - shop.shelf.count_reserved(ticket, part)
+    if was.jobs.row(ticket)?.status is some(:ready | :woken(_)) and loss > 0 {
+      command is :cancel(it) | :scrap(_, it, _) and it == ticket
+    }
+  }
+}
+
 // The search for these is too long if it covers every command at once, so `run` first proves this
 // for each command that can wake a job.
 spec fn treats_jobs_rightly(shop: Shop, was: Shop, command: Command, times: Times) -> Bool {
@@ -152,4 +163,5 @@ spec fn treats_jobs_rightly(shop: Shop, was: Shop, command: Command, times: Time
     and gives_just_its_reply(shop, was, command)
     and uses_up_just_named_replies(shop, was, command, times)
     and spares_parked_jobs_parts(shop, was, command)
+    and spares_queued_jobs_parts(shop, was, command)
 }

@@ -31,7 +31,7 @@ spec fn Shop.strands_no_parts(self) -> Bool {
 }
 
 // A job gains parts only as it wakes. It loses them only as it's closed, or while it's on a bench
-// or parked. `commands.run` claims who may make a parked job lose them.
+// or parked, or as they leave the shop. `commands.run` claims which commands may make it lose them.
 spec fn Shop.keeps_reservations(self, was: Shop) -> Bool {
   every ticket: Ticket, part: Part {
     gain = @shelf.count_reserved(ticket, part) - was.shelf.count_reserved(ticket, part)
@@ -41,6 +41,9 @@ spec fn Shop.keeps_reservations(self, was: Shop) -> Bool {
       (some(:taken(before)), some(:taken(after))) => gain < 0 and after == before
       (some(:parked(_, _)), some(:parked(_, _))) =>
         gain < 0 and identical(@jobs.row(ticket), was.jobs.row(ticket))
+      (some(:ready), some(:ready)) | (some(:woken(_)), some(:woken(_))) => gain < 0
+        and @shelf.on_hand(part) == was.shelf.on_hand(part) + gain
+        and identical(@jobs.row(ticket), was.jobs.row(ticket))
       (_, some(:done | :canceled)) => gain < 0
       else => false
     }

@@ -123,7 +123,7 @@ pub spec fn Shelf.adds_note(self, was: Shelf, note: Note, movement: Movement) ->
     and @notes.differs_only_at(was.notes, note)
 }
 
-// Whether they're the same command, with the same order if any, and the same total of each part.
+// Whether they're the same command, with the same order or ticket, and the same total of each part.
 spec fn Movement.is_same_as(self, other: Movement) -> Bool {
   match (self, other) {
     (:delivery(these), :delivery(those))
@@ -132,17 +132,20 @@ spec fn Movement.is_same_as(self, other: Movement) -> Bool {
       }
     (:receipt(one, these), :receipt(another, those)) => one == another
       and every part: Part { these.get(part) == those.get(part) }
+    (:write_off(one, these), :write_off(another, those)) => one == another
+      and every part: Part { these.get(part) == those.get(part) }
     else => false
   }
 }
 
-// Whether the note is known to have held something else. The first version had no receipts.
+// Whether the note is known to have held something else. The first version had no receipts or
+// write-offs.
 pub spec fn Shelf.is_conflict(self, note: Note, movement: Movement) -> Bool {
   entry = @notes.row(note) else return false
   if entry.movement is some(first) {
     not first.is_same_as(movement)
   } else {
-    movement is :receipt(_, _)
+    movement is :receipt(_, _) | :write_off(_, _)
   }
 }
 
@@ -152,7 +155,7 @@ pub spec fn Shelf.is_repeat(self, note: Note, movement: Movement) -> Bool {
   if entry.movement is some(first) {
     first.is_same_as(movement)
   } else {
-    movement is not :receipt(_, _)
+    movement is not (:receipt(_, _) | :write_off(_, _))
   }
 }
 
@@ -330,9 +333,35 @@ pub fn Shelf.put_back_all(edit self, ticket: Ticket) -> List<Part> {
   parts
 }
 
-// Some of a job's parts leave the shop, and are never free on the way.
+// Whether the only change to the parts is that this many of each have left this job and the shop.
+pub spec fn Shelf.has_written_off(
+  self,
+  was: Shelf,
+  ticket: Ticket,
+  count: pure fn(Part) -> Int,
+) -> Bool {
+  @keeps_others(was, ticket) and every part: Part {
+    @on_hand(part) == was.on_hand(part) - count(part)
+      and @free(part) == was.free(part)
+      and @count_reserved(ticket, part) == was.count_reserved(ticket, part) - count(part)
+  }
+}
+
+// Some of a job's parts leave the shop, and none becomes free.
 pub fn Shelf.write_off(edit self, ticket: Ticket, parts: Parts) {
+  claim succeeds == every part, count in parts { count <= (old self).count_reserved(ticket, part) }
+  claim if (old self).is_sound() { @is_sound() }
+  claim if succeeds {
+    @has_written_off(old self, ticket, part => parts.get(part) else 0)
+  }
+
   for part, count in parts {
+    invariant @has_written_off(old self, ticket, it => if _rest.has(it) {
+      0
+    } else {
+      parts.get(it) else 0
+    })
+
     if count > @count_reserved(ticket, part) { fail Rejection.short }
     @remove_reserved(ticket, part, count)
   }

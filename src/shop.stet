@@ -507,8 +507,35 @@ pub fn Shop.withdraw(edit self, note: Note, parts: Parts, now: Moment) {
   @shelf.withdraw(note, parts, now)
 }
 
+// Whether those parts have left that job and the shop. Every job, order and other part is as it
+// was.
+pub spec fn Shop.has_scrapped(self, was: Shop, ticket: Ticket, parts: Parts) -> Bool {
+  identical(@jobs, was.jobs)
+    and identical(@book, was.book)
+    and @shelf.has_written_off(was.shelf, ticket, part => parts.get(part) else 0)
+}
+
 pub fn Shop.scrap(edit self, note: Note, ticket: Ticket, parts: Parts, now: Moment) {
   claim if succeeds { @may_follow(old self, now) }
+  claim if succeeds { @has_scrapped(old self, ticket, parts) }
+  claim if succeeds {
+    @shelf.adds_note(old @shelf, note, :write_off(ticket, parts))
+  }
+
+  claim (fails :duplicate) == (old @shelf).is_repeat(note, :write_off(ticket, parts))
+  claim (fails :conflict) == (old @shelf).is_conflict(note, :write_off(ticket, parts))
+
+  // Under a new reference, it's refused for just these reasons, in this order.
+  claim if not (old @shelf).has_note(note) {
+    has_enough = every part, count in parts { count <= (old @shelf).count_reserved(ticket, part) }
+    match (old @jobs).row(ticket)?.status {
+      none => fails :no_such_job
+      some(:done | :canceled) => fails :closed
+      some(_) if not has_enough => fails :short
+      some(:parked(_, _)) => fails :parked
+      some(:ready | :taken(_) | :woken(_)) => succeeds
+    }
+  }
 
   // This comes first, so that a repeat is called one whatever has since happened to its job.
   @shelf.record_note(note, :write_off(ticket, parts), now)
