@@ -125,7 +125,6 @@ proof fn only_hopeful_ways_are_met(
     (i, j) => i is none and j is none
   }
 
-  prove every part: Part { used(taken, part) >= 0 }
   prove every way in ways {
     way.is_covered(replies, part => shop.left(arrivals, taken, part))
       == ((every reply in way.replies { replies.has(reply) })

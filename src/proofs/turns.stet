@@ -15,6 +15,7 @@ proof fn takes_turn(shop: Shop, arrivals: Arrivals, ticket: Ticket, job: Job) {
     if shop.turn(arrivals, job) is some(way) { earlier + [way] } else { earlier },
   )
 
+  // No other job has its number, so that turn is this job's.
   prove shop.numbered(job.number) == ticket
 }
 
