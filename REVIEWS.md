@@ -64,3 +64,54 @@ Each of these was seen, and could hurt a user. All but the last follow from READ
 - All three earlier versions' data, a second server on the same folder or a link to it, each data file
   damaged or removed, and the folder replaced while in use.
 - Full memory. `ADD`, `DELIVER` and `SCRAP` got `ERR not_saved`, jobs could still be closed, and it restarted.
+
+## 2027-01-08, second review, at 3d4e619
+This looked where the review above didn't, and found no new bug. The code hasn't changed since, so that
+review's bug and its eight questions still stand.
+
+### For the owner to decide
+Each of these was seen, and could hurt a user. To park a job, `ADD`, `TAKE` and `PARK` it.
+1. **When memory is nearly full, a large request loses its connection and gets no reply.** README.md says
+   that `DELIVER` then gets `ERR not_saved`. It isn't counted as a bug, since it's how the server library
+   holds off a request that needs too much memory, and nothing was lost.
+   - With `STET_MEMORY=128M`, deliver 10,000 each of bat-a, glue, screw and lens, and park 1,000 jobs on
+     `screen & (bat-a | bat-b) & (glue | tape) & (4*screw | 6*clip) & (lens | cover)`. `ADD` and `CANCEL`
+     jobs with 400-byte descriptions until one gets `ERR not_saved`, at about 119,000.
+   - `DELIVER e 1000*screen` then has its connection reset, again when it's repeated, and the log has
+     `task stopped: Memory`. Nothing is changed, and `DELIVER e 200*screen` is accepted.
+   - The same happened to a `CANCEL` that would have woken 749 jobs, and with 96M and 10,000 such jobs,
+     to every `SHOPPING` and `ADVISE`. With 512M and up to 5,000 such jobs, all were answered.
+2. **Ordering the shopping list a page at a time can leave a job with nothing on order.** Park 99 jobs on
+   a0 to a98, x on `bat-b | bat-a` and y on `bat-a`. The first page ends with bat-a, and the second has
+   bat-b. Order just the first page, and `SHOPPING bat-a` gets `OK 0`, as if that were all. Once the order
+   has come, y is still parked. Only the first page, asked for again, shows that a second bat-a is needed.
+3. **The list can buy a part that no job will take.** Park a on `(lcd & glass) | assembly`, b on `lcd` and
+   c on `glass`. The list has an assembly, 2 glass and 2 lcd. When that's delivered, all three wake and the
+   assembly stays free. That's what its ticket's three steps give.
+4. **One job can make the list buy again for many that are already covered.** With 50 bat-b free and 50
+   jobs on `screen & (bat-a | bat-b)`, the list has just the screens. Park one more on `bat-a`, and it
+   asks for 51 bat-a. That also follows from the three steps.
+5. **`CANCEL` gives away the parts of a job that's on a bench, even if they've been fitted.** Ann has
+   taken a, which holds the only screen, and bob's job b is parked on `screen`. `CANCEL a` from the desk
+   wakes b. Ann isn't told until her `DONE a` gets `ERR closed`, and by then b has the screen.
+6. **Easy slips are accepted, since any name may be a part.** After `REPLY c approved`, `PARK c approved`
+   without the `@` leaves c parked. `JOBS unanswered` doesn't list it, and `SHOPPING` says to buy one
+   `approved`. `DELIVER n1 2 screen` stocks one screen and a part called `2`. `DELIVER screen fan`, with no
+   note, stocks just the fan.
+
+### What else was tried
+- The three earlier versions, built from the history, wrote random shops, which were then upgraded in one
+  step or several, after a kill or a clean stop. Over 12 shops and about 96,000 steps, every page of `JOBS`,
+  `STOCK`, `ORDERS` and `SHOPPING`, and `ADVISE`, read the same afterwards, and `JOBS unanswered` agreed with
+  a separate check. Each old version refused the new data, and left it usable.
+- 30 technicians on `WAIT`, with a 1 s lease and a 20 ms keep, through 3,000 jobs and six kills or stops.
+  Every job was finished, none twice, and no screen was left over.
+- Up to 3,000 terminals on `WAIT`. Each got a different job, at 8 ms a job with that many. When the server
+  was full of connections, a newcomer got in once others were idle, and a `WAIT` wasn't dropped.
+- `ADVISE` on eight full shops, most with several parts competing to be bought. The slowest took 12 s.
+  Stopping the server during a long `SHOPPING` took 3.5 s, and eight abandoned ones didn't hold up `ADVISE`.
+- A disk that refuses writes, by a limit on file size. Changes got `ERR not_saved` and woke nothing, and the
+  server carried on once the limit was lifted. After a kill, it had just the confirmed deliveries.
+- The limits of 100 replies, 100 kinds of part on a job and a billion of a part, half-closed connections,
+  odd counts and spaces in conditions, and odd values of `--lease` and `--keep`.
+- Not tried: setting the machine's clock back or forward under the built server.
