@@ -511,6 +511,41 @@ test "whatever fails, a write-off that's sent from two desks at once counts once
   })
 }
 
+// ## Canceling jobs
+
+test "only its technician can cancel a job that's on a bench with parts, even after a restart" {
+  with_server(() => {
+    start_job("screen bat", "screen & bat")
+    send_as("bob", ["ADD b phone", "TAKE b", "PARK b screen"])
+    for name in ["desk", "bob"] { expect send(name, "CANCEL a").starts_with("ERR held ") }
+    power_loss()
+    start([])
+    expect send("later", "CANCEL a").starts_with("ERR held ")
+    expect send("later", "HELLO bob\nCANCEL a").starts_with("OK\nERR held ")
+    expect send("later", "SHOW a") == "OK 1\na taken technician=ann parts=bat,screen -- phone"
+
+    expect send("later", "HELLO ann\nSCRAP s1 a screen\nCANCEL a") == "OK\nOK\nOK 0"
+    expect send("later", "SHOW b").starts_with("OK 1\nb parked ")
+    expect send("later", "STOCK") == "OK 2\nbat free=1 reserved=0\nscreen free=0 reserved=0"
+  })
+}
+
+test "anyone can cancel a job that holds no parts, has only woken or is past its lease" {
+  with_server(() => {
+    send_as("ann", ["ADD c phone", "TAKE c"])
+    expect send("desk", "CANCEL c") == "OK 0"
+
+    send_as("ann", ["DELIVER n1 screen", "ADD a phone", "TAKE a", "PARK a screen"])
+    send_as("bob", ["ADD b phone", "TAKE b", "PARK b screen"])
+    expect send("desk", "CANCEL a") == "OK 1\nb woken technician=bob"
+
+    send_as("bob", ["TAKE b"])
+    move_clock(4h)
+    expect send("desk", "CANCEL b") == "OK 0"
+    expect send("desk", "STOCK") == "OK 1\nscreen free=1 reserved=0"
+  })
+}
+
 // ## Waiting for a job
 
 test "a woken job is delivered to the technician who parked it" {
