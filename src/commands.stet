@@ -39,6 +39,10 @@ pub fn run(edit shop: Shop, command: Command, times: Times) -> Text {
     shop.has_returned(old shop, ticket, parts, times)
   }
 
+  // Within its lease, a job that holds parts stays on its bench unless its technician says
+  // otherwise. Any part that someone else takes from it leaves the shop, so nobody else gets it.
+  claim if succeeds { spares_taken_jobs_parts(shop, old shop, command, times.now) }
+
   // A parked job loses parts only if it's canceled, or if the technician who parked it returns
   // them.
   claim if succeeds { spares_parked_jobs_parts(shop, old shop, command) }
@@ -143,7 +147,7 @@ pub fn run(edit shop: Shop, command: Command, times: Times) -> Text {
       shop.complete(ticket, technician, times.now)
       "OK"
     }
-    :cancel(ticket) => {
+    :cancel(_, ticket) => {
       woken = shop.cancel(ticket, times)
       prove treats_jobs_rightly(shop, old shop, command, times)
       list_woken(shop, woken)

@@ -2,6 +2,16 @@
 // say what any change may do, and these say that it's what was asked for. Only proofs use this.
 part of commands
 
+// Who sent the command, if it says.
+spec fn sender_of(command: Command) -> Technician? {
+  match command {
+    :take_job(technician, _) | :release(technician, _) | :complete(technician, _) => technician
+    :park(technician, _, _) | :put_back(technician, _, _) => technician
+    :cancel(sender, _) => sender
+    else => none
+  }
+}
+
 spec fn sends_reply(command: Command, ticket: Ticket, reply: Reply) -> Bool {
   command is :reply(to, sent) and to == ticket and sent == reply
 }
@@ -66,7 +76,7 @@ spec fn new_status(command: Command, was: Shop, ticket: Ticket, times: Times) ->
     :release(_, it) if it == ticket => :ready
     :park(technician, it, condition) if it == ticket => :parked(technician, condition)
     :complete(_, it) if it == ticket => :done
-    :cancel(it) if it == ticket => :canceled
+    :cancel(_, it) if it == ticket => :canceled
     else => none
   }
 }
@@ -132,13 +142,28 @@ spec fn uses_up_just_named_replies(shop: Shop, was: Shop, command: Command, time
   }
 }
 
+spec fn spares_taken_jobs_parts(shop: Shop, was: Shop, command: Command, now: Moment) -> Bool {
+  opaque
+  every ticket: Ticket, part: Part {
+    held = was.shelf.count_reserved(ticket, part)
+    loss = held - shop.shelf.count_reserved(ticket, part)
+    if was.jobs.row(ticket)?.status is some(:taken(hold))
+        and now < hold.until
+        and held > 0
+        and sender_of(command) != hold.technician {
+      identical(shop.jobs.row(ticket)?.status, was.jobs.row(ticket)?.status)
+        and (loss == 0 or shop.shelf.on_hand(part) == was.shelf.on_hand(part) - loss)
+    }
+  }
+}
+
 spec fn spares_parked_jobs_parts(shop: Shop, was: Shop, command: Command) -> Bool {
   opaque
   every ticket: Ticket, owner: Technician, part: Part {
     loss = was.shelf.count_reserved(ticket, part) - shop.shelf.count_reserved(ticket, part)
     if was.is_parked_by(ticket, owner) and loss > 0 {
       match command {
-        :cancel(canceled) => canceled == ticket
+        :cancel(_, canceled) => canceled == ticket
         :put_back(sender, _, _) => sender == owner and loss <= count_returned(command, ticket, part)
         else => false
       }
@@ -151,7 +176,7 @@ spec fn spares_queued_jobs_parts(shop: Shop, was: Shop, command: Command) -> Boo
   every ticket: Ticket, part: Part {
     loss = was.shelf.count_reserved(ticket, part) - shop.shelf.count_reserved(ticket, part)
     if was.jobs.row(ticket)?.status is some(:ready | :woken(_)) and loss > 0 {
-      command is :cancel(it) | :scrap(_, it, _) and it == ticket
+      command is :cancel(_, it) | :scrap(_, it, _) and it == ticket
     }
   }
 }
@@ -162,6 +187,7 @@ spec fn treats_jobs_rightly(shop: Shop, was: Shop, command: Command, times: Time
   moves_just_its_job(shop, was, command, times)
     and gives_just_its_reply(shop, was, command)
     and uses_up_just_named_replies(shop, was, command, times)
+    and spares_taken_jobs_parts(shop, was, command, times.now)
     and spares_parked_jobs_parts(shop, was, command)
     and spares_queued_jobs_parts(shop, was, command)
 }

@@ -12,7 +12,7 @@ pub const keep = 15m
 pub data TestShop { shop: Shop = Shop(), now: Moment = Moment.epoch() }
 
 // Returns the reply, or for a rejection just "ERR" and its name. The time is left out of a job's
-// line.
+// line. "desk" has sent no HELLO.
 pub fn TestShop.send(edit self, technician: Str, line: Str) -> Text {
   reply = @respond(technician, line) catch reason { return "ERR {reason.name}" }
   without_times(reply)
@@ -33,7 +33,7 @@ pub fn without_times(reply: Str) -> Text {
 }
 
 fn TestShop.respond(edit self, technician: Str, line: Str) -> Text {
-  match protocol.parse(line, some(technician)) {
+  match protocol.parse(line, if technician == "desk" { none } else { some(technician) }) {
     :hello(_) | :wait(_) => panic("that belongs to a connection")
     :query(query) => queries.run(@shop, query)
     :command(command) => {

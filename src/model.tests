@@ -7,6 +7,7 @@ import ./shopping { shopping_list }
 const part_names: List<Text> = ["a", "b", "c"]
 const reply_names: List<Text> = ["x", "y", "z"]
 const technicians: List<Text> = ["ann", "bob", "cy"]
+const senders: List<Text> = technicians + ["desk"]
 const descriptions: List<Text> = ["old phone", "Old phone", "old  phone"]
 
 // ## Conditions
@@ -201,7 +202,7 @@ type Step =
   | park(Text, Int, Tree)
   | put_back(Text, Int, Text)
   | complete(Text, Int)
-  | cancel(Int)
+  | cancel(Text, Int)
   | reply(Int, Text)
   | note(ModelNote)
   | order(Int, List<Text>)
@@ -220,6 +221,12 @@ fn Model.may_take(self, name: Str, i: Int) -> Bool {
   is_available = job.status == "ready"
     or (job.status is "taken" | "woken" and (job.technician == name or job.until <= @now))
   is_available and every other in 0..@jobs.size { other == i or not @has_taken(name, other) }
+}
+
+fn Model.may_cancel(self, name: Str, i: Int) -> Bool {
+  job = @jobs[i]
+  is_held = job.status == "taken" and not job.parts.is_empty() and @now < job.until
+  job.is_open() and (job.technician == name or not is_held)
 }
 
 fn Model.give(edit self, name: Str, i: Int) {
@@ -273,8 +280,8 @@ fn Model.apply(edit self, step: Step) -> Bool {
       if not @has_taken(name, i) { return false }
       @jobs[i] = ModelJob { ..@jobs[i], status: "done", parts: [] }
     }
-    :cancel(i) => {
-      if not @jobs[i].is_open() { return false }
+    :cancel(name, i) => {
+      if not @may_cancel(name, i) { return false }
       @shelf += @jobs[i].parts
       @jobs[i] = ModelJob { ..@jobs[i], status: "canceled", parts: [] }
     }
@@ -400,14 +407,14 @@ fn random_step(edit rng: random.Rng, model: Model) -> Step {
   own = model.jobs.find_where(job => job.status == "taken" and job.technician == name)
   i = if rng.below(8) == 0 { any_job } else { own else any_job }
   reference = model.notes.size
-  match rng.below(58) {
+  match rng.below(59) {
     0..=3 => :add(model.jobs.size, pick(edit rng, descriptions))
     4..=11 => :take_next(name)
     12 => :release(name, i)
     13..=20 => :park(name, i, random_tree(edit rng, 3))
     21 | 22 => :put_back(name, i, pick(edit rng, part_names))
     23 => :complete(name, i)
-    24 => :cancel(any_job)
+    24 => :cancel(pick(edit rng, senders), any_job)
     25..=27 => :reply(any_job, pick(edit rng, reply_names))
     28..=30 => :note(ModelNote { reference, verb: "DELIVER", units: random_units(edit rng, 4) })
     31 => :note(ModelNote { reference, verb: "WITHDRAW", units: random_units(edit rng, 2) })
@@ -420,6 +427,10 @@ fn random_step(edit rng: random.Rng, model: Model) -> Step {
     39..=42 => :park(name, i, :part(pick(edit rng, part_names), 1))
     43..=51 => random_order_step(edit rng, model)
     52..=54 => random_scrap(edit rng, model)
+    55 => {
+      on_benches = model.holders().filter(it => model.jobs[it].status == "taken")
+      :cancel(pick(edit rng, senders), rng.choice(on_benches) else return :take_next(name))
+    }
     else => :take_chosen(name, any_job)
   }
 }
@@ -433,7 +444,7 @@ fn send_step(edit shop: TestShop, step: Step) -> Text {
     :park(name, i, condition) => shop.send(name, "PARK {ticket(i)} {condition.written()}")
     :put_back(name, i, part) => shop.send(name, "RETURN {ticket(i)} {part}")
     :complete(name, i) => shop.send(name, "DONE {ticket(i)}")
-    :cancel(i) => shop.send("desk", "CANCEL {ticket(i)}")
+    :cancel(name, i) => shop.send(name, "CANCEL {ticket(i)}")
     :reply(i, name) => shop.send("desk", "REPLY {ticket(i)} {name}")
     :note(note) => {
       subject = note.order.map(i => order_name(i)) else note.job.map(i => ticket(i)) else ""

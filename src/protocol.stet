@@ -20,7 +20,7 @@ pub type Query =
   | orders(after: OrderName?)
   | shopping(after: Part?)
 
-// A request that changes the shop.
+// A request that changes the shop. A `sender` is none if the connection has sent no HELLO.
 pub type Command =
   | add(ticket: Ticket, description: Description)
   | take_job(technician: Technician, chosen: Ticket?)
@@ -28,7 +28,7 @@ pub type Command =
   | park(technician: Technician, ticket: Ticket, condition: Condition)
   | put_back(technician: Technician, ticket: Ticket, parts: Parts)
   | complete(technician: Technician, ticket: Ticket)
-  | cancel(ticket: Ticket)
+  | cancel(sender: Technician?, ticket: Ticket)
   | reply(ticket: Ticket, reply: Reply)
   | deliver(note: Note, order: OrderName?, parts: Parts)  // With an order, it's RECEIVE.
   | withdraw(note: Note, parts: Parts)
@@ -57,7 +57,7 @@ pub fn parse(line: [u8], caller: Technician?) -> Request {
       :command(:put_back(known(caller), ticket, parse_parts(parts)))
     }
     "DONE" => :command(:complete(known(caller), one_name(rest)))
-    "CANCEL" => :command(:cancel(one_name(rest)))
+    "CANCEL" => :command(:cancel(caller, one_name(rest)))
     "REPLY" => {
       (ticket, reply) = name_and_text(rest)
       :command(:reply(ticket, one_name(reply.trim_prefix("@"))))
