@@ -27,6 +27,8 @@
     falls only by what's received against it or dropped from it.
 14. A part that's scrapped is gone from the shop. It never becomes free, or goes to another job.
 15. However often the same `SCRAP` is sent, its parts are written off only once.
+16. Within its lease, a taken job's parts become free, or go to another job, only at its own
+    technician's request.
 
 ## Other rules
 - There's no sign-in, so a technician's name is taken on trust.

@@ -147,8 +147,8 @@ pub fn run(edit shop: Shop, command: Command, times: Times) -> Text {
       shop.complete(ticket, technician, times.now)
       "OK"
     }
-    :cancel(_, ticket) => {
-      woken = shop.cancel(ticket, times)
+    :cancel(sender, ticket) => {
+      woken = shop.cancel(ticket, sender, times)
       prove treats_jobs_rightly(shop, old shop, command, times)
       list_woken(shop, woken)
     }

@@ -69,13 +69,27 @@ test "a late technician can finish a job that nobody else has taken" {
   expect shop.send("ann", "DONE t1") == "OK"
 }
 
-test "anyone can cancel an open job, which frees its technician" {
+test "anyone can cancel a job that holds no parts, which frees its technician" {
   var shop = TestShop {}
   shop.send_all("ann", ["ADD t1 phone", "ADD t2 laptop", "TAKE"])
   expect shop.send("desk", "CANCEL t1") == "OK 0"
   expect shop.send("desk", "CANCEL t1") == "ERR closed"
   expect shop.send("ann", "DONE t1") == "ERR closed"
   expect shop.send("ann", "TAKE") == "OK 1\nt2 taken technician=ann -- laptop"
+}
+
+test "a job that holds parts is kept from others' CANCEL for just as long as its lease" {
+  var shop = TestShop {}
+  shop.send_all("ann", ["DELIVER n1 screen"])
+  shop.start_with("screen")
+  shop.now += lease * 2
+  shop.send_all("bob", ["TAKE a"])
+
+  sender = each("ann", "desk")
+  shop.now += lease - 1ms
+  expect shop.send(sender, "CANCEL a") == "ERR held"
+  shop.now += 1ms
+  expect shop.send(sender, "CANCEL a") == "OK 0"
 }
 
 // ## Stock

@@ -96,6 +96,10 @@ pub fn Job.is_taken_by(self, technician: Technician) -> Bool {
   @status is :taken(hold) and hold.technician == technician
 }
 
+pub fn Job.is_leased_to_another(self, sender: Technician?, now: Moment) -> Bool {
+  @status is :taken(hold) and now < hold.until and sender != hold.technician
+}
+
 pub fn Job.check_open(self) {
   if not @is_open() { fail Rejection.closed }
 }

@@ -546,6 +546,20 @@ test "anyone can cancel a job that holds no parts, has only woken or is past its
   })
 }
 
+test "a CANCEL that races with DONE never gives away the job's part" {
+  with_server(() => {
+    start_job("screen", "screen")
+    send_as("bob", ["ADD b phone", "TAKE b", "PARK b screen"])
+    requests = [("ann", "DONE a"), ("bob", "CANCEL a"), ("desk", "CANCEL a")]
+    replies =
+      simulate(only: [], () => tasks.map(requests, ((name, request)) => send(name, request)))
+
+    expect replies[0] == "OK"
+    expect replies[1..].all(it => it.starts_with("ERR held ") or it.starts_with("ERR closed "))
+    expect send("desk", "STOCK") == "OK 1\nscreen free=0 reserved=0"
+  })
+}
+
 // ## Waiting for a job
 
 test "a woken job is delivered to the technician who parked it" {

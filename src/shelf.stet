@@ -101,6 +101,12 @@ pub fn Shelf.count_reserved(self, ticket: Ticket, part: Part) -> Units {
   @reservations.get((ticket, part))?.count else 0
 }
 
+pub fn Shelf.has_parts_for(self, ticket: Ticket) -> Bool {
+  claim result == any part: Part { @count_reserved(ticket, part) > 0 }
+
+  @reservations.all().under(ticket).values().any(it => it.count > 0)
+}
+
 // Gives each of these parts a row, if it has none, so that it's listed.
 pub fn Shelf.list(edit self, parts: Parts) {
   claim if (old self).is_sound() { @is_sound() }

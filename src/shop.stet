@@ -603,8 +603,20 @@ pub fn Shop.complete(edit self, ticket: Ticket, technician: Technician, now: Mom
 }
 
 // Returns the jobs that its parts have woken.
-pub fn Shop.cancel(edit self, ticket: Ticket, times: Times) -> List<Ticket> {
+pub fn Shop.cancel(edit self, ticket: Ticket, sender: Technician?, times: Times) -> List<Ticket> {
   claim if succeeds { @may_follow(old self, times.now) }
+
+  // It's refused for just these reasons.
+  claim match (old @jobs).row(ticket)?.status {
+    none => fails :no_such_job
+    some(:done | :canceled) => fails :closed
+    some(:taken(hold)) if times.now < hold.until and sender != hold.technician => {
+      holds_parts = any part: Part { (old @shelf).count_reserved(ticket, part) > 0 }
+      if holds_parts { fails :held } else { succeeds }
+    }
+    some(_) => succeeds
+  }
+
   claim if succeeds {
     (old @jobs).row(ticket) is some(earlier)
       and @jobs.row(ticket) is some(job)
@@ -636,6 +648,12 @@ pub fn Shop.cancel(edit self, ticket: Ticket, times: Times) -> List<Ticket> {
   }
 
   var job = @job(ticket)
+
+  // Only its technician knows which of its parts have been fitted.
+  if job.is_leased_to_another(sender, times.now) and @shelf.has_parts_for(ticket) {
+    fail Rejection.held
+  }
+
   job.cancel(times.now)
   @jobs.put(ticket, job)
   parts = @shelf.put_back_all(ticket)

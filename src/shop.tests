@@ -5,7 +5,7 @@ fn is_allowed(make_edit: fn(edit Shop)) -> Bool {
   now = Moment.epoch()
   var before = Shop()
   for ticket in ["t1", "t2"] { before.add(ticket, "phone", now) }
-  _ = before.cancel("t2", Times { now, lease_ends: now, keep_ends: now })
+  _ = before.cancel("t2", none, Times { now, lease_ends: now, keep_ends: now })
 
   var after = copy before, tx = saved_state.fake_tx("", now)
   make_edit(edit after)
