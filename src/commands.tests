@@ -308,6 +308,26 @@ test "a parked job's parts can't be scrapped until it wakes, and then it keeps e
   expect shop.send(sender, "STOCK") == "OK 1\nscreen free=0 reserved=0"
 }
 
+test "nobody else can scrap a parked job's parts, and every other error comes first" {
+  var shop = TestShop {}
+  shop.send_all("ann", ["DELIVER n1 2*clip"])
+  shop.start_with("2*clip")
+  shop.send_all("ann", ["PARK a fan"])
+  parked = shop.shop.job("a")
+  shop.now += lease * 2
+  other = each("bob", "desk")
+  expect shop.send(other, "SCRAP s1 a clip") == "ERR not_yours"
+  expect shop.send(other, "SCRAP s1 a 3*clip") == "ERR short"
+  expect shop.send("ann", "SCRAP s1 a clip") == "OK"
+  expect shop.shop.job("a") == parked
+  expect shop.send(other, "SCRAP s1 a clip") == "ERR duplicate"
+  expect shop.send(other, "SCRAP s1 a 2*clip") == "ERR conflict"
+
+  expect shop.send("ann", "DELIVER n2 fan") == "OK 1\na woken technician=ann"
+  expect shop.send(other, "SCRAP s2 a clip") == "OK"
+  expect shop.send(other, "SHOW a") == "OK 1\na woken technician=ann parts=fan -- phone"
+}
+
 // ## Replies
 
 test "a job waits for its own customer's approval, and holds no parts meanwhile" {

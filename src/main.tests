@@ -454,6 +454,23 @@ test "anyone may scrap a job's parts, and they're still gone after a power cut" 
   })
 }
 
+test "its technician can scrap a parked job's part, and the job keeps everything else" {
+  with_server(() => {
+    start_job("screen", "screen")
+    send_as("ann", ["REPLY a approved", "PARK a fan & @approved"])
+    send_as("bob", ["ADD b phone", "TAKE b", "PARK b screen"])
+    send_as("ann", ["ADD c phone", "TAKE c"])
+    expect send("ann", "SCRAP s1 a screen") == "OK"
+    power_loss()
+    start([])
+    expect send("desk", "SHOW a")
+      == "OK 1\na parked technician=ann replies=approved needs=fan&@approved missing=fan -- phone"
+    expect send("desk", "STOCK") == "OK 1\nscreen free=0 reserved=0"
+    expect send("desk", "CANCEL a") == "OK 0"
+    expect send("desk", "SHOW b").starts_with("OK 1\nb parked ")
+  })
+}
+
 test "a repeated write-off is told from other notes, even once its job is closed" {
   with_server(() => {
     start_job("5*clip", "5*clip")
