@@ -44,14 +44,14 @@ pub fn run(edit shop: Shop, command: Command, times: Times) -> Text {
   claim if succeeds { spares_taken_jobs_parts(shop, old shop, command, times.now) }
 
   // A parked job loses parts only if it's canceled, or if the technician who parked it returns
-  // them.
+  // or scraps them.
   claim if succeeds { spares_parked_jobs_parts(shop, old shop, command) }
 
   // A job that's ready or woken loses parts only if it's canceled, or if they're scrapped.
   claim if succeeds { spares_queued_jobs_parts(shop, old shop, command) }
 
   // Scrapped parts are gone. None becomes free or goes to another job, and no job or order changes.
-  claim if succeeds and command is :scrap(_, ticket, parts) {
+  claim if succeeds and command is :scrap(_, _, ticket, parts) {
     shop.has_scrapped(old shop, ticket, parts)
   }
 
@@ -166,8 +166,8 @@ pub fn run(edit shop: Shop, command: Command, times: Times) -> Text {
       shop.withdraw(note, parts, times.now)
       "OK"
     }
-    :scrap(note, ticket, parts) => {
-      shop.scrap(note, ticket, parts, times.now)
+    :scrap(sender, note, ticket, parts) => {
+      shop.scrap(note, ticket, sender, parts, times.now)
       "OK"
     }
     :order(name, parts) => {

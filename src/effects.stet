@@ -7,7 +7,7 @@ spec fn sender_of(command: Command) -> Technician? {
   match command {
     :take_job(technician, _) | :release(technician, _) | :complete(technician, _) => technician
     :park(technician, _, _) | :put_back(technician, _, _) => technician
-    :cancel(sender, _) => sender
+    :cancel(sender, _) | :scrap(sender, _, _, _) => sender
     else => none
   }
 }
@@ -20,7 +20,7 @@ spec fn sends_reply(command: Command, ticket: Ticket, reply: Reply) -> Bool {
 spec fn arrivals(command: Command, was: Shop, part: Part) -> Int {
   match command {
     :deliver(_, _, parts) => parts.get(part) else 0
-    :withdraw(_, parts) | :scrap(_, _, parts) => -(parts.get(part) else 0)
+    :withdraw(_, parts) | :scrap(_, _, _, parts) => -(parts.get(part) else 0)
     :complete(_, ticket) => -was.shelf.count_reserved(ticket, part)
     else => 0
   }
@@ -42,7 +42,7 @@ spec fn sent_note(command: Command) -> (Note, Movement)? {
     :deliver(note, none, parts) => (note, :delivery(parts))
     :deliver(note, some(order), parts) => (note, :receipt(order, parts))
     :withdraw(note, parts) => (note, :withdrawal(parts))
-    :scrap(note, ticket, parts) => (note, :write_off(ticket, parts))
+    :scrap(_, note, ticket, parts) => (note, :write_off(ticket, parts))
     else => none
   }
 }
@@ -165,6 +165,8 @@ spec fn spares_parked_jobs_parts(shop: Shop, was: Shop, command: Command) -> Boo
       match command {
         :cancel(_, canceled) => canceled == ticket
         :put_back(sender, _, _) => sender == owner and loss <= count_returned(command, ticket, part)
+        :scrap(sender, _, it, parts) =>
+          sender == owner and it == ticket and loss == (parts.get(part) else 0)
         else => false
       }
     }
@@ -176,7 +178,7 @@ spec fn spares_queued_jobs_parts(shop: Shop, was: Shop, command: Command) -> Boo
   every ticket: Ticket, part: Part {
     loss = was.shelf.count_reserved(ticket, part) - shop.shelf.count_reserved(ticket, part)
     if was.jobs.row(ticket)?.status is some(:ready | :woken(_)) and loss > 0 {
-      command is :cancel(_, it) | :scrap(_, it, _) and it == ticket
+      command is :cancel(_, it) | :scrap(_, _, it, _) and it == ticket
     }
   }
 }

@@ -83,6 +83,7 @@ data ModelNote {
   order: Int? = none,  // for RECEIVE
   job: Int? = none,    // for SCRAP
   units: List<Text>,
+  sender: Text = "desk",
 }
 
 data ModelOrder { ordered: List<Text>, owed: List<Text> }
@@ -290,7 +291,8 @@ fn Model.apply(edit self, step: Step) -> Bool {
       @jobs[i].said.push(name)
     }
     :note(note) if note.job is some(i) => {
-      if i >= @jobs.size or @jobs[i].status is not ("ready" | "taken" | "woken") { return false }
+      if i >= @jobs.size or not @jobs[i].is_open() { return false }
+      if @jobs[i].status == "parked" and @jobs[i].technician != note.sender { return false }
       var kept = copy @jobs[i].parts
       if not take_units(edit kept, note.units).is_empty() { return false }
       @jobs[i].parts = kept
@@ -341,9 +343,10 @@ fn random_units(edit rng: random.Rng, most: Int) -> List<Text> {
   List.filled_by(1 + rng.below(most), _ => pick(edit rng, part_names))
 }
 
-// The same note in another order, or one that differs from it just a little.
+// The same note in another order, or one that differs from it just a little, from any sender.
 fn random_echo(edit rng: random.Rng, take note: ModelNote) -> ModelNote {
   rng.shuffle(edit note.units)
+  note.sender = pick(edit rng, senders)
   match rng.below(9) {
     0 => {
       note.verb = if note.verb == "DELIVER" { "WITHDRAW" } else { "DELIVER" }
@@ -382,7 +385,8 @@ fn random_scrap(edit rng: random.Rng, model: Model) -> Step {
   held = model.jobs.get(i)?.parts else []
   names = if held.is_empty() or rng.below(6) == 0 { part_names } else { held }
   units = List.filled_by(1 + rng.below(2), _ => pick(edit rng, names))
-  :note(ModelNote { reference: model.notes.size, verb: "SCRAP", job: i, units })
+  sender = pick(edit rng, senders)
+  :note(ModelNote { reference: model.notes.size, verb: "SCRAP", job: i, units, sender })
 }
 
 // Usually this is about one of the latest orders, and sometimes about one that hasn't been placed.
@@ -448,7 +452,7 @@ fn send_step(edit shop: TestShop, step: Step) -> Text {
     :reply(i, name) => shop.send("desk", "REPLY {ticket(i)} {name}")
     :note(note) => {
       subject = note.order.map(i => order_name(i)) else note.job.map(i => ticket(i)) else ""
-      shop.send("desk", "{note.verb} n{note.reference} {subject} {note.units.join(" ")}")
+      shop.send(note.sender, "{note.verb} n{note.reference} {subject} {note.units.join(" ")}")
     }
     :order(i, units) => shop.send("desk", "ORDER {order_name(i)} {units.join(" ")}")
     :give_up(i, part) => shop.send("desk", "DROP {order_name(i)} {part else ""}")

@@ -32,7 +32,7 @@ pub type Command =
   | reply(ticket: Ticket, reply: Reply)
   | deliver(note: Note, order: OrderName?, parts: Parts)  // With an order, it's RECEIVE.
   | withdraw(note: Note, parts: Parts)
-  | scrap(note: Note, ticket: Ticket, parts: Parts)
+  | scrap(sender: Technician?, note: Note, ticket: Ticket, parts: Parts)
   | order(name: OrderName, parts: Parts)
   | give_up(name: OrderName, part: Part?)
 
@@ -78,7 +78,7 @@ pub fn parse(line: [u8], caller: Technician?) -> Request {
     "SCRAP" => {
       (note, arguments) = name_and_text(rest)
       (ticket, parts) = name_and_text(arguments)
-      :command(:scrap(note, ticket, parse_parts(parts)))
+      :command(:scrap(caller, note, ticket, parse_parts(parts)))
     }
     "ORDER" => {
       (name, parts) = name_and_text(rest)

@@ -515,7 +515,7 @@ pub spec fn Shop.has_scrapped(self, was: Shop, ticket: Ticket, parts: Parts) -> 
     and @shelf.has_written_off(was.shelf, ticket, part => parts.get(part) else 0)
 }
 
-pub fn Shop.scrap(edit self, note: Note, ticket: Ticket, parts: Parts, now: Moment) {
+pub fn Shop.scrap(edit self, note: Note, ticket: Ticket, sender: Technician?, parts: Parts, now: Moment) {
   claim if succeeds { @may_follow(old self, now) }
   claim if succeeds { @has_scrapped(old self, ticket, parts) }
   claim if succeeds {
@@ -532,8 +532,8 @@ pub fn Shop.scrap(edit self, note: Note, ticket: Ticket, parts: Parts, now: Mome
       none => fails :no_such_job
       some(:done | :canceled) => fails :closed
       some(_) if not has_enough => fails :short
-      some(:parked(_, _)) => fails :parked
-      some(:ready | :taken(_) | :woken(_)) => succeeds
+      some(:parked(owner, _)) if sender != owner => fails :not_yours
+      some(_) => succeeds
     }
   }
 
