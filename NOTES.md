@@ -1,11 +1,7 @@
 # Notes
 
 ## Open questions
-- **Should `SCRAP` work on a parked job?** Its ticket lets anyone scrap any open job's parts, but
-  rule 10 forbids that for a parked job, and the ticket doesn't name that rule. So the rule stands. A
-  `SCRAP` that would take parts from a parked job gets `ERR parked`, even from the technician who
-  parked it, and every other error comes first. It can be sent again once the job has woken. To allow
-  it, rule 10 has to change, and say who may send it.
+None.
 
 ## Rules that must always hold
 1. A job wakes only when its whole condition is met, and it takes all its parts or none.
@@ -19,7 +15,8 @@
    other replies still count, as do any that it left unused if it woke under the first version.
 9. Apart from the first version's notes, `ERR duplicate` means that the very thing that was sent has
    been recorded, once.
-10. A parked job loses parts only if it's canceled, or if the technician who parked it returns them.
+10. A parked job loses parts only if it's canceled, or if the technician who parked it returns or
+    scraps them.
 11. If the shopping list and everything owed were delivered at once, only the unanswered jobs would
     stay parked.
 12. If just what the shopping list says is ordered, and nothing else changes, it's then empty.

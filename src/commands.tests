@@ -288,19 +288,22 @@ test "a scrapped part isn't owed again, or put back when its job is canceled" {
   expect shop.send("ann", "STOCK") == "OK 1\nscreen free=0 reserved=0 ordered=1"
 }
 
-test "a parked job's parts can't be scrapped until it wakes, and then it keeps everything else" {
+test "anyone can scrap a job's parts once it wakes, and it keeps everything else" {
   var shop = TestShop {}
   shop.send_all("ann", ["DELIVER n1 2*screen"])
   shop.start_with("2*screen")
-  shop.send_all("ann", ["SCRAP s1 a screen", "PARK a @cracked"])
-  sender = each("ann", "bob")
+  shop.send_all("ann", ["SCRAP s1 a screen", "PARK a @approved"])
+  sender = each("ann", "bob", "desk")
   expect shop.send(sender, "SCRAP s1 a screen") == "ERR duplicate"
   expect shop.send(sender, "SCRAP n1 a screen") == "ERR conflict"
   expect shop.send(sender, "SCRAP s2 a 2*screen") == "ERR short"
-  expect shop.send(sender, "SCRAP s2 a screen") == "ERR parked"
+  if sender != "ann" {
+    expect shop.send(sender, "SCRAP s2 a screen") == "ERR not_yours"
+  }
+
   expect shop.send(sender, "STOCK") == "OK 1\nscreen free=0 reserved=1"
 
-  expect shop.send(sender, "REPLY a cracked") == "OK 1\na woken technician=ann"
+  expect shop.send(sender, "REPLY a approved") == "OK 1\na woken technician=ann"
   woken = shop.shop.job("a")
   shop.now += 1m
   expect shop.send(sender, "SCRAP s2 a screen") == "OK"

@@ -515,7 +515,14 @@ pub spec fn Shop.has_scrapped(self, was: Shop, ticket: Ticket, parts: Parts) -> 
     and @shelf.has_written_off(was.shelf, ticket, part => parts.get(part) else 0)
 }
 
-pub fn Shop.scrap(edit self, note: Note, ticket: Ticket, sender: Technician?, parts: Parts, now: Moment) {
+pub fn Shop.scrap(
+  edit self,
+  note: Note,
+  ticket: Ticket,
+  sender: Technician?,
+  parts: Parts,
+  now: Moment,
+) {
   claim if succeeds { @may_follow(old self, now) }
   claim if succeeds { @has_scrapped(old self, ticket, parts) }
   claim if succeeds {
@@ -543,9 +550,8 @@ pub fn Shop.scrap(edit self, note: Note, ticket: Ticket, sender: Technician?, pa
   job.check_open()
   @shelf.write_off(ticket, parts)
 
-  // A parked job loses parts only by CANCEL or RETURN (NOTES.md, rule 10). This comes last, so that
-  // it refuses only what would break that rule.
-  if job.status is :parked(_, _) { fail Rejection.parked }
+  // This comes last, since the protocol puts every other error first.
+  if job.status is :parked(owner, _) and sender != owner { fail Rejection.not_yours }
 }
 
 // ## Orders
