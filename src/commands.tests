@@ -112,6 +112,35 @@ test "a withdrawal takes all that it names or nothing" {
   expect shop.send("desk", "STOCK") == "OK 2\nbattery free=0 reserved=0\nscreen free=1 reserved=0"
 }
 
+test "a count without its star is refused, and a part with such a name is written with one" {
+  var shop = TestShop {}
+  for line in [
+    "DELIVER 1001 2 screen",
+    "DELIVER 1001 screen 2",
+    "ORDER 7 1000 screw",
+    "RECEIVE n2 zz 2 screen",
+    "WITHDRAW w1 0402",
+    "SCRAP s1 zz 2 screen",
+    "RETURN zz 2 screen",
+  ] {
+    expect shop.send("ann", line) == "ERR bad_count"
+  }
+
+  expect shop.send("ann", "STOCK") == "OK 0"
+  expect shop.send("ann", "DELIVER 1001 2*screen 1*555 18650") == "OK 0"
+  shop.start_with("555")
+  expect shop.send("ann", "SHOW a") == "OK 1\na taken technician=ann parts=555 -- phone"
+  expect shop.send("ann", "STOCK")
+    == "OK 3\n18650 free=1 reserved=0\n555 free=0 reserved=1\nscreen free=2 reserved=0"
+  expect shop.send("ann", "STOCK 555") == "OK 1\nscreen free=2 reserved=0"
+  expect shop.send("ann", "ORDER 7 2*555") == "OK"
+  expect shop.send("ann", "DROP 7 555") == "OK"
+
+  // These would otherwise be a duplicate and a conflict.
+  expect shop.send("ann", "DELIVER 1001 2*screen 555 18650") == "ERR bad_count"
+  expect shop.send("ann", "ORDER 7 2 screen") == "ERR bad_count"
+}
+
 // ## Parking and waking
 
 test "a job takes none of its parts until all are there" {
