@@ -59,5 +59,31 @@ test "anyone may deal with orders" {
   ) succeeds
 }
 
+fn parts_in(line: Str) -> Parts {
+  :command(command) = parse_as_ann(line) else panic("that isn't a command")
+  match command {
+    :deliver(_, _, parts) | :withdraw(_, parts) | :order(_, parts) => parts
+    :put_back(_, _, parts) | :scrap(_, _, _, parts) => parts
+    else => panic("that command has no parts")
+  }
+}
+
+// 10000 is left out, since a word of five digits is a part's name.
+type ShortCount = Int where 1 <= it <= 9_999
+type Counts = List<ShortCount> where 1 <= it.size <= 5
+
+test "a list of parts is read as it was meant, or refused if it has lost a star" (counts: Counts) {
+  start = each("DELIVER 1", "RECEIVE 1 2", "WITHDRAW 1", "ORDER 1", "RETURN 1", "SCRAP 1 2")
+  names: List<Part> = ["screen", "555", "18650", "2a", "1.5"]
+  words = List.filled_by(counts.size, i => "{counts[i]}*{names[i]}")
+  expect parts_in("{start} {words.join(" ")}").map((name, count) => "{count}*{name}") == words
+
+  for i, word in words {
+    var typed = copy words
+    typed[i] = word.replace("*", " ")
+    expect parts_in("{start} {typed.join(" ")}") fails :bad_count
+  }
+}
+
 expect parse("ADD t1 caf".bytes + [0xe9], none) fails :unknown_command
 expect parse("ADVISE", none) == :query(:advise(10_000))
