@@ -51,6 +51,7 @@ None.
   reply which that job has used up.
 - A ticket, or the reference of a note or an order, can never be used again. `DELIVER`, `RECEIVE`,
   `WITHDRAW` and `SCRAP` share one set of references, and orders have their own.
+- In `PARTS`, a number of five digits or more is a part, so `10000 screw` names two kinds.
 - Closed jobs and orders stay in memory for good. README.md says what that costs.
 - `ADVISE` names one kind of part in each purchase.
 - Advice gives the smallest quantity that wakes the most jobs. Ties go to the smaller quantity, and

@@ -135,6 +135,28 @@ test "the third version's data opens, and its jobs' parts can be scrapped" {
   })
 }
 
+// The last version that took a short number for a part wrote this, after `DELIVER n1 2 screen` and
+// `ORDER po1 1000 screw`.
+const fourth_version_data = embed "fourth_version_data/"
+
+test "the fourth version's data opens, and parts that were meant as counts can be cleared out" {
+  scenarios.run(main, autostart: false, () => {
+    for (name, bytes) in fourth_version_data { write_file("data/{name}", bytes) }
+    restart_with([])
+    expect send("desk", "JOBS")
+      == "OK 1\nt1 parked technician=ann parts=2,screen needs=1000 missing=1000 -- phone"
+    expect send("desk", "ORDERS") == "OK 1\npo1 owed=1000,screw"
+    expect send("desk", "DELIVER n1 1*2 screen") == duplicate
+    expect send("desk", "DELIVER n1 2 screen")
+      == "ERR bad_count a part's count is from 1 to 10000, and a star joins it to a name: 2*screen"
+
+    send_as("ann", ["SCRAP s1 t1 1*2", "DROP po1 1000"])
+    expect send("desk", "STOCK")
+      == "OK 4\n1000 free=0 reserved=0\n2 free=0 reserved=0\nscreen free=0 reserved=1\n"
+        + "screw free=0 reserved=0 ordered=1"
+  })
+}
+
 test "when two desks use the same ticket at once, only one succeeds" {
   with_server(() => {
     replies = simulate(only: [], () => tasks.map_index(2, i => send("desk-{i}", "ADD t1 phone")))

@@ -28,9 +28,13 @@ pub fn add_item(edit parts: Parts, part: Part, count: Count) {
   parts[part] = Count.of(count + (parts.get(part) else 0)) else fail Rejection.bad_count
 }
 
+// A short number has probably lost its star, as in "2 screen". A longer one is a part, like 18650.
+fn is_bare_count(word: Str) -> Bool { word.size <= 4 and word.bytes.all(byte => byte.is_digit()) }
+
 pub fn parse_parts(text: Str) -> Parts {
   var parts = Map<Part, Count>()
   for word in text.words() {
+    if is_bare_count(word) { fail Rejection.bad_count }
     (part, count) = parse_item(word)
     add_item(edit parts, part, count)
   }

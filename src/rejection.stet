@@ -14,7 +14,7 @@ pub table Rejection | message: Str {
   not_yours         | "you haven't taken that job"
   bad_status        | "there's no such status"
   too_many_jobs     | "the shop has as many open jobs as it can hold"
-  bad_count         | "a part's count is from 1 to 10000"
+  bad_count         | "a part's count is from 1 to 10000, and a star joins it to a name: 2*screen"
   too_many_parts    | "that's more parts than can be kept"
   short             | "there aren't that many"
   bad_condition     | "a condition looks like: screen & (a | 2*b) & @approved"

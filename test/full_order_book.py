@@ -12,9 +12,9 @@ from harness import Terminal, server, timed
 
 ORDERS = 10_000
 TERMINALS = 50
-SYMBOLS = string.ascii_lowercase + string.digits + "-"
+SYMBOLS = string.ascii_lowercase + string.digits + "-_."
 KINDS = (4_096 - len("RECEIVE n1 po0")) // 3 if sys.argv[1:] == ["largest"] else 3
-PARTS = [a + b for a in SYMBOLS for b in SYMBOLS][:KINDS]
+PARTS = [a + b for a in SYMBOLS for b in SYMBOLS if not (a + b).isdigit()][:KINDS]
 LIST = " ".join(PARTS)
 
 

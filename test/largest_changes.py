@@ -13,8 +13,8 @@ TERMINALS = 50
 REPLIES = [f"reply{i}".ljust(64, "_") for i in range(15)]
 CHOICES = [f"(@{a} | @{b})" for a, b in zip(REPLIES[:6], REPLIES[6:12])]
 CONDITION = " & ".join(["screen", *CHOICES, *(f"@{reply}" for reply in REPLIES[12:])])
-SYMBOLS = string.ascii_lowercase + string.digits + "-"
-PARTS = [a + b for a in SYMBOLS for b in SYMBOLS]
+SYMBOLS = string.ascii_lowercase + string.digits + "-_."
+PARTS = [a + b for a in SYMBOLS for b in SYMBOLS if not (a + b).isdigit()]
 NOTE = PARTS[: (4_096 - len("DELIVER long")) // 3]
 
 # A job can be parked while it holds 99 kinds of part, and may then wake with 16 more.
