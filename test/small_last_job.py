@@ -1,9 +1,11 @@
 #!/usr/bin/env python3
 """Fills the built server with jobs that can make do with clips but prefer screws, and then parks a
 small job that needs a screw. The shopping list takes a round for each screw, and has to come in
-seconds.
+seconds. It then draws other full shops of that kind, from any seeds that are given as arguments.
 """
+import random
 import shutil
+import sys
 from contextlib import contextmanager
 
 from harness import Terminal, server, timed
@@ -46,3 +48,40 @@ with shop("one model", CLIPS, older + ["screw"]) as ann:
 older = [repair(screws(1 + 7 * i % 30), f"-{i % 300}") for i in range(9_999)]
 with shop("300 models", CLIPS, older + ["screw"]) as ann:
     assert ann.ask("SHOPPING screen-99") == ["screw quantity=154379"]
+
+PREFER_SCREWS = ["{0}*screw | {0}*clip", "{0}*screw | {1}*clip", "{0}*screw | {1}*bolt | {0}*clip"]
+
+# These jobs never take screws, though the number that's left for them keeps changing.
+PASS_SCREWS_ON = ["{}*clip | {}*screw", "({1}*screw & bracket) | {0}*clip"]
+
+
+def check_drawn_shop(seed):
+    """The older jobs lack only screens. The youngest of them want one screw each, so no screw
+    reaches the small jobs until every job that prefers screws has them.
+    """
+    rng = random.Random(seed)
+    most = rng.randint(10, 60)
+    least = rng.choice([1, most // 2, most])
+    models = [f"-{i}" for i in range(rng.choice([1, 30, 300, 3_000]))]
+    stock = ["10000*clip 10000*tape"] * most + [f"10000*bat-b{it} 10000*cover{it}" for it in models]
+
+    def draw(forms, count):
+        return repair(rng.choice(forms).format(count, rng.randint(1, count)), rng.choice(models))
+
+    last_screws = rng.randint(1, 2)
+    small = [f"{last_screws}*screw"] + [
+        rng.choice(["glue", "bolt", "bat-a{}", "lens{}"]).format(rng.choice(models))
+        for _ in range(rng.randint(0, 20))
+    ]
+    others = [draw(PASS_SCREWS_ON, most) for _ in range(rng.choice([0, 3_000]))]
+    counts = [rng.randint(least, most) for _ in range(10_000 - len(others) - most - len(small))]
+    older = others + [draw(PREFER_SCREWS, count) for count in counts]
+    rng.shuffle(older)
+    older += [draw(PREFER_SCREWS, 1) for _ in range(most)]
+    with shop(f"seed {seed}", stock, older + small) as ann:
+        total = sum(counts) + most + last_screws
+        assert ann.ask("SHOPPING screen-z") == [f"screw quantity={total}"]
+
+
+for seed in sys.argv[1:] or range(5):
+    check_drawn_shop(int(seed))
