@@ -2,7 +2,6 @@
 // none of the shop's code. It keeps a condition as a tree, and looks at every job after every step.
 import random
 import ./helpers { TestShop, keep, lease }
-import ./shopping { shopping_list }
 
 const part_names: List<Text> = ["a", "b", "c"]
 const reply_names: List<Text> = ["x", "y", "z"]
@@ -503,10 +502,6 @@ fn expect_same_shopping(edit shop: TestShop, model: Model) {
     part_names.filter(name => list.has(name)).map(name => "{name} quantity={copies(list, name)}")
   expect shop.send("desk", "SHOPPING").lines()[1..].join("\n") == lines.join("\n")
   expect tickets_in(shop.send("desk", "JOBS unanswered")) == model.unanswered()
-  for batch_size in [1, 2, 7] {
-    found = shopping_list(shop.shop, batch_size)
-    for name in part_names { expect (found.get(name) else 0) == copies(list, name) }
-  }
 
   // No job needs a spare. It's there because a request has to name some part.
   var delivered = copy shop, ordered = copy shop
@@ -543,16 +538,11 @@ test "the shop agrees with a plain model" (seed: u64) {
   }
 }
 
-// The older jobs can make do with `b`, but prefer the `a` that's bought for the youngest.
-test "a shopping list that takes many rounds agrees with the model" (seed: u64) {
-  set_time_limit(120s)
-  var rng = random.new(seed), shop = TestShop {}, model = Model {}
-  jobs = 1 + rng.below(80)
-  var steps: List<Step> = [:order(0, List.filled(1 + rng.below(3 * jobs), "b"))]
-  for i in 0..jobs {
-    choice = Tree.any([:part("a", 1 + rng.below(2)), :part("b", 1 + rng.below(2))])
-    is_odd = i >= jobs - 2 or rng.below(20) == 0
-    condition = if is_odd { random_tree(edit rng, 2) } else { :all([:part("c", 1), choice]) }
+// Orders that many of `b`, and parks a job on each condition.
+fn expect_same_list(ordered: Int, conditions: [Tree]) {
+  var shop = TestShop {}, model = Model {}
+  var steps: List<Step> = [:order(0, List.filled(ordered, "b"))]
+  for i, condition in conditions {
     steps += [:add(i, "phone"), :take_chosen("ann", i), :park("ann", i, condition)]
   }
 
@@ -562,4 +552,34 @@ test "a shopping list that takes many rounds agrees with the model" (seed: u64) 
   }
 
   expect_same_shopping(edit shop, model)
+}
+
+// The older jobs can make do with `b`, but prefer the `a` that's bought for the youngest.
+test "a shopping list that takes many rounds agrees with the model" (seed: u64) {
+  set_time_limit(120s)
+  var rng = random.new(seed)
+  jobs = 1 + rng.below(80)
+  ordered = 1 + rng.below(3 * jobs)
+  conditions = List.filled_by(jobs, i => {
+    choice = Tree.any([:part("a", 1 + rng.below(2)), :part("b", 1 + rng.below(2))])
+    is_odd = i >= jobs - 2 or rng.below(20) == 0
+    if is_odd { random_tree(edit rng, 2) } else { Tree.all([:part("c", 1), choice]) }
+  })
+
+  expect_same_list(ordered, conditions)
+}
+
+// As the `a`s grow one by one, jobs that want a few take them, and then lose them to older jobs.
+test "a shopping list whose jobs change their minds agrees with the model" (seed: u64) {
+  set_time_limit(120s)
+  var rng = random.new(seed)
+  jobs = 1 + rng.below(25)
+  var conditions = List.filled_by(jobs, _ => {
+    var choices: List<Tree> = [:part("a", 1 + rng.below(8)), :part("b", 1 + rng.below(8))]
+    if rng.below(5) == 0 { choices.reverse() }
+    Tree.all([:part("c", 1), :any(choices)])
+  })
+
+  conditions.push(:part("a", 1 + rng.below(3)))
+  expect_same_list(1 + rng.below(8 * jobs), conditions)
 }

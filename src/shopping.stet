@@ -2,42 +2,31 @@
 //
 // Adding up what each job lacks isn't enough, because an older job may prefer a part that was meant
 // for a younger one. So the jobs have their turns again and again, until none lacks anything.
-part batch, rounds, proofs/batch, proofs/rounds, proofs/shopping
+part plan, rounds, proofs/plan, proofs/rounds, proofs/shopping
 
 import ./condition { Way }
 import ./job { Job }
+import ./ledger { Ledger, Stake }
 import ./names { Part, Reply, Ticket }
 import ./shop { Shop }
 import ./sieve { Need }
 
-// How many to buy of each part, if any. The size of a batch only affects how long that takes.
-pub fn shopping_list(shop: Shop, batch_size: Int = 32) -> Map<Part, Int> {
+// How many to buy of each part, if any.
+pub fn shopping_list(shop: Shop) -> Map<Part, Int> {
   claim succeeds and is_shopping_list(result, shop)
 
   spec jobs = ways_of(shop, shop.parked())
   var slots = Slots {}
-  var batches = batches_of(shop, batch_size, edit slots)
-  proof takes_only_slots(batches, slots)
-  var supply = slots.parts.map(part => free_or_owed(shop, part))
-  var rounds = 0  // Only the proof reads this, but it has to fit in an Int.
+  needs = parked_needs(shop, edit slots)
+  var plan = Plan(needs, slots.parts.map(part => free_or_owed(shop, part)))
+  spec var rounds = 0
   loop {
-    invariant identical(all_ways(batches), jobs) and every batch in batches { slots.fits(batch) }
-    invariant every part: Part {
-      supply_after(shop, jobs, rounds, part)
-        == if slots.numbers.has(part) {
-          slots.count(supply, part)
-        } else {
-          free_or_owed(shop, part)
-        }
-    }
-
-    spec before = supply
-    proof next_round(shop, jobs, rounds, it => slots.count(before, it))
-    proof takes_at_most(jobs, it => slots.count(before, it))
-    if not play_round(edit batches, edit supply, proof_only(slots)) { break }
-    rounds += 1
+    plan.settle()
+    if not plan.top_up() { break }
+    spec rounds += 1
   }
 
+  supply = plan.ledgers.map(it => it.supply)
   prove every part: Part {
     supply_after(shop, jobs, rounds + 1, part) == supply_after(shop, jobs, rounds, part)
   }
@@ -80,65 +69,44 @@ fn Slots.number(edit self, part: Part) -> u32 {
   slot
 }
 
-// The parked jobs, oldest first.
-fn batches_of(shop: Shop, batch_size: Int, edit slots: Slots) -> List<Batch> {
-  claim succeeds and identical(all_ways(result), ways_of(shop, shop.parked()))
-  claim if succeeds {
-    every batch in result { slots.fits(batch) }
-  }
+// The answered ways of the parked jobs, oldest first.
+fn parked_needs(shop: Shop, edit slots: Slots) -> List<List<List<Need>>> {
+  claim succeeds and stand_for_jobs(result, ways_of(shop, shop.parked()))
+  claim if succeeds { slots.fits_jobs(result) }
 
-  var batches = List<Batch>(), batch = Batch {}
-  parked = shop.parked()
-  for done, ticket in parked {
-    invariant identical(all_ways(batches) + batch.ways, ways_of(shop, parked[..done]))
-    invariant slots.fits(batch) and every it in batches { slots.fits(it) }
-
-    if batch.jobs.size == batch_size { batches.push(replace(edit batch, Batch {})) }
-    batch.add(shop.job(ticket), edit slots)
-  }
-
-  batches + [batch]
+  var jobs = List<List<List<Need>>>()
+  for ticket in shop.parked() { jobs.push(answered_needs(shop.job(ticket), edit slots)) }
+  jobs
 }
 
-// Gives each job its turn, adds what they lacked to the supply, and returns whether that was
-// anything.
-fn play_round(edit batches: List<Batch>, edit supply: List<Int>, slots: ProofOnly<Slots>) -> Bool {
-  spec chosen = taken(all_ways(old batches), it => slots.count(old supply, it))
+fn answered_needs(job: Job, edit slots: Slots) -> List<List<Need>> {
+  claim slots.extends(old slots)
+  claim stand_for_ways(result, answered_ways(job))
+    and every needs in result { slots.fits_needs(needs) }
 
-  proved require supply.size == slots.parts.size, every batch in batches { slots.fits(batch) }
-  claim supply.size == slots.parts.size and every batch in batches { slots.fits(batch) }
-  claim identical(all_ways(batches), all_ways(old batches))
-  claim every part, slot in slots.numbers {
-    supply[slot] == max((old supply)[slot], used(chosen, part))
+  :parked(_, condition) = job.status else panic("only a parked job is bought for")
+  var ways = List<List<Need>>()
+  for done, way in condition.ways {
+    spec kept = answered(condition.ways[..done], job.replies)
+
+    invariant stand_for_ways(ways, kept) and every needs in ways { slots.fits_needs(needs) }
+
+    if way.is_answered(job.replies) { ways.push(needs_of(way, edit slots)) }
   }
 
-  claim result or supply == old supply
+  ways
+}
 
-  var left = copy supply, has_added = false
-  for done in 0..batches.size {
-    spec older = all_ways((old batches)[..done])
+fn needs_of(way: Way, edit slots: Slots) -> List<Need> {
+  claim slots.extends(old slots)
+  claim are_needs_of(result, way) and slots.fits_needs(result)
 
-    invariant left.size == supply.size and every part, slot in slots.numbers {
-      left[slot] == supply[slot] - used(taken(older, it => slots.count(old supply, it)), part)
-    }
+  var needs = List<Need>()
+  for part, count in way.parts {
+    invariant slots.extends(old slots) and slots.fits_needs(needs)
 
-    spec before = left
-    spec younger = batches[done].ways
-    proof carries_on(
-      older,
-      younger,
-      it => slots.count(old supply, it),
-      it => slots.count(before, it),
-    )
-    batches[done].serve(edit left, slots)
+    needs.push(Need { slot: slots.number(part), count: u32(count), part: proof_only(part) })
   }
 
-  for slot, count in left {
-    if count < 0 {
-      supply[slot] -= count
-      has_added = true
-    }
-  }
-
-  has_added
+  needs
 }

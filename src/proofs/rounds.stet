@@ -30,17 +30,6 @@ proof fn takes_at_most(jobs: [List<Way>], supply: pure fn(Part) -> Int) {
   if not jobs.is_empty() { takes_at_most(jobs[..jobs.size - 1], supply) }
 }
 
-proof fn each_takes_at_most(jobs: [List<Way>], part: Part, largest: Int) {
-  require largest >= 0,
-    every ways in jobs {
-      every way in ways { count_in(way, part) <= largest }
-    }
-
-  claim most_taken(jobs, part) <= largest * jobs.size
-
-  if not jobs.is_empty() { each_takes_at_most(jobs[..jobs.size - 1], part, largest) }
-}
-
 proof fn same_nearest(ways: [Way], one: pure fn(Part) -> Int, other: pure fn(Part) -> Int) {
   require every part: Part { are_alike(one(part), other(part), largest_need(ways, part)) }
   claim nearest(ways, one) == nearest(ways, other)
