@@ -2,11 +2,11 @@
 //
 // Adding up what each job lacks isn't enough, because an older job may prefer a part that was meant
 // for a younger one. So the jobs have their turns again and again, until none lacks anything.
-part plan, rounds, proofs/plan, proofs/rounds, proofs/shopping
+part plan, rounds, proofs/plan, proofs/rounds, proofs/stakes, proofs/shopping
 
 import ./condition { Way }
 import ./job { Job }
-import ./ledger { Ledger, Stake }
+import ./ledger { Ledger, Stake, counts_every_job, every_stake_holds, is_rising }
 import ./names { Part, Reply, Ticket }
 import ./shop { Shop }
 import ./sieve { Need }
@@ -19,14 +19,26 @@ pub fn shopping_list(shop: Shop) -> Map<Part, Int> {
   var slots = Slots {}
   needs = parked_needs(shop, edit slots)
   var plan = Plan(needs, slots.parts.map(part => free_or_owed(shop, part)))
-  spec var rounds = 0
+  var rounds = 0  // Only the proof reads this, but it has to fit in an Int.
   loop {
+    invariant rounds >= 0 and stand_for_jobs(plan.needs(), jobs) and slots.fits_jobs(plan.needs())
+    invariant plan.ledgers.size == slots.parts.size and every part: Part {
+      supply_after(shop, jobs, rounds, part)
+        == if slots.numbers.has(part) {
+          slots.count(plan.supply(), part)
+        } else {
+          free_or_owed(shop, part)
+        }
+    }
+
     plan.settle()
+    proof is_a_round(plan, slots, jobs, it => supply_after(shop, jobs, rounds, it))
+    proof next_round(shop, jobs, rounds, it => supply_after(shop, jobs, rounds, it))
     if not plan.top_up() { break }
-    spec rounds += 1
+    rounds += 1
   }
 
-  supply = plan.ledgers.map(it => it.supply)
+  supply = plan.supply()
   prove every part: Part {
     supply_after(shop, jobs, rounds + 1, part) == supply_after(shop, jobs, rounds, part)
   }
