@@ -1,7 +1,9 @@
 # Notes
 
 ## Open questions
-None.
+- **Is a job that needs a thousand of one part ordinary, under rule 17?** We take it that it isn't.
+  The list's time grows with its quantities. A full shop on `N*screw | N*clip` took about 1 s with
+  N = 128, 8 s with 1,024 and a minute with 8,192.
 
 ## Rules that must always hold
 1. A job wakes only when its whole condition is met, and it takes all its parts or none.
@@ -26,6 +28,7 @@ None.
 15. However often the same `SCRAP` is sent, its parts are written off only once.
 16. Within its lease, a taken job's parts become free, or go to another job, only at its own
     technician's request.
+17. A full shop of ordinary jobs gets its shopping list in seconds.
 
 ## Other rules
 - There's no sign-in, so a technician's name is taken on trust.
