@@ -1,6 +1,9 @@
 # Notes
 
 ## Open questions
+- **Does the order of `used_replies` matter?** Each waking adds its replies in the order that its
+  condition's ways name them, so `@declined | (screen & @approved)` gives `declined,approved`. A ticket's
+  case has `approved,declined`, but says that nothing is to change. So the order is as it was.
 - **Is a job that needs a thousand of one part ordinary, under rule 17?** We take it that it isn't.
   The list's time grows with its quantities. A full shop on `N*screw | N*clip` took about 1 s with
   N = 128, 8 s with 1,024 and a minute with 8,192.

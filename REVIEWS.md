@@ -1,4 +1,7 @@
 # Reviews
+Nothing below is still open. The slow shopping list, scrapping a parked job's parts, canceling a job on
+a bench, a count without its star and README.md's example of a refusal have since been fixed. The owner
+settled the other points as the program stands.
 
 ## 2027-01-08, at 9486354
 One bug was found, and it's in speed. No request got a wrong answer, and none caused a panic.

@@ -418,6 +418,20 @@ test "an approval that was followed by a refusal doesn't count for the next quot
   expect shop.send("ann", "STOCK") == "OK 1\nboard free=1 reserved=0"
 }
 
+test "a refusal that's written first keeps a job from taking parts, unless it has already woken" {
+  var shop = TestShop {}
+  shop.send_all("ann", ["DELIVER n1 screen", "ADD e phone", "TAKE e"])
+  shop.send_all("ann", ["REPLY e approved", "REPLY e declined"])
+  expect shop.send("ann", "PARK e @declined | (screen & @approved)")
+    == "OK 1\ne woken technician=ann used_replies=declined,approved -- phone"
+  expect shop.send("ann", "STOCK") == "OK 1\nscreen free=1 reserved=0"
+
+  shop.park_new("ann", "f", "@declined | (screen & @approved)")
+  shop.send_all("desk", ["REPLY f approved", "REPLY f declined"])
+  expect shop.send("desk", "SHOW f")
+    == "OK 1\nf woken technician=ann parts=screen replies=declined used_replies=approved -- phone"
+}
+
 test "a reply still counts if the condition didn't name it, or it came after the waking" {
   var shop = TestShop {}
   shop.send_all("ann", ["ADD r1 Pixel", "TAKE", "PARK r1 (screen & @approved) | @declined"])
