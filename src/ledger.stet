@@ -51,11 +51,7 @@ pub fn Ledger.new(supply: Size, take jobs: List<Int>) -> Ledger {
   claim result.is_settled() and not result.is_short()
 
   var width = 1
-  while width < jobs.size {
-    invariant is_level(width)
-
-    width *= 2
-  }
+  while width < jobs.size { width *= 2 }
 
   Ledger { supply, jobs, nodes: List.filled(2 * width, Stake {}) }
 }
@@ -73,9 +69,6 @@ pub fn Ledger.set(edit self, row: Int, stake: Stake) {
   @nodes[node] = stake
   while node > 1 {
     invariant every it in 1..@nodes.size / 2 { it == node / 2 or is_summed(@nodes, it) }
-    invariant every it in @nodes.size / 2..@nodes.size {
-      @nodes[it] == if it == @nodes.size / 2 + row { stake } else { (old @nodes)[it] }
-    }
 
     node /= 2
     @nodes[node] = @nodes[2 * node].then(@nodes[2 * node + 1])

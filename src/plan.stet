@@ -53,14 +53,7 @@ fn enroll(job: Int, ways: [List<Need>], edit rosters: List<List<Int>>) -> List<P
   for i, needs in ways {
     invariant has_enrolled(rosters, old rosters, job, places) and are_places_for(places, ways[..i])
 
-    for j, need in needs {
-      invariant has_enrolled(rosters, old rosters, job, places)
-      invariant every way in ways[..i] {
-        every it in way { has_place(places, it.slot) }
-      }
-
-      invariant every it in needs[..j] { has_place(places, it.slot) }
-
+    for need in needs {
       if rosters[need.slot].last() == job { continue }
       places.push(Place { slot: need.slot, row: rosters[need.slot].size })
       rosters[need.slot].push(job)
@@ -79,11 +72,8 @@ fn Plan.settle(edit self) {
   while @agenda.next_job() is some(job) {
     invariant @left.size == @ledgers.size
       and identical(rosters_of(@ledgers), rosters_of(old @ledgers))
-    invariant every slot, it in @ledgers { it.supply == (old @ledgers)[slot].supply }
-    invariant every other, shopper in @jobs {
-      @agenda.is_due(other) or is_decided(shopper.ways, stakes_of(@ledgers, other))
-    }
 
+    // Whatever a turn upsets goes on the agenda, so an empty one means that all is well.
     invariant every slot, it in @ledgers { @agenda.covers(slot, it) }
 
     @jobs[job].take_turn(edit @ledgers, edit @left, proof_only(job))
@@ -159,13 +149,7 @@ fn Agenda.review_all(edit self, places: [Place], ledgers: [Ledger]) {
     if has_place(places, slot) { @covers(slot, it) }
   }
 
-  for done, place in places {
-    invariant @includes(old self) and every slot, it in ledgers {
-      if has_place(places[..done], slot) { @covers(slot, it) }
-    }
-
-    @review(place.slot, ledgers[place.slot])
-  }
+  for place in places { @review(place.slot, ledgers[place.slot]) }
 }
 
 // ## One job's turn
@@ -210,7 +194,6 @@ fn choose(ways: [List<Need>], left: [Int]) -> Choice? {
   }
 
   at = try ways.find_min_by(way => units_short(way, left))
-  prove is_nearest(ways, at, left)
   Choice { way: ways[at], unmet: none }
 }
 

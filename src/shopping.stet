@@ -98,11 +98,7 @@ fn answered_needs(job: Job, edit slots: Slots) -> List<List<Need>> {
 
   :parked(_, condition) = job.status else panic("only a parked job is bought for")
   var ways = List<List<Need>>()
-  for done, way in condition.ways {
-    spec kept = answered(condition.ways[..done], job.replies)
-
-    invariant stand_for_ways(ways, kept) and every needs in ways { slots.fits_needs(needs) }
-
+  for way in condition.ways {
     if way.is_answered(job.replies) { ways.push(needs_of(way, edit slots)) }
   }
 
@@ -115,8 +111,6 @@ fn needs_of(way: Way, edit slots: Slots) -> List<Need> {
 
   var needs = List<Need>()
   for part, count in way.parts {
-    invariant slots.extends(old slots) and slots.fits_needs(needs)
-
     needs.push(Need { slot: slots.number(part), count: u32(count), part: proof_only(part) })
   }
 

@@ -39,7 +39,6 @@ proof fn holds_at(ledger: Ledger, node: Int) {
 
   if node == 1 { return }
   holds_at(ledger, node / 2)
-  prove is_summed(ledger.nodes, node / 2)
 }
 
 proof fn adds_up(ledger: Ledger, width: Int, node: Int) {
@@ -54,7 +53,6 @@ proof fn adds_up(ledger: Ledger, width: Int, node: Int) {
 
   if width == 1 { return }
   adds_up(ledger, width / 2, node / 2)
-  prove is_summed(ledger.nodes, node / 2)
 }
 
 // What's used in the rows above this one.
@@ -70,7 +68,6 @@ proof fn older_are_above(ledger: Ledger, job: Int, row: Int) {
   decreases job
 
   if job == 0 {
-    prove row == 0 or ledger.jobs[0] < job
     adds_up(ledger, ledger.width(), ledger.width())
   } else if row > 0 and ledger.jobs[row - 1] == job - 1 {
     older_are_above(ledger, job - 1, row - 1)

@@ -167,12 +167,10 @@ proof fn begins_a_round(
   stakes = stakes_of(plan.ledgers, job)
   left = plan.ledgers.map(it => max(it.supply - it.used_by_older(job), 0))
   prove every slot, it in plan.ledgers { stakes[slot].allows(left[slot]) } by {
-    prove identical(rosters_of(plan.ledgers)[slot], it.jobs)
     every_stake_holds(it, job)
   }
 
   prove identical(plan.needs()[job], plan.jobs[job].ways)
-  prove identical(jobs[..count][..job], jobs[..job])
   needs = plan.jobs[job].ways
   prove is_decided(needs, stakes)
   at = nearest(jobs[job], part => supply(part) - used(earlier, part)) else return

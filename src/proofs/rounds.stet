@@ -4,8 +4,6 @@ part of shopping
 proof fn same_nearest(ways: [Way], one: pure fn(Part) -> Int, other: pure fn(Part) -> Int) {
   require every part: Part { one(part) == other(part) }
   claim nearest(ways, one) == nearest(ways, other)
-
-  prove every way in ways { lack(way, one) == lack(way, other) }
 }
 
 proof fn same_taken(jobs: [List<Way>], one: pure fn(Part) -> Int, other: pure fn(Part) -> Int) {

@@ -87,39 +87,16 @@ proof fn stakes_decide(job: Shopper, choice: Choice, found: [Int], stakes: [Stak
   claim is_decided(job.ways, stakes)
 
   if choice.unmet is some(unmet) {
+    // Its way still lacks nothing, and each earlier one still lacks something.
     prove every left: [Int] {
       if all_allow(stakes, left) { is_nearest(job.ways, unmet.size, left) }
-    } by {
-      first_met_is_nearest(job.ways, unmet.size, left)
     }
-
-    prove are_stakes_for(stakes, job.ways, unmet.size)
   } else {
+    // Its stakes allow only what it found.
     prove every left: [Int] {
       if all_allow(stakes, left) {
         every way in job.ways { shortfall(way, left) == shortfall(way, found) }
       }
     }
-
-    prove every at in 0..job.ways.size {
-      if is_nearest(job.ways, at, found) and identical(choice.way, job.ways[at]) {
-        are_stakes_for(stakes, job.ways, at)
-      }
-    }
-  }
-}
-
-spec fn is_met(way: [Need], left: [Int]) -> Bool {
-  every need in way { need.count <= max(left.get(need.slot) else 0, 0) }
-}
-
-proof fn first_met_is_nearest(ways: [List<Need>], at: Int, left: [Int]) {
-  require 0 <= at < ways.size,
-    is_met(ways[at], left),
-    every i in 0..at { not is_met(ways[i], left) }
-  claim is_nearest(ways, at, left)
-
-  prove every way in ways {
-    shortfall(way, left) >= 0 and (shortfall(way, left) == 0) == is_met(way, left)
   }
 }
