@@ -1,13 +1,5 @@
 # Notes
 
-## Open questions
-- **Does the order of `used_replies` matter?** Each waking adds its replies in the order that its
-  condition's ways name them, so `@declined | (screen & @approved)` gives `declined,approved`. A ticket's
-  case has `approved,declined`, but says that nothing is to change. So the order is as it was.
-- **Is a job that needs a thousand of one part ordinary, under rule 17?** We take it that it isn't.
-  The list's time grows with its quantities. A full shop on `N*screw | N*clip` took about 1 s with
-  N = 128, 8 s with 1,024 and a minute with 8,192.
-
 ## Rules that must always hold
 1. A job wakes only when its whole condition is met, and it takes all its parts or none.
 2. No part is reserved twice.
@@ -31,7 +23,8 @@
 15. However often the same `SCRAP` is sent, its parts are written off only once.
 16. Within its lease, a taken job's parts become free, or go to another job, only at its own
     technician's request.
-17. A full shop of ordinary jobs gets its shopping list in seconds.
+17. A full shop of ordinary jobs gets its shopping list in seconds. A job that needs a thousand of
+    one part isn't ordinary.
 
 ## Other rules
 - There's no sign-in, so a technician's name is taken on trust.
@@ -55,6 +48,8 @@
   `approved`.
 - A reply counts only for its own job, which has to be open. `PARK` refuses a condition that names a
   reply which that job has used up.
+- Each waking adds its replies to `used_replies` in the order that its condition's ways name them, so
+  `@declined | (screen & @approved)` gives `declined,approved`.
 - A ticket, or the reference of a note or an order, can never be used again. `DELIVER`, `RECEIVE`,
   `WITHDRAW` and `SCRAP` share one set of references, and orders have their own.
 - In `PARTS`, a number of five digits or more is a part, so `10000 screw` names two kinds.
