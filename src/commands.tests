@@ -268,12 +268,6 @@ test "a job can't go on gathering kinds of part forever" {
 
 // ## Scrapping parts
 
-// Leaves job "a" on ann's bench, holding those parts, which have to be in stock.
-fn TestShop.start_with(edit self, parts: Str) {
-  @park_new("ann", "a", parts)
-  @send_all("ann", ["TAKE a"])
-}
-
 test "a scrapped part wakes nobody, and is bought again once its job is parked on another" {
   var shop = TestShop {}
   shop.send_all("ann", ["DELIVER n1 screen bat"])

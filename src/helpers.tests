@@ -28,6 +28,12 @@ pub fn TestShop.park_new(edit self, technician: Str, ticket: Str, condition: Str
   @send_all(technician, ["ADD {ticket} phone", "TAKE {ticket}", "PARK {ticket} {condition}"])
 }
 
+// Leaves job "a" on ann's bench, holding those parts, which have to be in stock.
+pub fn TestShop.start_with(edit self, parts: Str) {
+  @park_new("ann", "a", parts)
+  @send_all("ann", ["TAKE a"])
+}
+
 pub fn without_times(reply: Str) -> Text {
   reply.split(' ').filter(word => not word.starts_with("since=")).join(" ")
 }

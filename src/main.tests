@@ -17,6 +17,8 @@ fn with_server(scenario: fn()) {
   scenarios.run(main, settings: ["--listen", "127.0.0.1:8090"], scenario)
 }
 
+fn restart_with(options: [Text]) { start(["--listen", "127.0.0.1:8090"] + options) }
+
 // Sends a request on the named connection, which stays open. Returns the reply, which is empty if
 // there wasn't one.
 fn send(connection: Str, request: Str) -> Text {
@@ -37,6 +39,13 @@ fn send_as(technician: Str, requests: [Str]) {
   expect send(technician, "HELLO {technician}") == "OK"
   for request in requests { expect send(technician, request).starts_with("OK") }
 }
+
+// Delivers the parts, and leaves job "a" on ann's bench with those that it needs.
+fn start_job(delivered: Str, needed: Str) {
+  send_as("ann", ["DELIVER n1 {delivered}", "ADD a phone", "TAKE a", "PARK a {needed}", "TAKE a"])
+}
+
+// ## Repeats
 
 test "a confirmed job survives a power cut, and its ticket can't be used again" {
   with_server(() => {
@@ -65,14 +74,22 @@ test "a repeated note is told from another with the same reference, even after a
   })
 }
 
+// ## Earlier versions' data
+
+fn with_server_on(files: [(Str, [u8])], scenario: fn()) {
+  scenarios.run(main, autostart: false, () => {
+    for (name, bytes) in files { write_file("data/{name}", bytes) }
+    restart_with([])
+    scenario()
+  })
+}
+
 // The first version of the server wrote this, and some of the journal's padding has been cut off.
 // Its notes were `DELIVER n1 3*screen` and `WITHDRAW w1 screen`.
 const first_version_data = embed "first_version_data/"
 
 test "the first version's data opens, and whatever may be a repeat of its notes is taken for one" {
-  scenarios.run(main, autostart: false, () => {
-    for (name, bytes) in first_version_data { write_file("data/{name}", bytes) }
-    restart_with([])
+  with_server_on(first_version_data, () => {
     expect send("stores", "DELIVER n2 battery") == "OK 0"
     power_loss()
     restart_with([])
@@ -101,9 +118,7 @@ test "the first version's data opens, and whatever may be a repeat of its notes 
 const second_version_data = embed "second_version_data/"
 
 test "the second version's data opens, and takes orders" {
-  scenarios.run(main, autostart: false, () => {
-    for (name, bytes) in second_version_data { write_file("data/{name}", bytes) }
-    restart_with([])
+  with_server_on(second_version_data, () => {
     expect send("buyer", "ORDERS\nORDER n1 screen") == "OK 0\nOK"
     power_loss()
     restart_with([])
@@ -119,9 +134,7 @@ test "the second version's data opens, and takes orders" {
 const third_version_data = embed "third_version_data/"
 
 test "the third version's data opens, and its jobs' parts can be scrapped" {
-  scenarios.run(main, autostart: false, () => {
-    for (name, bytes) in third_version_data { write_file("data/{name}", bytes) }
-    restart_with([])
+  with_server_on(third_version_data, () => {
     expect send("stores", "SCRAP s1 t1 fan") == "OK"
     power_loss()
     restart_with([])
@@ -140,9 +153,7 @@ test "the third version's data opens, and its jobs' parts can be scrapped" {
 const fourth_version_data = embed "fourth_version_data/"
 
 test "the fourth version's data opens, and parts that were meant as counts can be cleared out" {
-  scenarios.run(main, autostart: false, () => {
-    for (name, bytes) in fourth_version_data { write_file("data/{name}", bytes) }
-    restart_with([])
+  with_server_on(fourth_version_data, () => {
     expect send("desk", "JOBS")
       == "OK 1\nt1 parked technician=ann parts=2,screen needs=1000 missing=1000 -- phone"
     expect send("desk", "ORDERS") == "OK 1\npo1 owed=1000,screw"
@@ -156,6 +167,8 @@ test "the fourth version's data opens, and parts that were meant as counts can b
         + "screw free=0 reserved=0 ordered=1"
   })
 }
+
+// ## Races
 
 test "when two desks use the same ticket at once, only one succeeds" {
   with_server(() => {
@@ -231,6 +244,8 @@ test "when a parked job's part is returned twice as it's canceled, just one job 
     expect send("desk", "STOCK") == "OK 1\nscreen free=0 reserved=1"
   })
 }
+
+// ## Crashes and bad disks
 
 // This runs many times, with a crash, a power cut or a bad disk at each write in turn.
 test "whatever fails, a delivery wakes its job with all its parts or leaves no trace" {
@@ -335,6 +350,17 @@ test "a technician still has their job after a restart" {
   })
 }
 
+test "a change that can't be saved says so, and can be sent again" {
+  with_server(() => {
+    set_disk_fault(:full)
+    expect send("desk", "ADD t1 phone").starts_with("ERR not_saved ")
+    set_disk_fault(:ok)
+    expect send("desk", "ADD t1 phone") == "OK"
+  })
+}
+
+// ## Connections
+
 test "a mistake in a command leaves the connection open, and a blank line is ignored" {
   with_server(() => {
     expect send("desk", "ADD t1").starts_with("ERR bad_arguments ")
@@ -359,15 +385,6 @@ test "a line that's too long closes the connection" {
   })
 }
 
-test "a change that can't be saved says so, and can be sent again" {
-  with_server(() => {
-    set_disk_fault(:full)
-    expect send("desk", "ADD t1 phone").starts_with("ERR not_saved ")
-    set_disk_fault(:ok)
-    expect send("desk", "ADD t1 phone") == "OK"
-  })
-}
-
 test "a shutdown doesn't wait for an idle client, or one that's waiting for a job" {
   with_server(() => {
     expect send("desk", "ADD t1 phone") == "OK"
@@ -380,6 +397,8 @@ test "a shutdown doesn't wait for an idle client, or one that's waiting for a jo
   })
 }
 
+// ## Advice and orders
+
 test "buying what's advised wakes the jobs" {
   with_server(() => {
     send_as("ann", ["ADD t1 phone", "TAKE", "PARK t1 2*screw"])
@@ -387,8 +406,6 @@ test "buying what's advised wakes the jobs" {
     expect send("desk", "DELIVER n1 2*screw\nADVISE") == "OK 1\nt1 woken technician=ann\nOK 0"
   })
 }
-
-// ## Orders
 
 test "a receipt may bring only some, or extras, and what's owed survives a restart" {
   with_server(() => {
@@ -457,11 +474,6 @@ test "whatever fails, an order and its receipt each count once, in full or not a
 }
 
 // ## Scrapping parts
-
-// Delivers the parts, and leaves job "a" on ann's bench with those that it needs.
-fn start_job(delivered: Str, needed: Str) {
-  send_as("ann", ["DELIVER n1 {delivered}", "ADD a phone", "TAKE a", "PARK a {needed}", "TAKE a"])
-}
 
 test "anyone may scrap a job's parts, and they're still gone after a power cut" {
   with_server(() => {
@@ -682,8 +694,6 @@ test "the next line ends a wait, and then no job is taken" {
 }
 
 // ## Options
-
-fn restart_with(options: [Text]) { start(["--listen", "127.0.0.1:8090"] + options) }
 
 // Expects ann's hold on t1, which has just begun, to last that long to within two seconds.
 fn expect_hold_of(period: Duration) {
