@@ -92,6 +92,18 @@ test "a job that holds parts is kept from others' CANCEL for just as long as its
   expect shop.send(sender, "CANCEL a") == "OK 0"
 }
 
+test "a renewed lease keeps a job from others' CANCEL until its parts are scrapped" {
+  var shop = TestShop {}
+  shop.send_all("ann", ["DELIVER n1 screen"])
+  shop.start_with("screen")
+  shop.now += lease
+  shop.send_all("ann", ["TAKE a"])
+  expect shop.send("desk", "CANCEL a") == "ERR held"
+  expect shop.send("desk", "SCRAP s1 a screen") == "OK"
+  expect shop.send("desk", "CANCEL a") == "OK 0"
+  expect shop.send("ann", "STOCK") == "OK 1\nscreen free=0 reserved=0"
+}
+
 // ## Stock
 
 test "a delivery that's sent again isn't counted twice" {
@@ -167,6 +179,20 @@ test "a part goes to the oldest job that it completes" {
   shop.send_all("ann", ["TAKE z", "PARK z screen & frame"])
   expect shop.send("desk", "DELIVER n1 screen") == "OK 1\ny woken technician=ann"
   expect shop.send("desk", "CANCEL y") == "OK 1\nx woken technician=ann"
+}
+
+test "a canceled job's parts are shared out oldest first, passing over a job that lacks more" {
+  var shop = TestShop {}
+  shop.send_all("ann", ["DELIVER n1 3*screw"])
+  shop.start_with("3*screw")
+  shop.send_all("ann", ["PARK a fan"])
+  shop.park_new("bob", "d", "2*screw")
+  shop.park_new("bob", "c", "2*screw")
+  shop.park_new("bob", "b", "screw")
+  expect shop.send("desk", "CANCEL a") == "OK 2\nd woken technician=bob\nb woken technician=bob"
+  expect shop.send("ann", "SHOW c")
+    == "OK 1\nc parked technician=bob needs=2*screw missing=2*screw -- phone"
+  expect shop.send("ann", "SHOPPING") == "OK 1\nscrew quantity=2"
 }
 
 test "a job whose parts are in stock wakes as it's parked, and parking it again asks for more" {
@@ -254,6 +280,14 @@ test "a parked job that gives up parts keeps everything else" {
   expect shop.send("ann", "RETURN t1 2*screw") == "OK 0"
   expect shop.shop.job("t1") == parked
   expect shop.send("ann", "STOCK") == "OK 1\nscrew free=2 reserved=1"
+}
+
+test "a condition may have 31 levels of parentheses, and a deeper one leaves the job as it was" {
+  var shop = TestShop {}
+  deepest = "{"(".repeat(31)}fan{")".repeat(31)}"
+  shop.park_new("ann", "a", deepest)
+  expect shop.send("ann", "PARK a ({deepest})") == "ERR too_complex"
+  expect shop.send("ann", "DELIVER n1 fan") == "OK 1\na woken technician=ann"
 }
 
 test "a job can't go on gathering kinds of part forever" {
@@ -435,6 +469,18 @@ test "a reply still counts if the condition didn't name it, or it came after the
   expect shop.send("ann", "REPLY r1 approved") == "OK 0"
   expect shop.send("ann", "PARK r1 @approved & @wipe-ok")
     == "OK 1\nr1 woken technician=ann used_replies=declined,approved,wipe-ok -- Pixel"
+}
+
+test "each waking adds to the used replies in the order that its condition names them" {
+  var shop = TestShop {}
+  shop.send_all("ann", ["ADD a phone", "TAKE a"])
+  for reply in ["wipe", "ok", "cheap", "backup"] { shop.send_all("ann", ["REPLY a {reply}"]) }
+  expect shop.send("ann", "PARK a (@cheap & fan) | @wipe")
+    == "OK 1\na woken technician=ann replies=ok,backup used_replies=cheap,wipe -- phone"
+
+  shop.send_all("ann", ["TAKE a"])
+  expect shop.send("ann", "PARK a @backup & @ok")
+    == "OK 1\na woken technician=ann used_replies=cheap,wipe,backup,ok -- phone"
 }
 
 test "changing a parked job's condition uses up no reply" {

@@ -74,6 +74,21 @@ test "a repeated note is told from another with the same reference, even after a
   })
 }
 
+test "a note that's refused leaves its reference unused, even after a restart" {
+  with_server(() => {
+    send_as("ann", [])
+    expect send("ann", "DELIVER n1 10000 screw 02*clip") == "OK 0"
+    expect send("ann", "SCRAP n2 zz clip").starts_with("ERR no_such_job ")
+    expect send("ann", "RECEIVE n2 zz clip").starts_with("ERR no_such_order ")
+    expect send("ann", "WITHDRAW n2 3*clip").starts_with("ERR short ")
+    restart_with([])
+    expect send("ann-again", "HELLO ann\nWITHDRAW n2 10000") == "OK\nOK"
+    expect send("ann-again", "WITHDRAW n2 1*10000") == duplicate
+    expect send("ann-again", "STOCK")
+      == "OK 3\n10000 free=0 reserved=0\nclip free=2 reserved=0\nscrew free=1 reserved=0"
+  })
+}
+
 // ## Earlier versions' data
 
 fn with_server_on(files: [(Str, [u8])], scenario: fn()) {

@@ -52,6 +52,15 @@ test "a technician's commands need HELLO first" {
   expect parse_as_ann(line) succeeds
 }
 
+test "a malformed command from a connection without HELLO gets the first error that's found" {
+  for line in ["PARK a", "WAIT a"] { expect parse(line, none) fails :bad_arguments }
+  for line in ["DONE", "PARK a fan &", "RETURN a 2 screen"] {
+    expect parse(line, none) fails :no_hello
+  }
+
+  expect parse("SCRAP s1 a 2 screen", none) fails :bad_count
+}
+
 test "anyone may deal with orders" {
   expect parse(
     each("ORDER po1 a", "RECEIVE n1 po1 a", "DROP po1", "ORDERS", "SHOPPING"),

@@ -72,6 +72,20 @@ test "a part is listed again if an older job would take the first" {
   expect shop.shop.shelf.free("bat-b") == 1
 }
 
+test "a part that one way names twice counts twice in the advice, the list and the stock" {
+  var shop = TestShop {}
+  shop.send_all("ann", ["DELIVER n1 clip"])
+  shop.park_new("ann", "a", "(clip | glue) & (clip | tape)")
+  shop.park_new("ann", "b", "clip & tape")
+  shop.send_all("ann", ["ORDER po1 tape"])
+  expect shop.send("ann", "ADVISE")
+    == "OK 3\nclip quantity=1 wakes=1\nglue quantity=1 wakes=1\ntape quantity=1 wakes=1 ordered=1"
+  expect shop.send("ann", "SHOPPING") == "OK 2\nclip quantity=2\ntape quantity=1"
+  expect shop.send("ann", "RECEIVE n2 po1 2*tape 2*clip")
+    == "OK 2\na woken technician=ann\nb woken technician=ann"
+  expect shop.send("ann", "STOCK") == "OK 2\nclip free=0 reserved=3\ntape free=1 reserved=1"
+}
+
 test "what an older job lacked doesn't count against a younger one's way" {
   var shop = TestShop {}
   shop.park_new("ann", "a", "9*fan")
