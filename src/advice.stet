@@ -1,8 +1,8 @@
 // Finds the single purchase, of one kind of part, that would wake the most jobs.
 //
 // Counting the jobs that lack a part isn't enough, because they may compete for other parts too. So
-// this plays out the delivery. Nor is more always better, since a large order may wake an old job
-// that takes what two younger ones needed. So it tries each quantity that has a different outcome.
+// this plays out the delivery. Nor is more always better, since a large purchase may wake an old
+// job that takes what two younger ones needed. So it tries each quantity with a different outcome.
 part contest, proofs/best_quantity, proofs/contest, proofs/entrants
 
 import ./condition { Way }

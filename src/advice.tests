@@ -21,7 +21,7 @@ test "jobs that compete for another part aren't all counted" {
   expect shop.send("desk", "ADVISE") == "OK 1\nscreen quantity=1 wakes=1"
 }
 
-test "a smaller order can wake more jobs than a large one" {
+test "a smaller purchase can wake more jobs than a large one" {
   var shop = shop_with("a b", ["5*screw & a & b", "screw & a", "screw & b"])
   expect shop.send("desk", "ADVISE") == "OK 1\nscrew quantity=2 wakes=2"
 }

@@ -11,33 +11,33 @@ type Contest {
   slots: Map<Part, u32>,
   free: List<Int>,
   contenders: List<Contender> = [],
-  order: ProofOnly<Order>,
+  trial: ProofOnly<Trial>,
   entrants: ProofOnly<List<Entrant>> = proof_only([]),
 }
-  claim @slots.get(@order.bought) == 0
-  claim every part, slot in @slots { slot < @free.size and @free[slot] == @order.shelf.free(part) }
+  claim @slots.get(@trial.bought) == 0
+  claim every part, slot in @slots { slot < @free.size and @free[slot] == @trial.shelf.free(part) }
   claim every one: Part, other: Part {
     if @slots.has(one) and @slots.get(one) == @slots.get(other) { one == other }
   }
 
   claim @contenders.size == @entrants.size
-    and every i in 0..@contenders.size { @contenders[i].stands_for(@entrants[i], @order, @slots) }
+    and every i in 0..@contenders.size { @contenders[i].stands_for(@entrants[i], @trial, @slots) }
 
 // `quantity` is how much of the purchase the jobs took.
 data Outcome { quantity: Int, wakes: Int }
 
 fn Contest.new(bought: Part, shelf: Shelf) -> Contest {
-  claim identical(result.order, Order { shelf, bought }) and result.entrants.is_empty()
+  claim identical(result.trial, Trial { shelf, bought }) and result.entrants.is_empty()
 
   Contest {
     slots: Map.of_pairs([(bought, u32(0))]),
     free: [shelf.free(bought)],
-    order: proof_only(Order { shelf, bought }),
+    trial: proof_only(Trial { shelf, bought }),
   }
 }
 
 fn Contest.slot_of(edit self, part: Part, shelf: Shelf) -> u32 {
-  proved require identical(shelf, @order.shelf)
+  proved require identical(shelf, @trial.shelf)
   claim @slots.get(part) == result
   claim every known, slot in old @slots { @slots.get(known) == slot }
 
@@ -49,9 +49,9 @@ fn Contest.slot_of(edit self, part: Part, shelf: Shelf) -> u32 {
 }
 
 fn Contest.enter(edit self, number: Int, way: Way, bought: Part, shelf: Shelf) {
-  proved require identical(@order, Order { shelf, bought }),
+  proved require identical(@trial, Trial { shelf, bought }),
     count_in(way, bought) > shelf.free(bought)
-  claim identical(@order, old @order) and identical(@entrants, with_way(old @entrants, number, way))
+  claim identical(@trial, old @trial) and identical(@entrants, with_way(old @entrants, number, way))
 
   var needs = List<Need>()
   for part, count in way.parts {
@@ -127,12 +127,12 @@ fn Contest.best(self, limit: Count) -> Outcome? {
 // Wakes the jobs as a delivery would.
 fn Contest.play(self, quantity: Int) -> Outcome {
   claim result.wakes == @taken(quantity).size
-  claim result.quantity == used(@taken(quantity), @order.bought) - @free[0]
+  claim result.quantity == used(@taken(quantity), @trial.bought) - @free[0]
 
   var free = copy @free, wakes = 0
   free[0] += quantity
   for done, contender in @contenders {
-    spec taken = @order.taken(quantity, @entrants[..done])
+    spec taken = @trial.taken(quantity, @entrants[..done])
 
     invariant wakes == taken.size and @shows_left(free, quantity, taken)
 
@@ -140,11 +140,11 @@ fn Contest.play(self, quantity: Int) -> Outcome {
     proof fits_alike(self, done, free, quantity, taken)
     if contender.least > free[0] { continue }
     at = contender.sieve.first_covered(free) else continue
-    prove identical(@order.taken(quantity, @entrants[..done + 1]), taken + [ways[at]])
+    prove identical(@trial.taken(quantity, @entrants[..done + 1]), taken + [ways[at]])
     needs = contender.sieve.ways[at]
     for paid, need in needs {
       invariant free.size == @free.size and every part, slot in @slots {
-        free[slot] == @order.left(quantity, taken, part) - total_need(needs[..paid], part)
+        free[slot] == @trial.left(quantity, taken, part) - total_need(needs[..paid], part)
       }
 
       free[need.slot] -= need.count

@@ -135,10 +135,10 @@ spec fn uses_up_just_named_replies(shop: Shop, was: Shop, command: Command, time
   every ticket: Ticket, reply: Reply {
     status = new_status(command, was, ticket, times) else was.jobs.row(ticket)?.status
     had_it = was.counts_reply(ticket, reply) or sends_reply(command, ticket, reply)
-    is_answered = status is some(:parked(_, condition))
+    is_used_up = status is some(:parked(_, condition))
       and condition.names(reply)
       and shop.jobs.row(ticket)?.status is some(:woken(_))
-    shop.counts_reply(ticket, reply) == (had_it and not is_answered)
+    shop.counts_reply(ticket, reply) == (had_it and not is_used_up)
   }
 }
 

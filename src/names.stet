@@ -9,7 +9,7 @@ pub type Ticket = Name  // The label on a device, which names its job.
 pub type Technician = Name
 pub type Part = Name
 pub type Reply = Name      // What a customer has said, such as "approved".
-pub type Note = Name       // The reference on a delivery note, or on a withdrawal.
+pub type Note = Name       // The reference on a delivery, a withdrawal or a write-off.
 pub type OrderName = Name  // The reference on an order.
 
 pub type Description = Text where is_description(it)

@@ -36,8 +36,8 @@ pub type Command =
   | order(name: OrderName, parts: Parts)
   | give_up(name: OrderName, part: Part?)
 
-// `caller` is the name that the connection has given, if any.
-pub fn parse(line: [u8], caller: Technician?) -> Request {
+// `sender` is the name that the connection has given, if any.
+pub fn parse(line: [u8], sender: Technician?) -> Request {
   (verb, rest) = cut_word(line.utf8() else fail Rejection.unknown_command)
   match verb.upper_ascii()[..] {
     "HELLO" => :hello(one_name(rest))
@@ -45,19 +45,19 @@ pub fn parse(line: [u8], caller: Technician?) -> Request {
       (ticket, description) = name_and_text(rest)
       :command(:add(ticket, parse_description(description)))
     }
-    "TAKE" => :command(:take_job(known(caller), optional_name(rest)))
-    "WAIT" => if rest.is_empty() { :wait(known(caller)) } else { fail Rejection.bad_arguments }
-    "RELEASE" => :command(:release(known(caller), one_name(rest)))
+    "TAKE" => :command(:take_job(known(sender), optional_name(rest)))
+    "WAIT" => if rest.is_empty() { :wait(known(sender)) } else { fail Rejection.bad_arguments }
+    "RELEASE" => :command(:release(known(sender), one_name(rest)))
     "PARK" => {
       (ticket, condition) = name_and_text(rest)
-      :command(:park(known(caller), ticket, parse_condition(condition)))
+      :command(:park(known(sender), ticket, parse_condition(condition)))
     }
     "RETURN" => {
       (ticket, parts) = name_and_text(rest)
-      :command(:put_back(known(caller), ticket, parse_parts(parts)))
+      :command(:put_back(known(sender), ticket, parse_parts(parts)))
     }
-    "DONE" => :command(:complete(known(caller), one_name(rest)))
-    "CANCEL" => :command(:cancel(caller, one_name(rest)))
+    "DONE" => :command(:complete(known(sender), one_name(rest)))
+    "CANCEL" => :command(:cancel(sender, one_name(rest)))
     "REPLY" => {
       (ticket, reply) = name_and_text(rest)
       :command(:reply(ticket, one_name(reply.trim_prefix("@"))))
@@ -78,7 +78,7 @@ pub fn parse(line: [u8], caller: Technician?) -> Request {
     "SCRAP" => {
       (note, arguments) = name_and_text(rest)
       (ticket, parts) = name_and_text(arguments)
-      :command(:scrap(caller, note, ticket, parse_parts(parts)))
+      :command(:scrap(sender, note, ticket, parse_parts(parts)))
     }
     "ORDER" => {
       (name, parts) = name_and_text(rest)
@@ -105,7 +105,7 @@ pub fn parse(line: [u8], caller: Technician?) -> Request {
   }
 }
 
-fn known(caller: Technician?) -> Technician { caller else fail Rejection.no_hello }
+fn known(sender: Technician?) -> Technician { sender else fail Rejection.no_hello }
 
 // Returns the first word and what follows it, without the spaces around either.
 fn cut_word(text: Str) -> (Str, Str) {

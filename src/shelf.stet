@@ -107,8 +107,8 @@ pub fn Shelf.has_parts_for(self, ticket: Ticket) -> Bool {
   @reservations.all().under(ticket).values().any(it => it.count > 0)
 }
 
-// Gives each of these parts a row, if it has none, so that it's listed.
-pub fn Shelf.list(edit self, parts: Parts) {
+// Gives each of these parts a row, if it has none, so that STOCK lists it.
+pub fn Shelf.add_missing_rows(edit self, parts: Parts) {
   claim if (old self).is_sound() { @is_sound() }
   claim @keeps_stock(old self) and every part: Part { @free(part) == (old self).free(part) }
 

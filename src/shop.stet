@@ -572,7 +572,7 @@ pub fn Shop.order(edit self, name: OrderName, parts: Parts, now: Moment) {
   claim (fails :conflict) == (old @book).is_conflict(name, parts)
 
   @book.place(name, parts, now)
-  @shelf.list(parts)
+  @shelf.add_missing_rows(parts)
 }
 
 pub fn Shop.give_up(edit self, name: OrderName, part: Part?) {

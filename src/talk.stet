@@ -15,7 +15,9 @@ import ./rejection { Rejection }
 import ./shop { database }
 
 const max_line_size = 4_096
-const longest_advice = 1m  // The costliest shop in slow/costly_advice.py takes about 25 s.
+
+// This limits ADVISE and SHOPPING. The costliest shop in slow/costly_advice.py takes about 25 s.
+const slow_query_timeout = 1m
 
 // Holds end by the date, which can be changed during a wait, so a long wait is made in pieces.
 const longest_wait = 1m
@@ -38,13 +40,13 @@ pub fn Periods.from(self, now: Moment) -> Times {
 }
 
 pub fn handle_connection(edit connection: listener.Connection, periods: Periods) {
-  var caller: Technician? = none
+  var sender: Technician? = none
   loop {
     connection.mark_idle()  // A shutdown doesn't wait for a connection that is between requests.
     line = connection.read_line(max_line_size)
     if line.trim().is_empty() { continue }
 
-    reply = respond(edit connection, line, edit caller, periods) catch e {
+    reply = respond(edit connection, line, edit sender, periods) catch e {
       match e {
         listener.EndReason(reason) => fail reason
         Rejection(reason) => {
@@ -70,12 +72,12 @@ pub fn handle_connection(edit connection: listener.Connection, periods: Periods)
 fn respond(
   edit connection: listener.Connection,
   line: [u8],
-  edit caller: Technician?,
+  edit sender: Technician?,
   periods: Periods,
 ) -> Text {
-  match protocol.parse(line, caller) {
+  match protocol.parse(line, sender) {
     :hello(technician) => {
-      caller = technician
+      sender = technician
       "OK"
     }
     :wait(technician) => wait_for_job(edit connection, technician, periods)
@@ -91,7 +93,7 @@ fn answer(edit connection: listener.Connection, query: Query) -> Text {
 
   connection.flush()  // Nor must the replies to this client's earlier requests.
   shop = database.state()
-  tasks.limit_waits(longest_advice, () => cores.compute(() => queries.run(shop, query)))
+  tasks.limit_waits(slow_query_timeout, () => cores.compute(() => queries.run(shop, query)))
     else fail Rejection.busy
 }
 

@@ -3,7 +3,7 @@ part of advice
 
 // `needed` is how much of the purchase the jobs take.
 proof fn same_outcome_down_to(contest: Contest, quantity: Int, needed: Int) {
-  spec bought = contest.order.bought
+  spec bought = contest.trial.bought
 
   require contest.free[0] + quantity >= 0
   require needed == used(contest.taken(quantity), bought) - contest.free[0]
@@ -16,33 +16,33 @@ proof fn same_outcome_down_to(contest: Contest, quantity: Int, needed: Int) {
   prove every smaller in needed..quantity + 1 {
     contest.wakes(smaller) == contest.wakes(quantity)
   } by {
-    spare_parts_change_nothing(contest.order, contest.entrants, quantity, smaller)
+    spare_parts_change_nothing(contest.trial, contest.entrants, quantity, smaller)
   }
 }
 
 proof fn takes_what_there_is(contest: Contest, quantity: Int, count: Int) {
-  spec taken = contest.order.taken(quantity, contest.entrants[..count])
+  spec taken = contest.trial.taken(quantity, contest.entrants[..count])
 
   require contest.free[0] + quantity >= 0, 0 <= count <= contest.entrants.size
 
-  claim used(taken, contest.order.bought) <= contest.free[0] + quantity
-  claim taken.is_empty() or used(taken, contest.order.bought) > contest.free[0]
+  claim used(taken, contest.trial.bought) <= contest.free[0] + quantity
+  claim taken.is_empty() or used(taken, contest.trial.bought) > contest.free[0]
 
   if count > 0 { takes_what_there_is(contest, quantity, count - 1) }
 }
 
 proof fn spare_parts_change_nothing(
-  order: Order,
+  trial: Trial,
   entrants: [Entrant],
   quantity: Int,
   smaller: Int,
 ) {
   require smaller <= quantity,
-    order.left(smaller, order.taken(quantity, entrants), order.bought) >= 0
-  claim identical(order.taken(smaller, entrants), order.taken(quantity, entrants))
+    trial.left(smaller, trial.taken(quantity, entrants), trial.bought) >= 0
+  claim identical(trial.taken(smaller, entrants), trial.taken(quantity, entrants))
 
   if entrants.is_empty() { return }
-  spare_parts_change_nothing(order, entrants[..entrants.size - 1], quantity, smaller)
+  spare_parts_change_nothing(trial, entrants[..entrants.size - 1], quantity, smaller)
 }
 
 // Waking some number of jobs takes at least that many of the smallest needs.
@@ -76,12 +76,12 @@ proof fn full_discounts(needs: [Int], price: Int) {
 }
 
 proof fn pays_the_price(contest: Contest, quantity: Int, count: Int, leasts: [Int], price: Int) {
-  spec taken = contest.order.taken(quantity, contest.entrants[..count])
+  spec taken = contest.trial.taken(quantity, contest.entrants[..count])
 
   require 0 <= count <= contest.entrants.size
   require leasts == contest.contenders.map(contender => contender.least)
 
-  claim used(taken, contest.order.bought) >= taken.size * price - discounts(leasts[..count], price)
+  claim used(taken, contest.trial.bought) >= taken.size * price - discounts(leasts[..count], price)
 
   if count > 0 { pays_the_price(contest, quantity, count - 1, leasts, price) }
 }

@@ -4,23 +4,23 @@ part of advice
 // A job, with just those of its ways that lack nothing but the part that's bought.
 spec data Entrant { number: Int, ways: List<Way> }
 
-// One part that might be bought, and the shelf that it would be added to.
-spec data Order { shelf: Shelf, bought: Part }
+// A trial purchase: one part that might be bought, and the shelf that it would be added to.
+spec data Trial { shelf: Shelf, bought: Part }
 
 spec fn count_in(way: Way, part: Part) -> Int { way.parts.get(part) else 0 }
 
 spec fn used(taken: [Way], part: Part) -> Int { taken.sum(way => way.parts.get(part) else 0) }
 
-spec fn Order.left(self, quantity: Int, taken: [Way], part: Part) -> Int {
+spec fn Trial.left(self, quantity: Int, taken: [Way], part: Part) -> Int {
   @shelf.free(part) + (if part == @bought { quantity } else { 0 }) - used(taken, part)
 }
 
-spec fn Order.fits(self, quantity: Int, taken: [Way], way: Way) -> Bool {
+spec fn Trial.fits(self, quantity: Int, taken: [Way], way: Way) -> Bool {
   every part, count in way.parts { count <= @left(quantity, taken, part) }
 }
 
 // The ways in which these entrants wake, if that many are bought.
-spec fn Order.taken(self, quantity: Int, entrants: [Entrant]) -> [Way] {
+spec fn Trial.taken(self, quantity: Int, entrants: [Entrant]) -> [Way] {
   claim result.size <= entrants.size
 
   if entrants.is_empty() { return [] }
@@ -51,23 +51,23 @@ spec fn are_needs_of(needs: [Need], way: Way, slots: Map<Part, u32>) -> Bool {
   }) and every part: Part { total_need(needs, part) == count_in(way, part) }
 }
 
-spec fn Contender.stands_for(self, entrant: Entrant, order: Order, slots: Map<Part, u32>) -> Bool {
+spec fn Contender.stands_for(self, entrant: Entrant, trial: Trial, slots: Map<Part, u32>) -> Bool {
   @number == entrant.number
-    and @least > order.shelf.free(order.bought)
+    and @least > trial.shelf.free(trial.bought)
     and @sieve.ways.size == entrant.ways.size
     and every i in 0..@sieve.ways.size {
       are_needs_of(@sieve.ways[i], entrant.ways[i], slots)
-        and @least <= count_in(entrant.ways[i], order.bought)
+        and @least <= count_in(entrant.ways[i], trial.bought)
     }
 }
 
-spec fn Contest.taken(self, quantity: Int) -> [Way] { @order.taken(quantity, @entrants) }
+spec fn Contest.taken(self, quantity: Int) -> [Way] { @trial.taken(quantity, @entrants) }
 
 spec fn Contest.wakes(self, quantity: Int) -> Int { @taken(quantity).size }
 
 spec fn Contest.shows_left(self, free: [Int], quantity: Int, taken: [Way]) -> Bool {
   free.size == @free.size
-    and every part, slot in @slots { free[slot] == @order.left(quantity, taken, part) }
+    and every part, slot in @slots { free[slot] == @trial.left(quantity, taken, part) }
 }
 
 proof fn fits_alike(contest: Contest, at: Int, free: [Int], quantity: Int, taken: [Way]) {
@@ -76,11 +76,11 @@ proof fn fits_alike(contest: Contest, at: Int, free: [Int], quantity: Int, taken
   spec contender = contest.contenders[at]
   spec ways = contest.entrants[at].ways
   claim every i in 0..ways.size {
-    contest.order.fits(quantity, taken, ways[i])
+    contest.trial.fits(quantity, taken, ways[i])
       == every need in contender.sieve.ways[i] { need.count <= free[need.slot] }
   }
 
   claim if contender.least > free[0] {
-    every way in ways { not contest.order.fits(quantity, taken, way) }
+    every way in ways { not contest.trial.fits(quantity, taken, way) }
   }
 }

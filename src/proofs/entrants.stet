@@ -33,7 +33,7 @@ spec fn entered(found: Map<Part, Contest>, bought: Part) -> [Entrant] {
 }
 
 spec fn are_for(found: Map<Part, Contest>, shelf: Shelf) -> Bool {
-  every bought, contest in found { identical(contest.order, Order { shelf, bought }) }
+  every bought, contest in found { identical(contest.trial, Trial { shelf, bought }) }
 }
 
 spec fn has_none_parked(shop: Shop, after: Int, last: Int) -> Bool {
@@ -83,13 +83,13 @@ proof fn contests_match_deliveries(shop: Shop, found: Map<Part, Contest>) {
 
 proof fn same_ways_taken(shop: Shop, bought: Part, quantity: Count, last: Int) {
   spec arrivals = SpecMap<Part, Count>().with_entry(bought, quantity)
-  spec order = Order { shelf: shop.shelf, bought }
+  spec trial = Trial { shelf: shop.shelf, bought }
 
   require shop.is_settled()
 
   claim identical(
     shop.ways_taken(arrivals, last),
-    order.taken(quantity, entrants(shop, bought, last)),
+    trial.taken(quantity, entrants(shop, bought, last)),
   )
 
   if last <= 0 { return }
@@ -112,14 +112,14 @@ proof fn only_hopeful_ways_are_met(
   replies: Set<Reply>,
 ) {
   spec arrivals = SpecMap<Part, Count>().with_entry(bought, quantity)
-  spec order = Order { shelf: shop.shelf, bought }
+  spec trial = Trial { shelf: shop.shelf, bought }
   spec kept = hopeful(ways, replies, shop.shelf, bought)
 
   require every way in ways { not way.is_covered(replies, part => shop.shelf.free(part)) }
 
   claim match (
     ways.find_where(way => way.is_covered(replies, part => shop.left(arrivals, taken, part))),
-    kept.find_where(way => order.fits(quantity, taken, way)),
+    kept.find_where(way => trial.fits(quantity, taken, way)),
   ) {
     (some(i), some(j)) => identical(ways[i], kept[j])
     (i, j) => i is none and j is none
@@ -129,6 +129,6 @@ proof fn only_hopeful_ways_are_met(
     way.is_covered(replies, part => shop.left(arrivals, taken, part))
       == ((every reply in way.replies { replies.has(reply) })
         and lacks_only(way, shop.shelf, bought)
-        and order.fits(quantity, taken, way))
+        and trial.fits(quantity, taken, way))
   }
 }
