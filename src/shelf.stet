@@ -1,4 +1,6 @@
 // The parts that the shop has. Other modules can't write its tables.
+part notes
+
 import server/store
 import ./names { Note, OrderName, Part, Ticket }
 import ./parts { Parts }
@@ -11,35 +13,9 @@ pub data Stock { on_hand: Units = 0, reserved: Units = 0 } where reserved <= on_
 
 pub data Reservation { part: Part, count: Units }
 
-pub type Movement =
-  | delivery(Parts)
-  | withdrawal(Parts)
-  | receipt(order: OrderName, parts: Parts)
-  | write_off(ticket: Ticket, parts: Parts)
-
-// Parts that arrive, against an order or not.
-pub fn Movement.arrival(order: OrderName?, parts: Parts) -> Movement {
-  if order is some(name) { :receipt(name, parts) } else { :delivery(parts) }
-}
-
-// The first version had no receipts or write-offs, so those can't be repeats of its notes.
-fn Movement.was_in_first_version(self) -> Bool { self is :delivery(_) | :withdrawal(_) }
-
-// When a note was recorded, and what it held. That's unknown for a note from the first version of
-// the saved data, which had only the time.
-data Entry { recorded: Moment, movement: Movement? }
-
-Entry is store.Row {
-  version = 2
-  fn upgrade(take recorded: Moment) -> Entry { Entry { recorded, movement: none } }
-}
-
 pub type Shelf {
   pub readonly stock: store.Table<Part, Stock> = store.Table(),
   pub readonly reservations: store.Table<(Ticket, Part), Reservation> = store.Table(),
-
-  // Every delivery, withdrawal and write-off, so that one that's sent again isn't counted twice,
-  // and another under the same reference isn't taken for it.
   notes: store.Table<Note, Entry> = store.Table(),
 }
 
@@ -117,71 +93,9 @@ pub fn Shelf.add_missing_rows(edit self, parts: Parts) {
   }
 }
 
-// ## Deliveries and withdrawals
+// ## Free parts
 
-pub spec fn Shelf.has_note(self, note: Note) -> Bool { @notes.row(note) is not none }
-
-pub spec fn Shelf.keeps_notes(self, was: Shelf) -> Bool { identical(@notes, was.notes) }
-
-pub spec fn Shelf.adds_note(self, was: Shelf, note: Note, movement: Movement) -> Bool {
-  not was.has_note(note)
-    and identical(@notes.row(note)?.movement, some(movement))
-    and @notes.differs_only_at(was.notes, note)
-}
-
-// Whether they're the same command, with the same order or ticket, and the same total of each part.
-spec fn Movement.is_same_as(self, other: Movement) -> Bool {
-  match (self, other) {
-    (:delivery(these), :delivery(those))
-      | (:withdrawal(these), :withdrawal(those)) => every part: Part {
-        these.get(part) == those.get(part)
-      }
-    (:receipt(one, these), :receipt(another, those)) => one == another
-      and every part: Part { these.get(part) == those.get(part) }
-    (:write_off(one, these), :write_off(another, those)) => one == another
-      and every part: Part { these.get(part) == those.get(part) }
-    else => false
-  }
-}
-
-// Whether the note is known to have held something else. The first version had no receipts or
-// write-offs.
-pub spec fn Shelf.is_conflict(self, note: Note, movement: Movement) -> Bool {
-  entry = @notes.row(note) else return false
-  if entry.movement is some(first) {
-    not first.is_same_as(movement)
-  } else {
-    movement is :receipt(_, _) | :write_off(_, _)
-  }
-}
-
-// Whether the note held just this, or is too old for us to tell.
-pub spec fn Shelf.is_repeat(self, note: Note, movement: Movement) -> Bool {
-  entry = @notes.row(note) else return false
-  if entry.movement is some(first) {
-    first.is_same_as(movement)
-  } else {
-    movement is not (:receipt(_, _) | :write_off(_, _))
-  }
-}
-
-pub fn Shelf.record_note(edit self, note: Note, movement: Movement, now: Moment) {
-  claim (fails :duplicate) == (old self).is_repeat(note, movement)
-  claim (fails :conflict) == (old self).is_conflict(note, movement)
-
-  if @notes.get(note) is some(entry) {
-    if entry.movement is some(first) and first != movement { fail Rejection.conflict }
-    if entry.movement is none and not movement.was_in_first_version() { fail Rejection.conflict }
-    fail Rejection.duplicate
-  }
-
-  @notes.insert(note, Entry { recorded: now, movement })
-}
-
-pub fn Shelf.deliver(edit self, note: Note, order: OrderName?, parts: Parts, now: Moment) {
-  claim if succeeds { @adds_note(old self, note, Movement.arrival(order, parts)) }
-  claim (fails :duplicate) == (old self).is_repeat(note, Movement.arrival(order, parts))
-  claim (fails :conflict) == (old self).is_conflict(note, Movement.arrival(order, parts))
+pub fn Shelf.deliver(edit self, parts: Parts) {
   claim if (old self).is_sound() { @is_sound() }
   claim if succeeds {
     every part: Part {
@@ -190,7 +104,6 @@ pub fn Shelf.deliver(edit self, note: Note, order: OrderName?, parts: Parts, now
     }
   }
 
-  @record_note(note, Movement.arrival(order, parts), now)
   for part, count in parts {
     stock = @stock_of(part)
     on_hand = Units.of(stock.on_hand + count) else fail Rejection.too_many_parts
@@ -198,10 +111,7 @@ pub fn Shelf.deliver(edit self, note: Note, order: OrderName?, parts: Parts, now
   }
 }
 
-pub fn Shelf.withdraw(edit self, note: Note, parts: Parts, now: Moment) {
-  claim if succeeds { @adds_note(old self, note, :withdrawal(parts)) }
-  claim (fails :duplicate) == (old self).is_repeat(note, :withdrawal(parts))
-  claim (fails :conflict) == (old self).is_conflict(note, :withdrawal(parts))
+pub fn Shelf.withdraw(edit self, parts: Parts) {
   claim if (old self).is_sound() { @is_sound() }
   claim if succeeds {
     every part: Part {
@@ -209,7 +119,6 @@ pub fn Shelf.withdraw(edit self, note: Note, parts: Parts, now: Moment) {
     }
   }
 
-  @record_note(note, :withdrawal(parts), now)
   for part, count in parts {
     if count > @free(part) { fail Rejection.short }
     stock = @stock_of(part)

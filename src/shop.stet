@@ -445,8 +445,8 @@ pub fn Shop.deliver(
     every part, quantity in parts { result.size == (old self).would_wake(part, quantity) }
   }
 
-  // This comes first, so that a repeat is called one even if it closed its order.
-  @shelf.deliver(note, order, parts, times.now)
+  @shelf.record_note(note, Movement.arrival(order, parts), times.now)
+  @shelf.deliver(parts)
   if order is some(name) { @book.take_off(name, parts) }
 
   spec stocked = self
@@ -503,8 +503,12 @@ pub fn Shop.put_back(
 
 pub fn Shop.withdraw(edit self, note: Note, parts: Parts, now: Moment) {
   claim if succeeds { @may_follow(old self, now) }
+  claim if succeeds { @shelf.adds_note(old @shelf, note, :withdrawal(parts)) }
+  claim (fails :duplicate) == (old @shelf).is_repeat(note, :withdrawal(parts))
+  claim (fails :conflict) == (old @shelf).is_conflict(note, :withdrawal(parts))
 
-  @shelf.withdraw(note, parts, now)
+  @shelf.record_note(note, :withdrawal(parts), now)
+  @shelf.withdraw(parts)
 }
 
 // Whether those parts have left that job and the shop. Every job, order and other part is as it
@@ -544,7 +548,6 @@ pub fn Shop.scrap(
     }
   }
 
-  // This comes first, so that a repeat is called one whatever has since happened to its job.
   @shelf.record_note(note, :write_off(ticket, parts), now)
   job = @job(ticket)
   job.check_open()
