@@ -91,60 +91,6 @@ spec fn Shop.has_only_woken(self, was: Shop, times: Times) -> Bool {
     }
 }
 
-// Whether every job but this one, if any, is as it was, or has woken in one of its ways.
-spec fn Shop.has_only_woken_others(self, was: Shop, ticket: Ticket?, times: Times) -> Bool {
-  every other: Ticket {
-    other == ticket
-      or @has_served(was, other, none, times)
-      or (was.jobs.row(other)?.status is some(:parked(_, condition))
-        and any way in condition.ways { @has_served(was, other, way, times) })
-  }
-}
-
-// Whether the job is `earlier` and holds those parts, or has woken from it and holds one way's too.
-spec fn Shop.is_or_woke_from(
-  self,
-  ticket: Ticket,
-  earlier: Job,
-  held: pure fn(Part) -> Int,
-  times: Times,
-) -> Bool {
-  job = @jobs.row(ticket) else return false
-  (identical(job, earlier)
-      and every part: Part { @shelf.count_reserved(ticket, part) == held(part) })
-    or (earlier.status is :parked(_, condition) and any way in condition.ways {
-      job.has_woken(earlier, way, times) and every part: Part {
-        @shelf.count_reserved(ticket, part) == held(part) + (way.parts.get(part) else 0)
-      }
-    })
-}
-
-// Whether this job has gained that reply since the shop was `was`, and may then have woken.
-spec fn Shop.has_taken_reply(self, was: Shop, ticket: Ticket, reply: Reply, times: Times) -> Bool {
-  earlier = was.jobs.row(ticket) else return false
-  any told: Job {
-    identical(told.status, earlier.status)
-      and told.description == earlier.description
-      and identical(told.used_replies, earlier.used_replies)
-      and (every it: Reply {
-        told.replies.has(it) == (it == reply or earlier.replies.has(it))
-      })
-      and @is_or_woke_from(ticket, told, part => was.shelf.count_reserved(ticket, part), times)
-  }
-}
-
-// Whether this job has given up those parts since the shop was `was`, and is otherwise as it was.
-// If it was parked, it may then have woken, and taken some of them again.
-pub spec fn Shop.has_returned(self, was: Shop, ticket: Ticket, parts: Parts, times: Times) -> Bool {
-  earlier = was.jobs.row(ticket) else return false
-  @is_or_woke_from(
-    ticket,
-    earlier,
-    part => was.shelf.count_reserved(ticket, part) - (parts.get(part) else 0),
-    times,
-  )
-}
-
 // Whether this job has given up that many of each part since the shop was `was`, and then each job
 // has had its turn. That includes this one, unless it has been canceled.
 spec fn Shop.has_shared_out(
