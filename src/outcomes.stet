@@ -86,6 +86,23 @@ spec fn Shop.has_same_replies(self, was: Shop) -> Bool {
   every ticket: Ticket, reply: Reply { @has_heard(ticket, reply) == was.has_heard(ticket, reply) }
 }
 
+// Whether a change to this job has left the rest alone. Other jobs have at most woken, no part has
+// come or gone, no order has changed, and no reply has arrived but this job's `new_reply`.
+spec fn Shop.spares_the_rest(
+  self,
+  was: Shop,
+  ticket: Ticket,
+  times: Times,
+  new_reply: Reply?,
+) -> Bool {
+  @has_only_woken_others(was, ticket, times)
+    and @shelf.keeps_stock(was.shelf)
+    and identical(@book, was.book)
+    and every it: Ticket, reply: Reply {
+      @has_heard(it, reply) == (was.has_heard(it, reply) or (it == ticket and new_reply == reply))
+    }
+}
+
 pub spec fn Shop.keeps_jobs_and_parts(self, was: Shop) -> Bool {
   identical(@jobs, was.jobs)
     and identical(@shelf.reservations, was.shelf.reservations)

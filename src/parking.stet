@@ -9,12 +9,11 @@ pub fn Shop.park(
   times: Times,
 ) {
   claim if succeeds { @may_follow(old self, times.now) }
-  claim if succeeds { (old @jobs).row(ticket)?.technician() == technician }
-  claim if succeeds { @shelf.keeps_stock(old @shelf) }
-  claim if succeeds { @has_same_replies(old self) }
-  claim if succeeds { @has_only_woken_others(old self, ticket, times) }
-  claim if succeeds { identical(@book, old @book) }
+  claim if succeeds { @spares_the_rest(old self, ticket, times, new_reply: none) }
   claim never fails :duplicate | :conflict
+
+  // Only its own technician can park a job.
+  claim if succeeds { (old @jobs).row(ticket)?.technician() == technician }
 
   // The replies that the job already has count, however recently they came. If they and the free
   // parts meet the condition then it wakes at once, and otherwise it keeps them.
@@ -47,6 +46,10 @@ pub fn Shop.park(
 }
 
 pub fn Shop.record_reply(edit self, ticket: Ticket, reply: Reply, times: Times) -> List<Ticket> {
+  claim if succeeds { @may_follow(old self, times.now) }
+  claim if succeeds { @spares_the_rest(old self, ticket, times, new_reply: reply) }
+  claim never fails :conflict
+
   // A new reply to an open job is accepted whatever the job's status, up to the limit.
   claim succeeds
     == ((old @jobs).row(ticket) is some(job)
@@ -60,16 +63,11 @@ pub fn Shop.record_reply(edit self, ticket: Ticket, reply: Reply, times: Times) 
       and (job.replies.has(reply) or (job.status is :woken(_) and job.used_replies.has(reply)))
   }
 
-  claim if succeeds { @may_follow(old self, times.now) }
   claim if succeeds { @has_taken_reply(old self, ticket, reply, times) }
-  claim if succeeds { @has_only_woken_others(old self, ticket, times) }
-  claim if succeeds { identical(@book, old @book) }
-  claim if succeeds { @shelf.keeps_stock(old @shelf) }
   claim (fails :duplicate)
     == ((old @jobs).row(ticket) is some(job)
       and job.is_open()
       and (old self).has_heard(ticket, reply))
-  claim never fails :conflict
 
   var job = @job(ticket)
   job.record_reply(reply)

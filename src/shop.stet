@@ -161,6 +161,8 @@ pub fn Shop.complete(edit self, ticket: Ticket, technician: Technician, now: Mom
 // Returns the jobs that its parts have woken.
 pub fn Shop.cancel(edit self, ticket: Ticket, sender: Technician?, times: Times) -> List<Ticket> {
   claim if succeeds { @may_follow(old self, times.now) }
+  claim if succeeds { @spares_the_rest(old self, ticket, times, new_reply: none) }
+  claim never fails :duplicate | :conflict
 
   // It's refused for just these reasons.
   claim match (old @jobs).row(ticket)?.status {
@@ -181,18 +183,11 @@ pub fn Shop.cancel(edit self, ticket: Ticket, sender: Technician?, times: Times)
       and identical(job.replies, earlier.replies)
   }
 
-  // The job gives up all its parts, and they stay in the shop.
+  // The job gives up all its parts, and they're shared out oldest first.
   claim if succeeds and (old @shelf).is_sound() {
-    every part: Part {
-      @shelf.on_hand(part) == (old @shelf).on_hand(part)
-        and @shelf.count_reserved(ticket, part) == 0
-    }
+    every part: Part { @shelf.count_reserved(ticket, part) == 0 }
   }
 
-  claim if succeeds { @has_same_replies(old self) }
-  claim if succeeds { @has_only_woken_others(old self, ticket, times) }
-  claim if succeeds { identical(@book, old @book) }
-  claim never fails :duplicate | :conflict
   claim if succeeds and (old self).is_numbered() and (old self).is_settled() {
     @has_shared_out(
       old self,

@@ -88,20 +88,16 @@ pub fn Shop.put_back(
   times: Times,
 ) -> List<Ticket> {
   claim if succeeds { @may_follow(old self, times.now) }
+  claim if succeeds { @spares_the_rest(old self, ticket, times, new_reply: none) }
+  claim never fails :duplicate | :conflict
 
   // The technician who has a job, or who parked it, can return any of its parts. Nobody else can.
   claim succeeds
     == (((old self).is_on_bench(ticket, technician) or (old self).is_parked_by(ticket, technician))
       and every part, count in parts { count <= (old @shelf).count_reserved(ticket, part) })
 
-  // The job gives up just those parts, and they stay in the shop.
+  // The job gives up just those parts, and they're shared out oldest first.
   claim if succeeds { @has_returned(old self, ticket, parts, times) }
-  claim if succeeds { @shelf.keeps_stock(old @shelf) }
-
-  claim if succeeds { @has_same_replies(old self) }
-  claim if succeeds { @has_only_woken_others(old self, ticket, times) }
-  claim if succeeds { identical(@book, old @book) }
-  claim never fails :duplicate | :conflict
   claim if succeeds and (old self).is_numbered() and (old self).is_settled() {
     @has_shared_out(old self, ticket, part => parts.get(part) else 0, result, times)
   }
