@@ -45,6 +45,12 @@ pub fn Way.is_met(self, replies: Set<Reply>, free: pure fn(Part) -> Int) -> Bool
 
 // The way that a job with this condition should take: the first that's covered.
 pub spec fn Condition.choice(self, replies: Set<Reply>, free: pure fn(Part) -> Int) -> Way? {
+  claim if result is some(chosen) {
+    any way in @ways { identical(way, chosen) and way.is_covered(replies, free) }
+  } else {
+    every way in @ways { not way.is_covered(replies, free) }
+  }
+
   @ways[try @ways.find_where(way => way.is_covered(replies, free))]
 }
 

@@ -198,14 +198,8 @@ pub fn Job.wake(edit self, free: pure fn(Part) -> Int, times: Times) -> Parts? {
       and any way in condition.ways { way.is_covered(old @replies, free) })
   claim if result is none { identical(self, old self) }
 
-  // It takes just the parts of one way that's met, and is kept for the technician who parked it.
-  claim if result is some(parts) and old @status is :parked(technician, condition) {
-    @status == :woken(Hold { technician, until: times.keep_ends }) and any way in condition.ways {
-      way.is_covered(old @replies, free) and identical(way.parts, parts)
-    }
-  }
-
-  // That's the first way that's met, and it uses up the replies that any of the ways names.
+  // It takes just the parts of the first way that's met, uses up the replies that any of the ways
+  // names, and is kept for the technician who parked it.
   claim if (old self).choice(free) is some(way) {
     result is some(parts) and identical(parts, way.parts) and @has_woken(old self, way, times)
   }

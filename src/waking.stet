@@ -29,22 +29,9 @@ fn Shop.wake(edit self, ticket: Ticket, times: Times) -> Bool {
   claim @jobs.differs_only_at(old @jobs, ticket)
   claim if (old @shelf).is_sound() { @shelf.is_sound() }
 
-  // A job takes all the parts of one way of meeting its condition, or nothing at all.
+  // A job takes all the parts of the first way that's met, or nothing at all. They come from those
+  // that were free, and not from another job's.
   claim if succeeds and not result { identical(self, old self) }
-  claim if succeeds
-      and result
-      and (old @jobs).row(ticket) is some(job)
-      and job.status is :parked(_, condition) {
-    any way in condition.ways {
-      way.is_covered(job.replies, part => (old @shelf).free(part)) and every part: Part {
-        @shelf.count_reserved(ticket, part)
-          == (old @shelf).count_reserved(ticket, part) + (way.parts.get(part) else 0)
-      }
-    }
-  }
-
-  // That's the first way that's met. Its parts come from those that were free, and not from another
-  // job's.
   claim if succeeds { @has_tried(old self, ticket, result, times) }
   claim if succeeds { @has_only_woken(old self, times) }
 
@@ -57,14 +44,11 @@ fn Shop.wake(edit self, ticket: Ticket, times: Times) -> Bool {
 
 // The parked jobs whose conditions name any of these parts, oldest first.
 fn Shop.waiting_for(self, parts: [Part]) -> List<Ticket> {
-  claim if succeeds {
-    every ticket: Ticket {
-      if @wants_any(ticket, parts) { result.has(ticket) }
-    }
-  }
-
-  claim if succeeds and @is_numbered() { @is_oldest_first(result) }
   claim succeeds and every ticket in result { @jobs.row(ticket) is not none }
+  claim succeeds and if @is_numbered() { @is_oldest_first(result) }
+  claim succeeds and every ticket: Ticket {
+    if @wants_any(ticket, parts) { result.has(ticket) }
+  }
 
   var waiting = Set<Ticket>()
   for done, part in parts {
@@ -90,21 +74,19 @@ fn Shop.offer(edit self, parts: [Part], times: Times) -> List<Ticket> {
     if (old self).is_due(ticket) { (old self).wants_any(ticket, parts) }
   }
 
-  // If only these parts can wake a job, the outcome is as if every job had had its turn.
-  claim if succeeds and is_orderly {
-    @has_taken_turns(old self, SpecMap(), (old @jobs).size(), result, times)
-  }
-
-  claim if succeeds { @has_only_woken(old self, times) }
+  claim @has_only_woken(old self, times)
   claim @shelf.keeps_notes(old @shelf)
+
+  // If only these parts can wake a job, the outcome is as if every job had had its turn.
   claim succeeds
+    and if is_orderly {
+      @has_taken_turns(old self, SpecMap(), (old @jobs).size(), result, times)
+    }
 
   // A change that frees parts and then offers them keeps all of the invariants.
-  claim if succeeds {
-    every was: Shop {
-      if (old self).is_safe_step(was, times.now) and (old self).has_only_freed(was, parts) {
-        @may_follow(was, times.now)
-      }
+  claim every was: Shop {
+    if (old self).is_safe_step(was, times.now) and (old self).has_only_freed(was, parts) {
+      @may_follow(was, times.now)
     }
   }
 
