@@ -5,13 +5,14 @@
 // job that takes what two younger ones needed. So it tries each quantity with a different outcome.
 part contest, proofs/best_quantity, proofs/contest, proofs/entrants
 
-import ./condition { Way }
+import ./condition { Way, count_in, used }
 import ./job { Job }
 import ./names { Part, Reply, Ticket }
 import ./parts { Count }
 import ./shelf { Shelf }
 import ./shop { Shop }
-import ./sieve { Need, Sieve }
+import ./sieve { Sieve }
+import ./slots { Need }
 
 pub data Purchase { part: Part, quantity: Int, wakes: Int }
 

@@ -23,6 +23,11 @@ pub data Condition {
   ways: List<Way>,  // in order of preference, which is the order in which choices were written
 }
 
+pub spec fn count_in(way: Way, part: Part) -> Int { way.parts.get(part) else 0 }
+
+// How many of a part these ways take between them.
+pub spec fn used(taken: [Way], part: Part) -> Int { taken.sum(way => way.parts.get(part) else 0) }
+
 // Whether the customer has sent each of its replies, and enough is free of each of its parts.
 pub spec fn Way.is_covered(self, replies: Set<Reply>, free: pure fn(Part) -> Int) -> Bool {
   (every reply in @replies { replies.has(reply) })

@@ -1,10 +1,6 @@
 // What the shopping list ought to be, for claims to compare the code with. Only proofs use this.
 part of shopping
 
-spec fn count_in(way: Way, part: Part) -> Int { way.parts.get(part) else 0 }
-
-spec fn used(taken: [Way], part: Part) -> Int { taken.sum(way => way.parts.get(part) else 0) }
-
 spec fn answered(ways: [Way], replies: Set<Reply>) -> [Way] {
   ways.filter(way => every reply in way.replies { replies.has(reply) })
 }

@@ -4,28 +4,30 @@
 // for a younger one. So the jobs have their turns again and again, until none lacks anything.
 part plan, rounds, proofs/plan, proofs/rounds, proofs/stakes, proofs/shopping
 
-import ./condition { Way }
+import ./condition { Way, count_in, used }
 import ./job { Job }
 import ./ledger { Ledger, Stake, counts_every_job, every_stake_holds, is_rising }
 import ./names { Part, Reply, Ticket }
 import ./shop { Shop }
-import ./sieve { Need }
+import ./slots { Need, Slots, are_needs_of, count_at, counts_alike }
 
 // How many to buy of each part, if any.
 pub fn shopping_list(shop: Shop) -> Map<Part, Int> {
   claim succeeds and is_shopping_list(result, shop)
 
   spec jobs = ways_of(shop, shop.parked())
-  var slots = Slots {}
+  var slots = Slots()
   needs = parked_needs(shop, edit slots)
-  var plan = Plan(needs, slots.parts.map(part => free_or_owed(shop, part)))
+  var plan = Plan(needs, List.filled_by(slots.size(), slot => free_or_owed(shop, slots.part(slot))))
   var rounds = 0  // Only the proof reads this, but it has to fit in an Int.
   loop {
-    invariant rounds >= 0 and stand_for_jobs(plan.needs(), jobs) and slots.fits_jobs(plan.needs())
-    invariant plan.ledgers.size == slots.parts.size and every part: Part {
+    invariant rounds >= 0
+      and stand_for_jobs(plan.needs(), jobs)
+      and are_numbered_by(slots, plan.needs())
+    invariant plan.ledgers.size == slots.size() and every part: Part {
       supply_after(shop, jobs, rounds, part)
         == if slots.numbers.has(part) {
-          slots.count(plan.supply(), part)
+          entry_for(slots, plan.supply(), part)
         } else {
           free_or_owed(shop, part)
         }
@@ -44,7 +46,7 @@ pub fn shopping_list(shop: Shop) -> Map<Part, Int> {
   }
 
   var list = Map<Part, Int>()
-  for slot, part in slots.parts {
+  for slot in 0..slots.size() {
     invariant every it: Part {
       (list.get(it) else 0)
         == if slots.numbers.get(it) is some(at) and at < slot {
@@ -56,6 +58,7 @@ pub fn shopping_list(shop: Shop) -> Map<Part, Int> {
 
     invariant every _, listed in list { listed > 0 }
 
+    part = slots.part(slot)
     quantity = supply[slot] - free_or_owed(shop, part)
     if quantity > 0 { list[part] = quantity }
   }
@@ -66,25 +69,10 @@ pub fn shopping_list(shop: Shop) -> Map<Part, Int> {
 
 fn free_or_owed(shop: Shop, part: Part) -> Int { shop.shelf.free(part) + shop.book.on_order(part) }
 
-// A full shop may need thousands of rounds, so the parts are numbered.
-type Slots { parts: List<Part> = [], numbers: Map<Part, u32> = Map() }
-  claim every part, slot in @numbers { @parts.get(slot) == part }
-  claim every slot, part in @parts { @numbers.get(part) is some(number) and number == slot }
-
-fn Slots.number(edit self, part: Part) -> u32 {
-  claim @numbers.get(part) == result and @extends(old self)
-
-  if @numbers.get(part) is some(slot) { return slot }
-  slot = u32(@parts.size)
-  @numbers[part] = slot
-  @parts.push(part)
-  slot
-}
-
 // The answered ways of the parked jobs, oldest first.
 fn parked_needs(shop: Shop, edit slots: Slots) -> List<List<List<Need>>> {
   claim succeeds and stand_for_jobs(result, ways_of(shop, shop.parked()))
-  claim if succeeds { slots.fits_jobs(result) }
+  claim if succeeds { are_numbered_by(slots, result) }
 
   var jobs = List<List<List<Need>>>()
   for ticket in shop.parked() { jobs.push(answered_needs(shop.job(ticket), edit slots)) }
@@ -99,20 +87,8 @@ fn answered_needs(job: Job, edit slots: Slots) -> List<List<Need>> {
   :parked(_, condition) = job.status else panic("only a parked job is bought for")
   var ways = List<List<Need>>()
   for way in condition.ways {
-    if way.is_answered(job.replies) { ways.push(needs_of(way, edit slots)) }
+    if way.is_answered(job.replies) { ways.push(slots.needs_of(way)) }
   }
 
   ways
-}
-
-fn needs_of(way: Way, edit slots: Slots) -> List<Need> {
-  claim slots.extends(old slots)
-  claim are_needs_of(result, way) and slots.fits_needs(result)
-
-  var needs = List<Need>()
-  for part, count in way.parts {
-    needs.push(Need { slot: slots.number(part), count: u32(count), part: proof_only(part) })
-  }
-
-  needs
 }

@@ -1,9 +1,6 @@
 // Finds the first of a job's ways that the free parts cover. Its ways mostly need the same things,
 // so each need is tested once, and rules out all the ways that have it.
-import ./names { Part }
-
-// Parts are numbered, and `free[slot]` is how many of one are left.
-pub data Need { slot: u32, count: u32, part: ProofOnly<Part> }
+import ./slots { Need }
 
 // A need, with a bit set for each way that has it.
 data SharedNeed { slot: u32, count: u32, ways: u64 }
@@ -61,6 +58,7 @@ pub spec fn covers(free: [Int], way: [Need]) -> Bool {
   every need in way { is_enough(free, need.slot, need.count) }
 }
 
+// `free[slot]` is how many of that part are left.
 pub fn Sieve.first_covered(self, free: [Int]) -> Int? {
   claim result == @ways.find_where(way => covers(free, way))
 

@@ -7,10 +7,6 @@ spec data Entrant { number: Int, ways: List<Way> }
 // A trial purchase: one part that might be bought, and the shelf that it would be added to.
 spec data Trial { shelf: Shelf, bought: Part }
 
-spec fn count_in(way: Way, part: Part) -> Int { way.parts.get(part) else 0 }
-
-spec fn used(taken: [Way], part: Part) -> Int { taken.sum(way => way.parts.get(part) else 0) }
-
 spec fn Trial.left(self, quantity: Int, taken: [Way], part: Part) -> Int {
   @shelf.free(part) + (if part == @bought { quantity } else { 0 }) - used(taken, part)
 }

@@ -2,29 +2,14 @@
 part of shopping
 
 // A part's entry in a list that has a count for each slot.
-spec fn Slots.count(self, counts: [Int], part: Part) -> Int {
-  slot = @numbers.get(part) else return 0
+spec fn entry_for(slots: Slots, counts: [Int], part: Part) -> Int {
+  slot = slots.numbers.get(part) else return 0
   counts.get(slot) else 0
 }
 
-spec fn Slots.extends(self, was: Slots) -> Bool {
-  every part, slot in was.numbers { @numbers.get(part) == slot }
-}
-
-spec fn Slots.fits_needs(self, needs: [Need]) -> Bool {
-  every need in needs { @numbers.get(need.part) == need.slot }
-}
-
-spec fn Slots.fits_jobs(self, jobs: [List<List<Need>>]) -> Bool {
+spec fn are_numbered_by(slots: Slots, jobs: [List<List<Need>>]) -> Bool {
   every ways in jobs {
-    every needs in ways { @fits_needs(needs) }
-  }
-}
-
-spec fn are_needs_of(needs: [Need], way: Way) -> Bool {
-  items = way.parts.entry_list()
-  needs.size == items.size and every i in 0..needs.size {
-    needs[i].part == items[i].key and needs[i].count == items[i].value
+    every needs in ways { slots.fits_needs(needs) }
   }
 }
 
@@ -121,8 +106,8 @@ spec fn Plan.is_settled_for(
 ) -> Bool {
   @agenda.due.is_empty()
     and stand_for_jobs(@needs(), jobs)
-    and slots.fits_jobs(@needs())
-    and @ledgers.size == slots.parts.size
+    and are_numbered_by(slots, @needs())
+    and @ledgers.size == slots.size()
     and every part, slot in slots.numbers { supply(part) == @ledgers[slot].supply }
 }
 
@@ -184,14 +169,6 @@ proof fn begins_a_round(
   counts_alike(needs[at], jobs[job][at], slots)
 }
 
-proof fn counts_alike(needs: [Need], way: Way, slots: Slots) {
-  require are_needs_of(needs, way), slots.fits_needs(needs)
-  claim every part: Part {
-    count_in(way, part)
-      == if slots.numbers.get(part) is some(slot) { count_at(needs, slot) } else { 0 }
-  }
-}
-
 proof fn lacks_alike(
   needs: [Need],
   way: Way,
@@ -199,7 +176,7 @@ proof fn lacks_alike(
   slots: Slots,
   finds: pure fn(Part) -> Int,
 ) {
-  require are_needs_of(needs, way), slots.fits_needs(needs), left.size == slots.parts.size
+  require are_needs_of(needs, way), slots.fits_needs(needs), left.size == slots.size()
   require every part, slot in slots.numbers { max(finds(part), 0) == left[slot] }
   claim shortfall(needs, left) == lack(way, finds)
 }

@@ -2,10 +2,6 @@
 // proofs use this.
 part of shopping
 
-spec fn count_at(way: [Need], slot: Int) -> Int {
-  way.sum(need => if need.slot == slot { need.count } else { 0 })
-}
-
 spec fn shortfall(needs: [Need], left: [Int]) -> Int {
   needs.sum(need => max(need.count - max(left.get(need.slot) else 0, 0), 0))
 }
