@@ -12,7 +12,7 @@ import ./parts { Count }
 import ./shelf { Shelf }
 import ./shop { Shop }
 import ./sieve { Sieve }
-import ./slots { Need }
+import ./slots { Slots, are_needs_of, count_at, counts_alike }
 
 pub data Purchase { part: Part, quantity: Int, wakes: Int }
 

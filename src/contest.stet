@@ -6,20 +6,17 @@ part of advice
 data Contender { number: Int, sieve: Sieve = Sieve(), least: Int }
 
 // The jobs that buying one part might wake, oldest first, and what's free of the parts they need.
-// A contest is played many times, so it numbers its parts. The one that's bought is in slot 0.
+// The part that's bought is in slot 0.
 type Contest {
-  slots: Map<Part, u32>,
-  free: List<Int>,
+  slots: Slots,
+  free: List<Int>,  // by slot
   contenders: List<Contender> = [],
   trial: ProofOnly<Trial>,
   entrants: ProofOnly<List<Entrant>> = proof_only([]),
 }
-  claim @slots.get(@trial.bought) == 0
-  claim every part, slot in @slots { slot < @free.size and @free[slot] == @trial.shelf.free(part) }
-  claim every one: Part, other: Part {
-    if @slots.has(one) and @slots.get(one) == @slots.get(other) { one == other }
-  }
-
+  claim @slots.numbers.get(@trial.bought) == 0
+  claim @free.size == @slots.size()
+    and every part, slot in @slots.numbers { @free[slot] == @trial.shelf.free(part) }
   claim @contenders.size == @entrants.size
     and every i in 0..@contenders.size { @contenders[i].stands_for(@entrants[i], @trial, @slots) }
 
@@ -29,23 +26,9 @@ data Outcome { quantity: Int, wakes: Int }
 fn Contest.new(bought: Part, shelf: Shelf) -> Contest {
   claim identical(result.trial, Trial { shelf, bought }) and result.entrants.is_empty()
 
-  Contest {
-    slots: Map.of_pairs([(bought, u32(0))]),
-    free: [shelf.free(bought)],
-    trial: proof_only(Trial { shelf, bought }),
-  }
-}
-
-fn Contest.slot_of(edit self, part: Part, shelf: Shelf) -> u32 {
-  proved require identical(shelf, @trial.shelf)
-  claim @slots.get(part) == result
-  claim every known, slot in old @slots { @slots.get(known) == slot }
-
-  if @slots.get(part) is some(slot) { return slot }
-  slot = u32(@free.size)
-  @slots[part] = slot
-  @free.push(shelf.free(part))
-  slot
+  var slots = Slots()
+  _ = slots.number(bought)
+  Contest { slots, free: [shelf.free(bought)], trial: proof_only(Trial { shelf, bought }) }
 }
 
 fn Contest.enter(edit self, number: Int, way: Way, bought: Part, shelf: Shelf) {
@@ -53,23 +36,10 @@ fn Contest.enter(edit self, number: Int, way: Way, bought: Part, shelf: Shelf) {
     count_in(way, bought) > shelf.free(bought)
   claim identical(@trial, old @trial) and identical(@entrants, with_way(old @entrants, number, way))
 
-  var needs = List<Need>()
-  for part, count in way.parts {
-    invariant every need in needs {
-      @slots.get(need.part) == need.slot
-        and way.parts.has(need.part)
-        and need.count == count_in(way, need.part)
-    }
+  needs = @slots.needs_of(way)
+  for slot in @free.size..@slots.size() { @free.push(shelf.free(@slots.part(slot))) }
 
-    invariant every it: Part {
-      total_need(needs, it) == if _rest.has(it) { 0 } else { count_in(way, it) }
-    }
-
-    needs.push(Need { slot: @slot_of(part, shelf), count: u32(count), part: proof_only(part) })
-  }
-
-  prove are_needs_of(needs, way, @slots)
-
+  prove every i in 0..@contenders.size { @contenders[i].stands_for(@entrants[i], @trial, @slots) }
   count = way.parts[bought]
   if @contenders.last()?.number != number { @contenders.push(Contender { number, least: count }) }
   edit contender = @contenders[@contenders.size - 1]
@@ -142,9 +112,10 @@ fn Contest.play(self, quantity: Int) -> Outcome {
     at = contender.sieve.first_covered(free) else continue
     prove identical(@trial.taken(quantity, @entrants[..done + 1]), taken + [ways[at]])
     needs = contender.sieve.ways[at]
+    proof counts_alike(needs, ways[at], @slots)
     for paid, need in needs {
-      invariant free.size == @free.size and every part, slot in @slots {
-        free[slot] == @trial.left(quantity, taken, part) - total_need(needs[..paid], part)
+      invariant free.size == @free.size and every part, slot in @slots.numbers {
+        free[slot] == @trial.left(quantity, taken, part) - count_at(needs[..paid], slot)
       }
 
       free[need.slot] -= need.count

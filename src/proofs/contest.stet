@@ -35,24 +35,13 @@ spec fn with_way(entrants: [Entrant], number: Int, way: Way) -> [Entrant] {
   entrants[..last] + [Entrant { number, ways: entrants[last].ways + [way] }]
 }
 
-spec fn total_need(needs: [Need], part: Part) -> Int {
-  needs.sum(need => if need.part == part { Int(need.count) } else { 0 })
-}
-
-spec fn are_needs_of(needs: [Need], way: Way, slots: Map<Part, u32>) -> Bool {
-  (every need in needs {
-    slots.get(need.part) == need.slot
-      and way.parts.has(need.part)
-      and need.count == count_in(way, need.part)
-  }) and every part: Part { total_need(needs, part) == count_in(way, part) }
-}
-
-spec fn Contender.stands_for(self, entrant: Entrant, trial: Trial, slots: Map<Part, u32>) -> Bool {
+spec fn Contender.stands_for(self, entrant: Entrant, trial: Trial, slots: Slots) -> Bool {
   @number == entrant.number
     and @least > trial.shelf.free(trial.bought)
     and @sieve.ways.size == entrant.ways.size
     and every i in 0..@sieve.ways.size {
-      are_needs_of(@sieve.ways[i], entrant.ways[i], slots)
+      are_needs_of(@sieve.ways[i], entrant.ways[i])
+        and slots.fits_needs(@sieve.ways[i])
         and @least <= count_in(entrant.ways[i], trial.bought)
     }
 }
@@ -63,7 +52,7 @@ spec fn Contest.wakes(self, quantity: Int) -> Int { @taken(quantity).size }
 
 spec fn Contest.shows_left(self, free: [Int], quantity: Int, taken: [Way]) -> Bool {
   free.size == @free.size
-    and every part, slot in @slots { free[slot] == @trial.left(quantity, taken, part) }
+    and every part, slot in @slots.numbers { free[slot] == @trial.left(quantity, taken, part) }
 }
 
 proof fn fits_alike(contest: Contest, at: Int, free: [Int], quantity: Int, taken: [Way]) {
