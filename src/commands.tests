@@ -345,47 +345,49 @@ test "a scrapped part isn't owed again, or put back when its job is canceled" {
   expect shop.send("ann", "STOCK") == "OK 1\nscreen free=0 reserved=0 ordered=1"
 }
 
-test "anyone can scrap a job's parts once it wakes, and it keeps everything else" {
-  var shop = TestShop {}
-  shop.send_all("ann", ["DELIVER n1 2*screen"])
-  shop.start_with("2*screen")
-  shop.send_all("ann", ["SCRAP s1 a screen", "PARK a @approved"])
-  sender = each("ann", "bob", "desk")
-  expect shop.send(sender, "SCRAP s1 a screen") == "ERR duplicate"
-  expect shop.send(sender, "SCRAP n1 a screen") == "ERR conflict"
-  expect shop.send(sender, "SCRAP s2 a 2*screen") == "ERR short"
-  if sender != "ann" {
-    expect shop.send(sender, "SCRAP s2 a screen") == "ERR not_yours"
-  }
-
-  expect shop.send(sender, "STOCK") == "OK 1\nscreen free=0 reserved=1"
-
-  expect shop.send(sender, "REPLY a approved") == "OK 1\na woken technician=ann"
-  woken = shop.shop.job("a")
-  shop.now += 1m
-  expect shop.send(sender, "SCRAP s2 a screen") == "OK"
-  expect shop.shop.job("a") == woken
-  expect shop.send(sender, "STOCK") == "OK 1\nscreen free=0 reserved=0"
-}
-
 test "nobody else can scrap a parked job's parts, and every other error comes first" {
   var shop = TestShop {}
-  shop.send_all("ann", ["DELIVER n1 2*clip"])
-  shop.start_with("2*clip")
-  shop.send_all("ann", ["PARK a fan"])
+  shop.send_all("ann", ["DELIVER n1 3*clip"])
+  shop.start_with("3*clip")
+  shop.send_all("ann", ["SCRAP s1 a clip", "PARK a fan"])
   parked = shop.shop.job("a")
-  shop.now += lease * 2
-  other = each("bob", "desk")
-  expect shop.send(other, "SCRAP s1 a clip") == "ERR not_yours"
-  expect shop.send(other, "SCRAP s1 a 3*clip") == "ERR short"
-  expect shop.send("ann", "SCRAP s1 a clip") == "OK"
-  expect shop.shop.job("a") == parked
-  expect shop.send(other, "SCRAP s1 a clip") == "ERR duplicate"
-  expect shop.send(other, "SCRAP s1 a 2*clip") == "ERR conflict"
+  shop.now += each(0s, lease * 2)
+  for other in ["bob", "desk"] {
+    expect shop.send(other, "SCRAP s2 a clip") == "ERR not_yours"
+  }
 
-  expect shop.send("ann", "DELIVER n2 fan") == "OK 1\na woken technician=ann"
-  expect shop.send(other, "SCRAP s2 a clip") == "OK"
-  expect shop.send(other, "SHOW a") == "OK 1\na woken technician=ann parts=fan -- phone"
+  expect shop.send("ann", "SCRAP s2 a clip") == "OK"
+  expect shop.shop.job("a") == parked
+
+  for sender in ["ann", "bob", "desk"] {
+    expect shop.send(sender, "SCRAP s1 a clip") == "ERR duplicate"
+    expect shop.send(sender, "SCRAP s2 a clip") == "ERR duplicate"
+    expect shop.send(sender, "SCRAP s2 a 2*clip") == "ERR conflict"
+    expect shop.send(sender, "SCRAP n1 a clip") == "ERR conflict"
+    expect shop.send(sender, "SCRAP s3 a 2*clip") == "ERR short"
+  }
+
+  expect shop.send("desk", "STOCK") == "OK 1\nclip free=0 reserved=1"
+}
+
+test "anyone can scrap a job's parts once it wakes, and it keeps everything else" {
+  var shop = TestShop {}
+  shop.send_all("ann", ["DELIVER n1 screen"])
+  shop.start_with("screen")
+  shop.send_all("ann", ["PARK a fan & @approved"])
+  (first, last) =
+    each(("DELIVER n2 fan", "REPLY a approved"), ("REPLY a approved", "DELIVER n2 fan"))
+  sender = each("ann", "bob", "desk")
+  expect shop.send(sender, first) == "OK 0"
+  expect shop.send(sender, last) == "OK 1\na woken technician=ann"
+
+  woken = shop.shop.job("a")
+  shop.now += 1m
+  expect shop.send(sender, "SCRAP s1 a screen") == "OK"
+  expect shop.shop.job("a") == woken
+  expect shop.send(sender, "SHOW a")
+    == "OK 1\na woken technician=ann parts=fan used_replies=approved -- phone"
+  expect shop.send(sender, "STOCK") == "OK 2\nfan free=0 reserved=1\nscreen free=0 reserved=0"
 }
 
 // ## Replies
