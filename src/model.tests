@@ -76,14 +76,9 @@ fn ModelJob.is_open(self) -> Bool { not (@status is "done" | "canceled") }
 // Tickets count down, so that sorting by ticket can't pass for sorting by age.
 fn ticket(position: Int) -> Text { "t{999 - position}" }
 
-data ModelNote {
-  reference: Int,
-  verb: Text,
-  order: Int? = none,  // for RECEIVE
-  job: Int? = none,    // for SCRAP
-  units: List<Text>,
-  sender: Text = "desk",
-}
+type NoteKind = deliver | receive(order: Int) | withdraw | scrap(job: Int)
+
+data ModelNote { reference: Int, kind: NoteKind, units: List<Text>, sender: Text = "desk" }
 
 data ModelOrder { ordered: List<Text>, owed: List<Text> }
 
@@ -239,10 +234,7 @@ fn Model.reuse_error(self, step: Step) -> Text? {
     :add(i, description) => (try @jobs.get(i)).description == description
     :note(note) => {
       first = try @notes.first_where(it => it.reference == note.reference)
-      first.verb == note.verb
-        and first.order == note.order
-        and first.job == note.job
-        and first.units.sorted() == note.units.sorted()
+      first.kind == note.kind and first.units.sorted() == note.units.sorted()
     }
     :order(i, units) => (try @orders.get(i)).ordered.sorted() == units.sorted()
     :reply(i, name) if @jobs[i].is_open() and (@jobs[i].said + @jobs[i].used).has(name) => true
@@ -250,6 +242,30 @@ fn Model.reuse_error(self, step: Step) -> Text? {
   }
 
   if is_repeat { "ERR duplicate" } else { "ERR conflict" }
+}
+
+// Returns whether the note is allowed.
+fn Model.move_parts(edit self, note: ModelNote) -> Bool {
+  match note.kind {
+    :deliver => @shelf += note.units
+    :receive(i) => {
+      if i >= @orders.size or @orders[i].owed.is_empty() { return false }
+      _ = take_units(edit @orders[i].owed, note.units)
+      @shelf += note.units
+    }
+    :withdraw => {
+      @shelf = meet(note.units.map(unit => Tree.part(unit, 1)), @shelf, []) else return false
+    }
+    :scrap(i) => {
+      if i >= @jobs.size or not @jobs[i].is_open() { return false }
+      if @jobs[i].status == "parked" and @jobs[i].technician != note.sender { return false }
+      var kept = copy @jobs[i].parts
+      if not take_units(edit kept, note.units).is_empty() { return false }
+      @jobs[i].parts = kept
+    }
+  }
+
+  true
 }
 
 // Returns whether the step is allowed.
@@ -289,28 +305,8 @@ fn Model.apply(edit self, step: Step) -> Bool {
       if not @jobs[i].is_open() { return false }
       @jobs[i].said.push(name)
     }
-    :note(note) if note.job is some(i) => {
-      if i >= @jobs.size or not @jobs[i].is_open() { return false }
-      if @jobs[i].status == "parked" and @jobs[i].technician != note.sender { return false }
-      var kept = copy @jobs[i].parts
-      if not take_units(edit kept, note.units).is_empty() { return false }
-      @jobs[i].parts = kept
-      @notes.push(note)
-    }
     :note(note) => {
-      if note.order is some(i) {
-        if i >= @orders.size or @orders[i].owed.is_empty() { return false }
-        for unit in note.units {
-          if @orders[i].owed.find(unit) is some(at) { _ = @orders[i].owed.remove(at) }
-        }
-      }
-
-      @shelf = if note.verb is "DELIVER" | "RECEIVE" {
-        @shelf + note.units
-      } else {
-        meet(note.units.map(unit => Tree.part(unit, 1)), @shelf, []) else return false
-      }
-
+      if not @move_parts(note) { return false }
       @notes.push(note)
     }
     :order(_, units) => @orders.push(ModelOrder { ordered: units, owed: units })
@@ -347,16 +343,12 @@ fn random_echo(edit rng: random.Rng, take note: ModelNote) -> ModelNote {
   rng.shuffle(edit note.units)
   note.sender = pick(edit rng, senders)
   match rng.below(9) {
-    0 => {
-      note.verb = if note.verb == "DELIVER" { "WITHDRAW" } else { "DELIVER" }
-      note.order = none
-      note.job = none
-    }
+    0 => note.kind = if note.kind is :deliver { :withdraw } else { :deliver }
     1 => note.units.push(pick(edit rng, part_names))
     2 => note.units[0] = pick(edit rng, part_names)
     3 if note.units.size > 1 => _ = note.units.pop()
-    4 => note = ModelNote { ..note, verb: "RECEIVE", order: rng.below(3), job: none }
-    5 => note = ModelNote { ..note, verb: "SCRAP", order: none, job: rng.below(3) }
+    4 => note.kind = :receive(rng.below(3))
+    5 => note.kind = :scrap(rng.below(3))
     else => {}
   }
 
@@ -385,7 +377,7 @@ fn random_scrap(edit rng: random.Rng, model: Model) -> Step {
   names = if held.is_empty() or rng.below(6) == 0 { part_names } else { held }
   units = List.filled_by(1 + rng.below(2), _ => pick(edit rng, names))
   sender = pick(edit rng, senders)
-  :note(ModelNote { reference: model.notes.size, verb: "SCRAP", job: i, units, sender })
+  :note(ModelNote { reference: model.notes.size, kind: :scrap(i), units, sender })
 }
 
 // Usually this is about one of the latest orders, and sometimes about one that hasn't been placed.
@@ -398,7 +390,7 @@ fn random_order_step(edit rng: random.Rng, model: Model) -> Step {
     4 => :order(i, model.orders.get(i)?.ordered.reversed() else units)
     5 => :give_up(i, none)
     6 | 7 => :give_up(i, units[0])
-    else => :note(ModelNote { reference: model.notes.size, verb: "RECEIVE", order: i, units })
+    else => :note(ModelNote { reference: model.notes.size, kind: :receive(i), units })
   }
 }
 
@@ -419,8 +411,8 @@ fn random_step(edit rng: random.Rng, model: Model) -> Step {
     23 => :complete(name, i)
     24 => :cancel(pick(edit rng, senders), any_job)
     25..=27 => :reply(any_job, pick(edit rng, reply_names))
-    28..=30 => :note(ModelNote { reference, verb: "DELIVER", units: random_units(edit rng, 4) })
-    31 => :note(ModelNote { reference, verb: "WITHDRAW", units: random_units(edit rng, 2) })
+    28..=30 => :note(ModelNote { reference, kind: :deliver, units: random_units(edit rng, 4) })
+    31 => :note(ModelNote { reference, kind: :withdraw, units: random_units(edit rng, 2) })
     32..=34 if reference > 0 => {
       earlier = model.notes[rng.below(reference)]
       :note(random_echo(edit rng, earlier))
@@ -438,6 +430,16 @@ fn random_step(edit rng: random.Rng, model: Model) -> Step {
   }
 }
 
+fn ModelNote.written(self) -> Text {
+  parts = @units.join(" ")
+  match @kind {
+    :deliver => "DELIVER n{@reference} {parts}"
+    :receive(i) => "RECEIVE n{@reference} {order_name(i)} {parts}"
+    :withdraw => "WITHDRAW n{@reference} {parts}"
+    :scrap(i) => "SCRAP n{@reference} {ticket(i)} {parts}"
+  }
+}
+
 fn send_step(edit shop: TestShop, step: Step) -> Text {
   match step {
     :add(i, description) => shop.send("desk", "ADD {ticket(i)} {description}")
@@ -449,10 +451,7 @@ fn send_step(edit shop: TestShop, step: Step) -> Text {
     :complete(name, i) => shop.send(name, "DONE {ticket(i)}")
     :cancel(name, i) => shop.send(name, "CANCEL {ticket(i)}")
     :reply(i, name) => shop.send("desk", "REPLY {ticket(i)} {name}")
-    :note(note) => {
-      subject = note.order.map(i => order_name(i)) else note.job.map(i => ticket(i)) else ""
-      shop.send(note.sender, "{note.verb} n{note.reference} {subject} {note.units.join(" ")}")
-    }
+    :note(note) => shop.send(note.sender, note.written())
     :order(i, units) => shop.send("desk", "ORDER {order_name(i)} {units.join(" ")}")
     :give_up(i, part) => shop.send("desk", "DROP {order_name(i)} {part else ""}")
   }

@@ -77,6 +77,11 @@ fn parts_in(line: Str) -> Parts {
   }
 }
 
+test "extra spaces before a list of parts are ignored" {
+  verb = each("DELIVER", "WITHDRAW")
+  expect parse_as_ann("{verb} n1  a b") == parse_as_ann("{verb} n1 a b")
+}
+
 // 10000 is left out, since a word of five digits is a part's name.
 type ShortCount = Int where 1 <= it <= 9_999
 type Counts = List<ShortCount> where 1 <= it.size <= 5
