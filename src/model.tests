@@ -394,6 +394,30 @@ fn random_order_step(edit rng: random.Rng, model: Model) -> Step {
   }
 }
 
+// The kinds of step, and how often each is drawn.
+table Draw         | weight: Int {
+  add              | 4
+  take_next        | 8
+  release          | 1
+  park             | 8
+  return_any_part  | 2
+  complete         | 1
+  cancel           | 1
+  reply            | 3
+  deliver          | 3
+  withdraw         | 1
+  reuse_note       | 3
+  reuse_ticket     | 1
+  return_held_part | 3
+  park_on_one_part | 4
+  order_step       | 9
+  scrap            | 3
+  cancel_on_bench  | 1
+  take_chosen      | 3
+}
+
+const draws: List<Draw> = Draw.all.flat_map(draw => List.filled(draw.weight, draw))
+
 // Most steps are about the job that the technician has, so that most are allowed.
 fn random_step(edit rng: random.Rng, model: Model) -> Step {
   if model.jobs.is_empty() { return :add(0, pick(edit rng, descriptions)) }
@@ -402,31 +426,32 @@ fn random_step(edit rng: random.Rng, model: Model) -> Step {
   own = model.jobs.find_where(job => job.status == "taken" and job.technician == name)
   i = if rng.below(8) == 0 { any_job } else { own else any_job }
   reference = model.notes.size
-  match rng.below(59) {
-    0..=3 => :add(model.jobs.size, pick(edit rng, descriptions))
-    4..=11 => :take_next(name)
-    12 => :release(name, i)
-    13..=20 => :park(name, i, random_tree(edit rng, 3))
-    21 | 22 => :put_back(name, i, pick(edit rng, part_names))
-    23 => :complete(name, i)
-    24 => :cancel(pick(edit rng, senders), any_job)
-    25..=27 => :reply(any_job, pick(edit rng, reply_names))
-    28..=30 => :note(ModelNote { reference, kind: :deliver, units: random_units(edit rng, 4) })
-    31 => :note(ModelNote { reference, kind: :withdraw, units: random_units(edit rng, 2) })
-    32..=34 if reference > 0 => {
-      earlier = model.notes[rng.below(reference)]
+  match draws[rng.below(draws.size)] {
+    :add => :add(model.jobs.size, pick(edit rng, descriptions))
+    :take_next => :take_next(name)
+    :release => :release(name, i)
+    :park => :park(name, i, random_tree(edit rng, 3))
+    :return_any_part => :put_back(name, i, pick(edit rng, part_names))
+    :complete => :complete(name, i)
+    :cancel => :cancel(pick(edit rng, senders), any_job)
+    :reply => :reply(any_job, pick(edit rng, reply_names))
+    :deliver => :note(ModelNote { reference, kind: :deliver, units: random_units(edit rng, 4) })
+    :withdraw => :note(ModelNote { reference, kind: :withdraw, units: random_units(edit rng, 2) })
+    :reuse_note => {
+      if model.notes.is_empty() { return :take_chosen(name, any_job) }
+      earlier = model.notes[rng.below(model.notes.size)]
       :note(random_echo(edit rng, earlier))
     }
-    35 => :add(any_job, pick(edit rng, descriptions))
-    36..=38 => random_return(edit rng, model, name) else :take_next(name)
-    39..=42 => :park(name, i, :part(pick(edit rng, part_names), 1))
-    43..=51 => random_order_step(edit rng, model)
-    52..=54 => random_scrap(edit rng, model)
-    55 => {
+    :reuse_ticket => :add(any_job, pick(edit rng, descriptions))
+    :return_held_part => random_return(edit rng, model, name) else :take_next(name)
+    :park_on_one_part => :park(name, i, :part(pick(edit rng, part_names), 1))
+    :order_step => random_order_step(edit rng, model)
+    :scrap => random_scrap(edit rng, model)
+    :cancel_on_bench => {
       on_benches = model.holders().filter(it => model.jobs[it].status == "taken")
       :cancel(pick(edit rng, senders), rng.choice(on_benches) else return :take_next(name))
     }
-    else => :take_chosen(name, any_job)
+    :take_chosen => :take_chosen(name, any_job)
   }
 }
 
