@@ -2,12 +2,11 @@
 """Fills the built server with jobs that make advice as costly as it can be, and expects the right
 answer before ADVISE runs out of time. Run it in an empty folder, with PROGRAM and PORT set.
 """
-import shutil
 import sys
 from pathlib import Path
 
 sys.path.append(str(Path(__file__).parent.parent / "test"))
-from harness import Terminal, server, timed
+from harness import shop_with, timed
 
 # Behind the other jobs, these give every quantity of screens a different outcome. At best 13 wake,
 # with 8,191 screens.
@@ -21,15 +20,8 @@ def choices(count, model=""):
 
 def check(label, stock, conditions, wakes):
     """The stock is enough to wake that many of these jobs, which each lack one screen."""
-    with server():
-        ann = Terminal("ann")
-        for number, parts in enumerate(stock):
-            ann.ask(f"DELIVER n{number} {parts}")
-        for number, condition in enumerate(conditions + LAST):
-            ann.ask(f"ADD t{number} phone", f"TAKE t{number}", f"PARK t{number} {condition}")
-        with timed(label):
-            assert ann.ask("ADVISE") == [f"screen quantity={8191 + wakes} wakes={13 + wakes}"]
-    shutil.rmtree("data")
+    with shop_with(stock, conditions + LAST) as ann, timed(label):
+        assert ann.ask("ADVISE") == [f"screen quantity={8191 + wakes} wakes={13 + wakes}"]
 
 
 PLENTY = [f"10000*a{i} 10000*b{i}" for i in range(6)]

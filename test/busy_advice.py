@@ -2,7 +2,7 @@
 """Has many terminals ask the built server for advice that's costly to work out, and expects it to
 serve the others meanwhile.
 """
-from harness import Terminal, server, timed
+from harness import Terminal, shop_with, timed
 
 CHOICES = " & ".join(f"(a{i} | b{i})" for i in range(6))
 STOCK = "glue " + " ".join(f"10000*a{i} 10000*b{i}" for i in range(6))
@@ -19,12 +19,7 @@ REQUESTS = [
     "RECEIVE n2 po1 lens", "ORDERS", "DROP po1", "JOBS unanswered",
 ]
 
-with server():
-    ann = Terminal("ann")
-    ann.ask(f"DELIVER stock {STOCK}")
-    for number, condition in enumerate(CONDITIONS):
-        ann.ask(f"ADD t{number} phone", f"TAKE t{number}", f"PARK t{number} {condition}")
-
+with shop_with([STOCK], CONDITIONS):
     buyers = [Terminal("buyer") for _ in range(300)]
     for buyer in buyers:
         buyer.send("ADVISE")

@@ -4,35 +4,27 @@ then makes room for more.
 
 With the argument "largest", every order names as many parts as a RECEIVE has room for.
 """
-import string
 import sys
-from concurrent.futures import ThreadPoolExecutor
 
-from harness import Terminal, server, timed
+from harness import SHORT_PARTS, Terminal, at_every_terminal, parts_that_fit_after, server, timed
 
 ORDERS = 10_000
-TERMINALS = 50
-SYMBOLS = string.ascii_lowercase + string.digits + "-_."
-KINDS = (4_096 - len("RECEIVE n1 po0")) // 3 if sys.argv[1:] == ["largest"] else 3
-PARTS = [a + b for a in SYMBOLS for b in SYMBOLS if not (a + b).isdigit()][:KINDS]
+PARTS = parts_that_fit_after("RECEIVE n1 po0") if sys.argv[1:] == ["largest"] else SHORT_PARTS[:3]
 LIST = " ".join(PARTS)
 
 
-def place_orders(first):
-    terminal = Terminal("buyer")
-    for number in range(first, ORDERS, TERMINALS):
+def place_orders(terminal, numbers):
+    for number in numbers:
         terminal.ask(f"ORDER po{number} {LIST}")
 
 
-with server(), timed("place every order"), ThreadPoolExecutor(TERMINALS) as pool:
-    list(pool.map(place_orders, range(TERMINALS)))
+with server(), timed("place every order"):
+    at_every_terminal(place_orders, range(ORDERS))
 
 with server():
     desk = Terminal("desk")
     with timed("list every order"):
-        listed = desk.ask("ORDERS")
-        while page := desk.ask(f"ORDERS {listed[-1].split()[0]}"):
-            listed += page
+        listed = desk.all_pages("ORDERS")
     assert sorted(int(line.split()[0][2:]) for line in listed) == list(range(ORDERS))
     assert {line.split()[2] for line in listed} == {"owed=" + ",".join(sorted(PARTS))}
 

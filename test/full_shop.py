@@ -6,12 +6,10 @@ With the argument "largest", every name and condition is as large as is allowed,
 many replies as it can hold.
 """
 import sys
-from concurrent.futures import ThreadPoolExecutor
 
-from harness import Terminal, server, timed
+from harness import Terminal, at_every_terminal, server, timed
 
 JOBS = 10_000
-TERMINALS = 50
 LARGEST = sys.argv[1:] == ["largest"]
 
 
@@ -22,25 +20,15 @@ def name(text):
 SCREEN, GLUE = name("screen"), name("glue")
 CHOICES = [(name(f"a{i}"), name(f"b{i}")) for i in range(6 if LARGEST else 1)]
 EXTRAS = [name(f"extra{i}") for i in range(2 if LARGEST else 0)]
+CONDITION = " & ".join([SCREEN, GLUE, *EXTRAS, *(f"({a} | {b})" for a, b in CHOICES)])
 REPLIES = [name(f"reply{i}") for i in range(100 if LARGEST else 0)]
 DESCRIPTION = "x" * 500 if LARGEST else "phone"
-
-
-def at_every_terminal(work):
-    def run(number):
-        return work(Terminal(name(f"tech{number}")), range(number, JOBS, TERMINALS))
-
-    with ThreadPoolExecutor(TERMINALS) as pool:
-        return list(pool.map(run, range(TERMINALS)))
 
 
 def park(terminal, numbers):
     for number in numbers:
         ticket = name(f"t{number}")
-        terms = [SCREEN, GLUE, *EXTRAS, *(f"({a} | {b})" for a, b in CHOICES)]
-        terminal.ask(f"ADD {ticket} {DESCRIPTION}", *(f"REPLY {ticket} {it}" for it in REPLIES))
-        terminal.ask(f"TAKE {ticket}")
-        [line] = terminal.ask(f"PARK {ticket} {' & '.join(terms)}")
+        line = terminal.park_new(ticket, CONDITION, DESCRIPTION, REPLIES)
         assert line.startswith(f"{ticket} parked "), line
 
 
@@ -58,16 +46,13 @@ with server():
     in_stock = [GLUE, *EXTRAS, *(part for pair in CHOICES for part in pair)]
     desk.ask("DELIVER n1 " + " ".join(f"{JOBS}*{part}" for part in in_stock))
     with timed("park every job"):
-        at_every_terminal(park)
-    desk.send("ADD one-more phone")
-    assert desk.read_line().startswith("ERR too_many_jobs ")
+        at_every_terminal(park, range(JOBS), name)
+    desk.expect_error("ADD one-more phone", "too_many_jobs")
 
 with server():
     desk = Terminal("desk")
     with timed("list every job"):
-        listed = desk.ask("JOBS parked")
-        while page := desk.ask(f"JOBS parked {listed[-1].split()[0]}"):
-            listed += page
+        listed = desk.all_pages("JOBS parked")
     assert len(listed) == JOBS
 
     with timed("advise"):
@@ -86,7 +71,7 @@ with server() as process:
     assert f"{GLUE} free=1 reserved={JOBS}" in desk.ask("STOCK")
 
     with timed("finish every job"):
-        at_every_terminal(finish)
+        at_every_terminal(finish, range(JOBS), name)
     assert desk.ask("JOBS") == []
     assert f"{SCREEN} free=0 reserved=0" in desk.ask("STOCK")
     desk.ask("ADD one-more phone")

@@ -3,38 +3,30 @@
 wakes a full shop. Each of those jobs has a 64-way condition that names as many replies as it can.
 It then scraps as many parts as one request can.
 """
-import string
-from concurrent.futures import ThreadPoolExecutor
-
-from harness import Terminal, server, timed
+from harness import SHORT_PARTS, Terminal, at_every_terminal, parts_that_fit_after, server, timed
 
 JOBS = 10_000
-TERMINALS = 50
 REPLIES = [f"reply{i}".ljust(64, "_") for i in range(15)]
 CHOICES = [f"(@{a} | @{b})" for a, b in zip(REPLIES[:6], REPLIES[6:12])]
 CONDITION = " & ".join(["screen", *CHOICES, *(f"@{reply}" for reply in REPLIES[12:])])
-SYMBOLS = string.ascii_lowercase + string.digits + "-_."
-PARTS = [a + b for a in SYMBOLS for b in SYMBOLS if not (a + b).isdigit()]
-NOTE = PARTS[: (4_096 - len("DELIVER long")) // 3]
+NOTE = parts_that_fit_after("DELIVER long")
 
 # A job can be parked while it holds 99 kinds of part, and may then wake with 16 more.
-HELD = [f"10000*{part}" for part in PARTS[:115]]
+HELD = [f"10000*{part}" for part in SHORT_PARTS[:115]]
 
 
-def park_jobs(first):
-    terminal = Terminal(f"tech{first}")
-    for number in range(first, JOBS, TERMINALS):
-        terminal.ask(f"ADD t{number} phone", *(f"REPLY t{number} {reply}" for reply in REPLIES))
-        terminal.ask(f"TAKE t{number}", f"PARK t{number} {CONDITION}")
+def park_jobs(terminal, numbers):
+    for number in numbers:
+        terminal.park_new(f"t{number}", CONDITION, replies=REPLIES)
 
 
 with server():
     ann = Terminal("ann")
     ann.ask("DELIVER long " + " ".join(NOTE))
-    ann.ask(f"DELIVER n1 {JOBS}*screen", "ADD holder wall", "TAKE", f"PARK holder {JOBS}*screen")
+    ann.ask(f"DELIVER n1 {JOBS}*screen")
+    ann.park_new("holder", f"{JOBS}*screen")
     ann.ask("TAKE", "PARK holder frame")
-    with ThreadPoolExecutor(TERMINALS) as pool:
-        list(pool.map(park_jobs, range(1, TERMINALS + 1)))
+    at_every_terminal(park_jobs, range(1, JOBS))
 
     with timed("a RETURN that wakes every other job"):
         assert len(ann.ask(f"RETURN holder {JOBS}*screen")) == JOBS - 1
@@ -47,7 +39,7 @@ with server():
 
     with timed("reuse the longest note's reference"):
         ann.expect_error("DELIVER long " + " ".join(reversed(NOTE)), "duplicate")
-        ann.expect_error("DELIVER long " + " ".join(NOTE[:-1] + PARTS[-1:]), "conflict")
+        ann.expect_error("DELIVER long " + " ".join(NOTE[:-1] + SHORT_PARTS[-1:]), "conflict")
 
     ann.ask("DELIVER n2 " + " ".join(HELD))
     for items in [HELD[at : at + 11] for at in range(0, 99, 11)] + [HELD[99:]]:

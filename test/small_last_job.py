@@ -4,11 +4,9 @@ small job that needs a screw. The shopping list takes a round for each screw, an
 seconds. It then draws other full shops of that kind, from any seeds that are given as arguments.
 """
 import random
-import shutil
 import sys
-from contextlib import contextmanager
 
-from harness import Terminal, server, timed
+from harness import shop_with, timed
 
 
 def repair(fixings, model=""):
@@ -22,32 +20,24 @@ def screws(count):
     return f"{count}*screw | {count}*clip"
 
 
-@contextmanager
-def shop(label, stock, conditions):
-    with server():
-        ann = Terminal("ann")
-        for number, parts in enumerate(stock):
-            ann.ask(f"DELIVER n{number} {parts}")
-        for number, condition in enumerate(conditions):
-            ann.ask(f"ADD t{number} phone", f"TAKE t{number}", f"PARK t{number} {condition}")
+def shopping_list(label, stock, conditions, after=""):
+    """Returns a page of that shop's list, which has to come within ten seconds."""
+    with shop_with(stock, conditions) as ann, timed(label):
         ann.socket.settimeout(10)
-        with timed(label):
-            yield ann
-    shutil.rmtree("data")
+        return ann.ask(f"SHOPPING {after}")
 
 
 CLIPS = ["10000*clip"] * 16
 
 older = [repair(screws(count)) for count in [16] * 9_995 + [8, 4, 2, 1]]
-with shop("one model", CLIPS, older + ["screw"]) as ann:
-    assert ann.ask("SHOPPING") == [
-        *(f"{part} quantity=9999" for part in ["bat-a", "glue", "lens", "screen"]),
-        "screw quantity=159936",
-    ]
+assert shopping_list("one model", CLIPS, older + ["screw"]) == [
+    *(f"{part} quantity=9999" for part in ["bat-a", "glue", "lens", "screen"]),
+    "screw quantity=159936",
+]
 
 older = [repair(screws(1 + 7 * i % 30), f"-{i % 300}") for i in range(9_999)]
-with shop("300 models", CLIPS, older + ["screw"]) as ann:
-    assert ann.ask("SHOPPING screen-99") == ["screw quantity=154379"]
+page = shopping_list("300 models", CLIPS, older + ["screw"], after="screen-99")
+assert page == ["screw quantity=154379"]
 
 PREFER_SCREWS = ["{0}*screw | {0}*clip", "{0}*screw | {1}*clip", "{0}*screw | {1}*bolt | {0}*clip"]
 
@@ -78,9 +68,8 @@ def check_drawn_shop(seed):
     older = others + [draw(PREFER_SCREWS, count) for count in counts]
     rng.shuffle(older)
     older += [draw(PREFER_SCREWS, 1) for _ in range(most)]
-    with shop(f"seed {seed}", stock, older + small) as ann:
-        total = sum(counts) + most + last_screws
-        assert ann.ask("SHOPPING screen-z") == [f"screw quantity={total}"]
+    page = shopping_list(f"seed {seed}", stock, older + small, after="screen-z")
+    assert page == [f"screw quantity={sum(counts) + most + last_screws}"]
 
 
 for seed in sys.argv[1:] or range(5):
