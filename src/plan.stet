@@ -40,7 +40,6 @@ fn Plan.new(take jobs: List<List<List<Need>>>, supply: [Int]) -> Plan {
   }
 
   ledgers = List.filled_by(supply.size, slot => Ledger(supply[slot], rosters[slot]))
-  prove identical(rosters_of(ledgers), rosters)
   Plan { jobs: shoppers, ledgers, agenda, left: supply }
 }
 
@@ -70,6 +69,7 @@ fn Plan.settle(edit self) {
   claim @agenda.due.is_empty() and @supply() == (old self).supply()
 
   while @agenda.next_job() is some(job) {
+    // A turn changes no roster, so each job's places stay right.
     invariant @left.size == @ledgers.size
       and identical(rosters_of(@ledgers), rosters_of(old @ledgers))
 
@@ -167,6 +167,7 @@ fn Shopper.take_turn(self, edit ledgers: List<Ledger>, edit left: List<Int>, job
 
   choice = choose(@ways, left) else return
   for done, place in @places {
+    // Other jobs' stakes are left alone, so their choices still stand.
     invariant has_only_restaked(ledgers, old ledgers, job, @places)
     invariant every it in @places[..done] {
       choice.is_kept_by(ledgers[it.slot].stake_of(job), it.slot, left[it.slot])

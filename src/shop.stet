@@ -210,5 +210,10 @@ pub fn Shop.cancel(edit self, ticket: Ticket, sender: Technician?, times: Times)
   parts = @shelf.put_back_all(ticket)
   prove @is_safe_step(old self, times.now), @has_only_freed(old self, parts)
   proof if (old self).is_settled() { due_jobs_want_the_parts(old self, self, parts) }
-  @offer(parts, times)
+  spec freed = self
+  woken = @offer(parts, times)
+
+  // Only parked jobs wake, so the offer leaves this one canceled.
+  prove identical(@jobs.row(ticket), freed.jobs.row(ticket))
+  woken
 }
