@@ -8,7 +8,7 @@ pub data Need { slot: u32, count: u32, part: ProofOnly<Part> }
 
 // A part's slot is its position in the map, so each name is stored only once.
 pub type Slots { pub readonly numbers: Map<Part, u32> = Map() }
-  claim every part, slot in @numbers { slot < @numbers.size and @numbers.key_at(slot) == part }
+  claim every part, slot in @numbers { @numbers.entry_list().get(slot)?.key == part }
 
 pub fn Slots.new() -> Slots { Slots {} }
 
